@@ -1,0 +1,24 @@
+// The street is seen straight on. Lengths are whole centimeters, x runs along the street, and y is
+// the height above the sidewalk.
+
+pub data Point { x: Int, y: Int }
+pub data Box { left: Int, bottom: Int, right: Int, top: Int }
+
+pub fn Box.width(self) -> Int { @right - @left }
+pub fn Box.height(self) -> Int { @top - @bottom }
+pub fn Box.middle(self) -> Int { @left + @width() / 2 }
+
+pub fn Box.moved(self, by: Int) -> Box { Box { ..self, left: @left + by, right: @right + by } }
+
+// Boxes that only touch don't overlap.
+pub fn Box.overlaps(self, other: Box) -> Bool {
+  @left < other.right and other.left < @right and @bottom < other.top and other.bottom < @top
+}
+
+test "boxes overlap when they share some area, and not when they only touch" {
+  box = Box { left: 0, bottom: 0, right: 10, top: 10 }
+  expect box.overlaps(box.moved(9)) and box.overlaps(box.moved(-9))
+  expect not box.overlaps(box.moved(10)) and not box.overlaps(box.moved(-10))
+  expect not box.overlaps(Box { ..box, bottom: 10, top: 20 })
+  expect box.overlaps(Box { left: 4, bottom: -5, right: 6, top: 15 })
+}
