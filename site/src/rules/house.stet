@@ -3,6 +3,10 @@ import ./bays { BayLimit, Rhythm, Width }
 import ./floors { Height, Stacking }
 import ./luck { Luck }
 
+pub const widest_alley = 800
+
+pub type Alley = Int where 0 <= it <= widest_alley
+
 pub table Balconies | label: Str {
   everywhere        | "Everywhere"
   middle            | "Middle"
@@ -17,6 +21,7 @@ pub data House {
   luck: Luck,
   width: Width = 1000,
   height: Height = 1500,
+  alley: Alley = 0,  // The gap between this house and the next.
   rhythm: Rhythm = :even,
   bay_limit: BayLimit = bays.most_bays,
   stacking: Stacking = :even,
@@ -32,5 +37,20 @@ pub fn House.has_balcony(self, level: Size, bay: Size, bay_count: Size) -> Bool 
     :galleries => level % 2 == 0
     :scattered => @luck.about("balcony").at(level).at(bay).happens(45)
     :nowhere => false
+  }
+}
+
+// A house whose every choice is left to luck.
+pub fn House.invent(id: Int, luck: Luck) -> House {
+  has_alley = luck.about("alley").happens(35)
+  House {
+    id,
+    luck,
+    width: 10 * luck.about("width").between(65, 140),
+    height: 10 * luck.about("height").between(120, 185),
+    alley: if has_alley { 10 * luck.about("gap").between(25, 45) } else { 0 },
+    rhythm: luck.about("rhythm").pick(Rhythm.all),
+    stacking: luck.about("stacking").pick(Stacking.all),
+    balconies: luck.about("balconies").pick(Balconies.all.filter(rule => rule != :nowhere)),
   }
 }

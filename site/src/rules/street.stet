@@ -1,0 +1,83 @@
+// The whole design: a row of houses, and the ways to change it.
+import ./bays { Width, least_width, most_width }
+import ./house { House }
+import ./luck { Luck }
+
+pub const most_houses = 20
+
+pub data Street { houses: List<House> }
+  where 1 <= houses.size <= most_houses and has_distinct_ids(houses)
+
+fn has_distinct_ids(houses: [House]) -> Bool {
+  houses.all(house => houses.count(other => other.id == house.id) == 1)
+}
+
+pub fn Street.position_of(self, id: Int) -> Size? { @houses.find_where(house => house.id == id) }
+
+pub fn Street.is_full(self) -> Bool { @houses.size == most_houses }
+
+// The last house has nothing on its right, so its alley isn't part of the street.
+pub fn Street.alley_after(self, position: Size) -> Int {
+  if position + 1 < @houses.size { @houses[position].alley } else { 0 }
+}
+
+pub fn Street.left_of(self, position: Size) -> Int {
+  @houses[..position].sum(house => house.width + house.alley)
+}
+
+pub fn Street.length(self) -> Int {
+  last = @houses.size - 1
+  @left_of(last) + @houses[last].width
+}
+
+fn Street.alleys(self) -> Int { @length() - @houses.sum(house => house.width) }
+
+pub fn Street.shortest(self) -> Int { @alleys() + @houses.size * least_width }
+pub fn Street.longest(self) -> Int { @alleys() + @houses.size * most_width }
+
+// Puts a house to the right of the one at `position`, under a new id, which is returned.
+pub fn Street.add_after(edit self, position: Size, house: House) -> Int {
+  require position < @houses.size < most_houses
+
+  var id = 1
+  while @position_of(id) is not none { id += 1 }
+  @houses.insert(position + 1, House { ..house, id })
+  id
+}
+
+// Makes the street this long, or as nearly as its houses allow. The alleys stay as they are.
+pub fn Street.stretch_to(edit self, length: Int) {
+  total = length.clamp(@shortest(), @longest()) - @alleys()
+  widths = rescale(@houses.map(house => house.width), total)
+  for at, width in widths { @houses[at].width = width }
+}
+
+// Keeps the widths in proportion, as far as the limits on a house's width allow.
+fn rescale(widths: [Width], total: Int) -> List<Width> {
+  require widths.size * least_width <= total <= widths.size * most_width
+  claim result.size == widths.size and result.sum() == total
+
+  var scaled = List<Width>(), remaining = total
+  for at, width in widths {
+    invariant scaled.size == at and scaled.sum() + remaining == total
+    invariant (widths.size - at) * least_width <= remaining <= (widths.size - at) * most_width
+
+    fair = remaining * width / widths[at..].sum()
+
+    // Each house leaves an amount that the ones after it are able to take up.
+    later = widths.size - at - 1
+    least = max(least_width, remaining - later * most_width)
+    most = min(most_width, remaining - later * least_width)
+    chosen = fair.clamp(least, most)
+    scaled.push(chosen)
+    remaining -= chosen
+  }
+
+  scaled
+}
+
+pub fn Street.invent(luck: Luck, count: Size) -> Street {
+  require 1 <= count <= most_houses
+
+  Street { houses: List.filled_by(count, at => House.invent(at + 1, luck.at(at))) }
+}

@@ -1,0 +1,43 @@
+fn house(id: Int, width: Width, alley: Int) -> House {
+  House { id, luck: Luck { seed: 1 }, width, alley }
+}
+
+fn three_houses() -> Street {
+  Street { houses: [house(1, 500, 300), house(2, 1000, 0), house(3, 2500, 700)] }
+}
+
+fn widths(street: Street) -> List<Int> { street.houses.map(each => Int(each.width)) }
+
+test "a street's length has its houses and the alleys between them" {
+  expect three_houses().length() == 4300
+  expect three_houses().left_of(2) == 1800
+}
+
+test "stretching keeps the houses in proportion" {
+  var street = three_houses()
+  street.stretch_to(4700)
+  expect widths(street) == [550, 1100, 2750]
+}
+
+test "what one house can't take goes to the others" {
+  var street = three_houses()
+  street.stretch_to(8300)
+  expect widths(street) == [2000, 3000, 3000]
+  street.stretch_to(0)
+  expect widths(street) == [400, 400, 400]
+}
+
+test "a street stretches to any length within its reach" (luck: Luck, count: u8, length: u16) {
+  before = Street.invent(luck, 1 + count % most_houses)
+  var street = copy before
+  street.stretch_to(before.length())
+  expect street == before
+  street.stretch_to(length)
+  expect street.length() == Int(length).clamp(before.shortest(), before.longest())
+}
+
+test "an added house gets an id of its own" {
+  var street = three_houses()
+  expect street.add_after(0, street.houses[2]) == 4
+  expect street.houses.map(each => each.id) == [1, 4, 2, 3]
+}
