@@ -16,6 +16,32 @@ pub table Balconies | label: Str {
   nowhere           | "None"
 }
 
+pub table Window | label: Str {
+  plain          | "Plain"
+  arched         | "Arched"
+  hooded         | "Hooded"
+  pedimented     | "Pediment"
+}
+
+pub table Railing | label: Str {
+  bars            | "Bars"
+  scrolls         | "Scrolls"
+  stone           | "Stone"
+  timber          | "Timber"
+}
+
+pub table Paint | label: Str {
+  ochre         | "Ochre"
+  coral         | "Coral"
+  rose          | "Rose"
+  brick         | "Brick"
+  cream         | "Cream"
+  sage          | "Sage"
+  lagoon        | "Lagoon"
+  sky           | "Sky"
+  lilac         | "Lilac"
+}
+
 pub data House {
   key id: Int,
   luck: Luck,
@@ -26,6 +52,9 @@ pub data House {
   bay_limit: BayLimit = bays.most_bays,
   stacking: Stacking = :even,
   balconies: Balconies = :checkered,
+  window: Window = :plain,
+  railing: Railing = :bars,
+  paint: Paint = :ochre,
 }
 
 pub fn House.has_balcony(self, level: Size, bay: Size, bay_count: Size) -> Bool {
@@ -52,5 +81,8 @@ pub fn House.invent(id: Int, luck: Luck) -> House {
     rhythm: luck.about("rhythm").pick(Rhythm.all),
     stacking: luck.about("stacking").pick(Stacking.all),
     balconies: luck.about("balconies").pick(Balconies.all.filter(rule => rule != :nowhere)),
+    window: luck.about("window").pick(Window.all),
+    railing: luck.about("railing").pick(Railing.all),
+    paint: luck.about("paint").pick(Paint.all),
   }
 }

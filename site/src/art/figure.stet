@@ -1,0 +1,32 @@
+// The artwork is made of figures, such as a door or a cat. Each is a few SVG paths around an origin
+// of its own, in centimeters, with y going up as it does in the rules.
+import ./color { Color, ink }
+
+pub data Mark {
+  path: Text,
+  fill: Color? = none,
+  stroke: Color? = none,
+  stroke_width: F64 = 0.0,
+  opacity: F64 = 1.0,
+}
+
+// The name becomes the class of the figure's group, on the page and in an exported file.
+pub data Figure { name: Literal, x: Int, y: Int, marks: List<Mark> = [] }
+
+pub fn Figure.new(name: Literal, x: Int, y: Int) -> Figure { Figure { name, x, y } }
+
+// A solid shape with an ink outline.
+pub fn Figure.shape(edit self, path: Str, fill: Color) {
+  @marks.push(Mark { path, fill, stroke: ink, stroke_width: 1.8 })
+}
+
+// A patch of color with no outline, such as a shadow.
+pub fn Figure.wash(edit self, path: Str, fill: Color, opacity: F64 = 1.0) {
+  @marks.push(Mark { path, fill, opacity })
+}
+
+pub fn Figure.line(edit self, path: Str, stroke: Color, width: F64, opacity: F64 = 1.0) {
+  @marks.push(Mark { path, stroke, stroke_width: width, opacity })
+}
+
+pub fn Figure.shadow(edit self, path: Str) { @wash(path, ink, opacity: 0.16) }
