@@ -16,6 +16,40 @@ pub table Balconies | label: Str {
   nowhere           | "None"
 }
 
+pub table Ground | label: Str {
+  shops          | "Shops"
+  arcade         | "Arcade"
+  homes          | "Homes"
+}
+
+pub table Trade | label: Str {
+  bakery        | "Bakery"
+  florist       | "Flowers"
+  cafe          | "Café"
+  books         | "Books"
+  grocer        | "Fruit"
+  tailor        | "Tailor"
+  fishmonger    | "Fish"
+  cheesemonger  | "Cheese"
+}
+
+pub table Door | label: Str {
+  paneled      | "Paneled"
+  fanlight     | "Fanlight"
+  portico      | "Portico"
+  studded      | "Studded"
+  nouveau      | "Nouveau"
+}
+
+pub table Cornice | label: Str {
+  dentils         | "Dentils"
+  brackets        | "Brackets"
+  balustrade      | "Urns"
+  gable           | "Gable"
+  tiled           | "Tiles"
+  mansard         | "Mansard"
+}
+
 pub table Window | label: Str {
   plain          | "Plain"
   arched         | "Arched"
@@ -52,6 +86,10 @@ pub data House {
   bay_limit: BayLimit = bays.most_bays,
   stacking: Stacking = :even,
   balconies: Balconies = :checkered,
+  ground: Ground = :shops,
+  trade: Trade = :bakery,  // The first shop's. The others follow in the order of the table.
+  door: Door = :paneled,
+  cornice: Cornice = :dentils,
   window: Window = :plain,
   railing: Railing = :bars,
   paint: Paint = :ochre,
@@ -81,6 +119,10 @@ pub fn House.invent(id: Int, luck: Luck) -> House {
     rhythm: luck.about("rhythm").pick(Rhythm.all),
     stacking: luck.about("stacking").pick(Stacking.all),
     balconies: luck.about("balconies").pick(Balconies.all.filter(rule => rule != :nowhere)),
+    ground: luck.about("ground").pick([Ground.shops, :shops, :shops, :arcade, :homes]),
+    trade: luck.about("trade").pick(Trade.all),
+    door: luck.about("door").pick(Door.all),
+    cornice: luck.about("cornice").pick(Cornice.all),
     window: luck.about("window").pick(Window.all),
     railing: luck.about("railing").pick(Railing.all),
     paint: luck.about("paint").pick(Paint.all),
