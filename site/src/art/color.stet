@@ -12,6 +12,11 @@ pub const wood = Color(0x9a6a43)
 pub const stone = Color(0xcfc3ae)
 pub const brass = Color(0xe3b44b)
 pub const glass = Color(0x46596b)
+pub const leaf = Color(0x5b9450)
+
+// For clothes, flowers and anything else that should catch the eye.
+pub const bright: List<Color> =
+  [0xe04f42, 0xf4b93e, 0xf08fb0, 0x3f86c4, 0x3aa58c, 0xee8038, 0x8a63b8].map(hex => Color(hex))
 
 // The color that's this many hundredths of the way to `other`.
 pub fn Color.toward(self, other: Color, percent: Int) -> Color {

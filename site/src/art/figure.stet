@@ -10,8 +10,17 @@ pub data Mark {
   opacity: F64 = 1.0,
 }
 
+// A line of text, centered on its point.
+pub data Lettering { text: Text, x: Int, y: Int, size: Int, color: Color }
+
 // The name becomes the class of the figure's group, on the page and in an exported file.
-pub data Figure { name: Literal, x: Int, y: Int, marks: List<Mark> = [] }
+pub data Figure {
+  name: Literal,
+  x: Int,
+  y: Int,
+  marks: List<Mark> = [],
+  lettering: Lettering? = none,
+}
 
 pub fn Figure.new(name: Literal, x: Int, y: Int) -> Figure { Figure { name, x, y } }
 

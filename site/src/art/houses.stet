@@ -7,6 +7,7 @@ import ./cornices
 import ./doors
 import ./figure { Figure }
 import ./palette { Palette }
+import ./shops
 import ./walls
 import ./windows
 
@@ -15,9 +16,14 @@ pub fn draw(house: House) -> List<Figure> {
   var figures: List<Figure> = [walls.draw(facade, palette)]
   figures.push(cornices.draw(house.cornice, house.width, house.height, palette, house.luck))
   for frontage in ground.divide(house, facade.bays) {
-    if frontage.use == :entrance {
-      figures.push(doors.draw(house.door, frontage.middle(), palette))
-    }
+    figures.push(match frontage.use {
+      :entrance => doors.draw(house.door, frontage.middle(), palette)
+      :room => shops.room(frontage, palette)
+      :shop(trade) => shops.shopfront(frontage, trade)
+      :stall(trade) => shops.stall(frontage, trade, palette)
+    })
+
+    if frontage.use is :shop(trade) { figures.push(shops.awning(frontage.awning(), trade)) }
   }
 
   for cell in facade.cells {

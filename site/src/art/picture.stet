@@ -1,7 +1,7 @@
 // Turns figures into SVG. These views have no state, so the same ones can write a file.
 import ../rules/house { House }
 import ../rules/street { Street }
-import ./figure { Figure }
+import ./figure { Figure, Lettering }
 import ./houses
 
 pub view Picture(street: Street) {
@@ -33,6 +33,23 @@ pub view Figures(figures: [Figure]) {
           opacity={if mark.opacity == 1.0 { none } else { some(mark.opacity) }}
         />
       }
+      if figure.lettering is some(lettering) { <Letters lettering={lettering}/> }
     </g>
   }
+}
+
+// The picture is flipped so that y goes up, and so text has to be flipped back.
+view Letters(lettering: Lettering) {
+  color = lettering.color
+
+  <text
+    transform="translate({lettering.x} {lettering.y - lettering.size / 3}) scale(1 -1)"
+    font-family="Georgia, 'Times New Roman', serif"
+    font-size={lettering.size}
+    font-weight="bold"
+    text-anchor="middle"
+    fill="rgb({color.red},{color.green},{color.blue})"
+  >
+    {lettering.text}
+  </text>
 }

@@ -1,6 +1,7 @@
 // Divides the ground floor between a front door and the shops or rooms beside it. These follow the
 // bays above, so they line up with the windows.
 import ./bays { Bays }
+import ./geometry { Box }
 import ./house { House, Trade }
 
 pub type Use = entrance | room | shop(Trade) | stall(Trade)
@@ -9,6 +10,12 @@ pub type Use = entrance | room | shop(Trade) | stall(Trade)
 pub data Frontage { use: Use, left: Int, right: Int }
 
 pub fn Frontage.middle(self) -> Int { (@left + @right) / 2 }
+
+// The space that a shop's awning takes. Two awnings leave just enough room between them for a
+// basket.
+pub fn Frontage.awning(self) -> Box {
+  Box { left: @left + 24, bottom: 232, right: @right - 24, top: 304 }
+}
 
 // A small house with shops keeps its door at one end, which leaves room for a proper shop window.
 fn entrance_bay(house: House, count: Size) -> Int {
