@@ -13,13 +13,17 @@ pub view Picture(street: Street) {
   >
     <g transform="scale(1 -1)" stroke-linecap="round" stroke-linejoin="round">
       for at, house in street.houses {
-        <g class="house" transform="translate({street.left_of(at)})"><HouseArt house={house}/></g>
+        <g class="house" transform="translate({street.left_of(at)})">
+          <HouseArt house={house} neighborliness={street.neighborliness}/>
+        </g>
       }
     </g>
   </svg>
 }
 
-view HouseArt(house: House) { <Figures figures={houses.draw(house)}/> }
+view HouseArt(house: House, neighborliness: Int) {
+  <Figures figures={houses.draw(house, neighborliness)}/>
+}
 
 pub view Figures(figures: [Figure]) {
   for at, figure in figures key at {

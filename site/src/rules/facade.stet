@@ -39,6 +39,22 @@ pub type Cell {
   // No balcony reaches into the next bay.
   claim if @balcony is some(balcony) { @wall.left <= balcony.left and balcony.right <= @wall.right }
 
+// The balcony, or else the sill with room for a window box under it. Ropes are tied to this.
+pub fn Cell.perch(self) -> Box {
+  @balcony else Box {
+    left: @frame.left - 17,
+    bottom: @frame.bottom - 36,
+    right: @frame.right + 17,
+    top: @frame.bottom,
+  }
+}
+
+// The space that this cell's flowers take, if it has any.
+pub fn Cell.planter(self) -> Box {
+  perch = @perch()
+  Box { ..perch, top: perch.top + 28 }
+}
+
 type Ledge = absent | single | gallery
 
 fn Cell.new(level: Size, bay: Size, wall: Box, window: Int, headroom: Int, ledge: Ledge) -> Cell {

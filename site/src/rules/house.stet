@@ -76,6 +76,20 @@ pub table Paint | label: Str {
   lilac         | "Lilac"
 }
 
+// `level` counts the upper floors and `unit` the apartments along one, both from 0.
+pub data Apartment { level: Size, unit: Size }
+
+pub data Habits {
+  shutters: Bool = false,
+  plants: Bool = false,
+  washing: Bool = false,
+  basket: Bool = false,
+}
+
+// Habits that the illustrator has set herself. They're kept while the house is too small to have
+// that apartment, and come back with it.
+pub data Choice { apartment: Apartment, habits: Habits }
+
 pub data House {
   key id: Int,
   luck: Luck,
@@ -93,6 +107,17 @@ pub data House {
   window: Window = :plain,
   railing: Railing = :bars,
   paint: Paint = :ochre,
+  choices: List<Choice> = [],
+}
+
+pub fn House.habits_chosen_for(self, apartment: Apartment) -> Habits? {
+  @choices.first_where(choice => choice.apartment == apartment)?.habits
+}
+
+// With none, the household goes back to its own habits.
+pub fn House.choose_habits(edit self, apartment: Apartment, chosen: Habits?) {
+  @choices.retain(choice => choice.apartment != apartment)
+  if chosen is some(habits) { @choices.push(Choice { apartment, habits }) }
 }
 
 pub fn House.has_balcony(self, level: Size, bay: Size, bay_count: Size) -> Bool {

@@ -5,7 +5,9 @@ import ./luck { Luck }
 
 pub const most_houses = 20
 
-pub data Street { houses: List<House> }
+pub type Dial = Int where 0 <= it <= 100
+
+pub data Street { houses: List<House>, neighborliness: Dial = 65 }
   where 1 <= houses.size <= most_houses and has_distinct_ids(houses)
 
 fn has_distinct_ids(houses: [House]) -> Bool {
