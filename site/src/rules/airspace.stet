@@ -1,0 +1,118 @@
+// The air in front of the houses. Everything that sticks out from a wall or stands on the sidewalk
+// is drawn from these lists, and can only get into them where there's room for it.
+import ./geometry { Box, Point }
+import ./house { Apartment, Paint, Railing, Trade }
+import ./luck { Luck }
+
+// Half of the width that a basket needs.
+pub const basket_reach = 20
+
+pub data Address { house: Int, apartment: Apartment }
+
+pub type Thing = balcony(Railing, Paint) | awning(Trade) | plants(Luck)
+pub data Fixture { thing: Thing, box: Box }
+
+// A rope between two ties, of which `from` is the left one.
+pub data Line { from: Point, to: Point, luck: Luck, users: List<Address> }
+
+pub fn Line.sag(self) -> Int { min((@to.x - @from.x) / 16, 45) }
+
+// The space that the rope takes, with all that hangs from it.
+pub fn Line.box(self) -> Box {
+  Box {
+    left: @from.x,
+    bottom: min(@from.y, @to.y) - @sag() - 76,
+    right: @to.x,
+    top: max(@from.y, @to.y),
+  }
+}
+
+// The rope runs from the hand to the hook, and straight down from there. `height` is how far the
+// basket still has to go.
+pub data Basket { owner: Address, hand: Point, hook: Point, height: Int }
+
+// The whole way from the hook to the sidewalk, however far down the basket is.
+pub fn Basket.shaft(self) -> Box {
+  Box { left: @hook.x - basket_reach, bottom: 0, right: @hook.x + basket_reach, top: @hook.y }
+}
+
+// `fixtures` are part of the houses, and are there from the start. `props` are put out later.
+pub type Airspace {
+  pub readonly fixtures: List<Fixture>,
+  pub readonly props: List<Fixture> = [],
+  pub readonly lines: List<Line> = [],
+  pub readonly baskets: List<Basket> = [],
+}
+  // A basket is lowered only where nothing blocks its way to the sidewalk.
+  claim every basket in @baskets {
+    misses(basket.shaft(), @fixtures) and misses(basket.shaft(), @props)
+  }
+  claim every basket in @baskets {
+    every line in @lines { not basket.shaft().overlaps(line.box()) }
+  }
+  claim every later in 0..@baskets.size {
+    every earlier in 0..later {
+      not @baskets[later].shaft().overlaps(@baskets[earlier].shaft())
+    }
+  }
+  // A line has a clear route too.
+  claim every line in @lines { misses(line.box(), @fixtures) and misses(line.box(), @props) }
+  claim every later in 0..@lines.size {
+    every earlier in 0..later { not @lines[later].box().overlaps(@lines[earlier].box()) }
+  }
+
+fn misses(box: Box, fixtures: [Fixture]) -> Bool {
+  fixtures.all(each => not box.overlaps(each.box))
+}
+
+pub fn Airspace.new(take fixtures: List<Fixture>) -> Airspace { Airspace { fixtures } }
+
+fn Airspace.misses_ropes(self, box: Box) -> Bool {
+  @lines.all(line => not box.overlaps(line.box()))
+    and @baskets.all(basket => not box.overlaps(basket.shaft()))
+}
+
+pub fn Airspace.is_clear(self, box: Box) -> Bool {
+  misses(box, @fixtures) and misses(box, @props) and @misses_ropes(box)
+}
+
+// Each of these adds something and returns true, or else returns false and changes nothing.
+
+pub fn Airspace.lower(edit self, basket: Basket) -> Bool {
+  claim result == (old self).is_clear(basket.shaft())
+  claim @baskets == if result { old @baskets + [basket] } else { old @baskets }
+
+  if not @is_clear(basket.shaft()) { return false }
+  @baskets.push(basket)
+  true
+}
+
+pub fn Airspace.string(edit self, line: Line) -> Bool {
+  claim result == (old self).is_clear(line.box())
+  claim @lines == if result { old @lines + [line] } else { old @lines }
+
+  if not @is_clear(line.box()) { return false }
+  @lines.push(line)
+  true
+}
+
+// A prop may be in front of a fixture, as when a sheet hangs over a railing.
+pub fn Airspace.place(edit self, prop: Fixture) -> Bool {
+  if not @misses_ropes(prop.box) { return false }
+  @props.push(prop)
+  true
+}
+
+// This says what must never happen without using `shaft` or `overlaps`, in case either is wrong. No
+// point that a basket passes on its way down is inside anything else.
+pub proof fn a_basket_never_hits_anything(air: Airspace, basket: Basket, x: Int, y: Int) {
+  require air.baskets.has(basket)
+  require basket.hook.x - 20 <= x <= basket.hook.x + 20 and 0 <= y <= basket.hook.y
+  claim every fixture in air.fixtures { not is_inside(x, y, fixture.box) }
+  claim every prop in air.props { not is_inside(x, y, prop.box) }
+  claim every line in air.lines { not is_inside(x, y, line.box()) }
+}
+
+spec fn is_inside(x: Int, y: Int, box: Box) -> Bool {
+  box.left < x < box.right and box.bottom < y < box.top
+}

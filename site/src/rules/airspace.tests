@@ -1,0 +1,48 @@
+const owner = Address { house: 1, apartment: Apartment { level: 0, unit: 0 } }
+
+fn awning(left: Int) -> Fixture {
+  Fixture { thing: :awning(:cafe), box: Box { left, bottom: 230, right: left + 200, top: 300 } }
+}
+
+fn basket(x: Int) -> Basket {
+  Basket { owner, hand: Point { x, y: 900 }, hook: Point { x, y: 800 }, height: 600 }
+}
+
+fn line(left: Int, y: Int) -> Line {
+  Line {
+    from: Point { x: left, y },
+    to: Point { x: left + 320, y },
+    luck: Luck { seed: 1 },
+    users: [],
+  }
+}
+
+test "a basket needs the whole way down, even if it stops above the awning" {
+  var air = Airspace([awning(100)])
+  expect not air.lower(basket(200)) and not air.lower(basket(81)) and not air.lower(basket(319))
+  expect air.lower(basket(80)) and air.lower(basket(320))
+}
+
+test "two baskets can't share a way down" {
+  var air = Airspace([])
+  expect air.lower(basket(0)) and not air.lower(basket(39)) and air.lower(basket(40))
+}
+
+test "washing blocks a basket from above it, but not one from below" {
+  var air = Airspace([])
+  expect air.string(line(0, 500)) and air.string(line(400, 1000))
+  expect not air.lower(basket(100)) and air.lower(basket(500))
+}
+
+test "nothing may be put in a basket's way afterward" {
+  var air = Airspace([])
+  expect air.lower(basket(100))
+  expect not air.string(line(0, 500)) and not air.place(awning(0))
+  expect air.place(awning(120))
+}
+
+test "a line needs room for its sag and its washing" {
+  var air = Airspace([awning(100)])
+  expect not air.string(line(0, 395)) and air.string(line(0, 396))
+  expect not air.string(line(300, 450))
+}
