@@ -2,7 +2,7 @@
 import ../rules/facade { railing_height, underside }
 import ../rules/geometry { Box }
 import ../rules/house { Railing }
-import ./color { iron }
+import ./color { iron, wood }
 import ./figure { Figure }
 import ./palette { Palette }
 import ./paths { between, circle, levels, rect, repeat, spread, uprights }
@@ -43,8 +43,8 @@ fn add_railing(edit art: Figure, railing: Railing, width: Int, palette: Palette)
       braces =
         repeat(spread(3, width - 3, 54), x => "M{x - 23} 8l46 {top - 14}m-46 0l46 {14 - top}")
       posts = uprights([4] + between(3, width - 3, 54) + [width - 4], 0, top)
-      art.line(braces + posts, palette.woodwork, 6.0)
-      art.shape(rect(0, top - 7, width, 9) + rect(0, 0, width, 8), palette.woodwork)
+      art.line(braces + posts, wood, 6.0)
+      art.shape(rect(0, top - 7, width, 9) + rect(0, 0, width, 8), wood)
     }
   }
 }

@@ -25,9 +25,9 @@ pub fn curtains(frame: Box, style: Window, luck: Luck) -> Figure {
 // Most households keep to the house's own color, and a few have gone their own way.
 fn shutter_paint(palette: Palette, luck: Luck) -> Color {
   if luck.about("repainted").happens(25) {
-    luck.about("paint").pick(bright).darker(18)
+    luck.about("paint").pick(bright).darker(10)
   } else {
-    palette.woodwork
+    palette.woodwork.lighter(18)
   }
 }
 

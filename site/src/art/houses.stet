@@ -1,9 +1,9 @@
-// Puts the drawing of one house together, from the back to the front.
+// Puts together all that lies flat on one house, from the back to the front. What sticks out from
+// it is drawn later, from the airspace.
 import ../rules/facade { Cell, Facade }
-import ../rules/ground
+import ../rules/ground { Frontage }
 import ../rules/house { House }
 import ../rules/households { Household }
-import ./balconies
 import ./cornices
 import ./doors
 import ./figure { Figure }
@@ -13,40 +13,31 @@ import ./shops
 import ./walls
 import ./windows
 
-pub fn draw(house: House, neighborliness: Int) -> List<Figure> {
-  (facade, palette) = (Facade(house), Palette.of(house.paint))
+pub fn draw(house: House, facade: Facade, households: [Household]) -> List<Figure> {
+  palette = Palette.of(house.paint)
   var figures: List<Figure> = [walls.draw(facade, palette)]
   figures.push(cornices.draw(house.cornice, house.width, house.height, palette, house.luck))
   for frontage in ground.divide(house, facade.bays) {
-    figures.push(match frontage.use {
-      :entrance => doors.draw(house.door, frontage.middle(), palette)
-      :room => shops.room(frontage, palette)
-      :shop(trade) => shops.shopfront(frontage, trade)
-      :stall(trade) => shops.stall(frontage, trade, palette)
-    })
-
-    if frontage.use is :shop(trade) { figures.push(shops.awning(frontage.awning(), trade)) }
+    figures.push(draw_frontage(frontage, house, palette))
   }
 
-  for cell in facade.cells {
-    figures.push(windows.draw(cell.opening, cell.frame, house.window, palette))
-  }
-
-  residents = households.move_in(house, facade, neighborliness)
-  for household in residents {
-    for cell in household.cells { figures.push(dress(cell, household, house, palette)) }
-  }
-
-  for cell in facade.cells {
-    if cell.balcony is some(box) { figures.push(balconies.draw(box, house.railing, palette)) }
-  }
-
-  for household in residents {
-    if not household.habits.plants { continue }
-    for cell in household.cells { figures.push(homes.plants(cell.planter(), household.luck)) }
+  for household in households {
+    for cell in household.cells {
+      figures.push(windows.draw(cell.opening, cell.frame, house.window, palette))
+      figures.push(dress(cell, household, house, palette))
+    }
   }
 
   figures
+}
+
+fn draw_frontage(frontage: Frontage, house: House, palette: Palette) -> Figure {
+  match frontage.use {
+    :entrance => doors.draw(house.door, frontage.middle(), palette)
+    :room => shops.room(frontage, palette)
+    :shop(trade) => shops.shopfront(frontage, trade)
+    :stall(trade) => shops.stall(frontage, trade, palette)
+  }
 }
 
 fn dress(cell: Cell, household: Household, house: House, palette: Palette) -> Figure {

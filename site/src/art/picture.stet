@@ -1,59 +1,44 @@
-// Turns figures into SVG. These views have no state, so the same ones can write a file.
+// The whole street as one SVG, in layers from the back to the front. These views have no state, so
+// the same ones draw the page and write the exported file.
+import ../rules/airspace { Fixture, Line }
+import ../rules/facade { Facade }
 import ../rules/house { House }
-import ../rules/street { Street }
-import ./figure { Figure, Lettering }
+import ../rules/households { Household }
+import ../rules/scene { Scene }
+import ./drawing { Drawing }
+import ./fixtures
 import ./houses
+import ./washing
 
-pub view Picture(street: Street) {
+pub view Picture(scene: Scene) {
   <svg
     xmlns="http://www.w3.org/2000/svg"
-    viewBox="0 -2500 {street.length()} 2500"
+    viewBox="0 -2500 {scene.street.length()} 2500"
     role="img"
     aria-label="The street"
   >
     <g transform="scale(1 -1)" stroke-linecap="round" stroke-linejoin="round">
-      for at, house in street.houses {
-        <g class="house" transform="translate({street.left_of(at)})">
-          <HouseArt house={house} neighborliness={street.neighborliness}/>
+      for plot in scene.plots key plot.house.id {
+        <g class="house" transform="translate({plot.left})">
+          <HouseArt house={plot.house} facade={plot.facade} households={plot.households}/>
         </g>
       }
+      <g class="fixtures">
+        for at, fixture in scene.air.fixtures + scene.air.props key at {
+          <FixtureArt fixture={fixture}/>
+        }
+      </g>
+      <g class="lines">
+        for at, line in scene.air.lines key at { <LineArt line={line}/> }
+      </g>
     </g>
   </svg>
 }
 
-view HouseArt(house: House, neighborliness: Int) {
-  <Figures figures={houses.draw(house, neighborliness)}/>
+view HouseArt(house: House, facade: Facade, households: [Household]) {
+  for at, figure in houses.draw(house, facade, households) key at { <Drawing figure={figure}/> }
 }
 
-pub view Figures(figures: [Figure]) {
-  for at, figure in figures key at {
-    <g class={figure.name} transform="translate({figure.x} {figure.y})">
-      for index, mark in figure.marks key index {
-        <path
-          d={mark.path}
-          fill={if mark.fill is some(c) { "rgb({c.red},{c.green},{c.blue})" } else { "none" }}
-          stroke={if mark.stroke is some(c) { "rgb({c.red},{c.green},{c.blue})" } else { "none" }}
-          stroke-width={if mark.stroke is none { none } else { some(mark.stroke_width) }}
-          opacity={if mark.opacity == 1.0 { none } else { some(mark.opacity) }}
-        />
-      }
-      if figure.lettering is some(lettering) { <Letters lettering={lettering}/> }
-    </g>
-  }
-}
+view FixtureArt(fixture: Fixture) { <Drawing figure={fixtures.draw(fixture)}/> }
 
-// The picture is flipped so that y goes up, and so text has to be flipped back.
-view Letters(lettering: Lettering) {
-  color = lettering.color
-
-  <text
-    transform="translate({lettering.x} {lettering.y - lettering.size / 3}) scale(1 -1)"
-    font-family="Georgia, 'Times New Roman', serif"
-    font-size={lettering.size}
-    font-weight="bold"
-    text-anchor="middle"
-    fill="rgb({color.red},{color.green},{color.blue})"
-  >
-    {lettering.text}
-  </text>
-}
+view LineArt(line: Line) { <Drawing figure={washing.line(line)}/> }

@@ -9,10 +9,10 @@ pub const basket_reach = 20
 
 pub data Address { house: Int, apartment: Apartment }
 
-pub type Thing = balcony(Railing, Paint) | awning(Trade) | plants(Luck)
+pub type Thing = balcony(Railing, Paint) | awning(Trade) | plants(Luck) | airing(Luck)
 pub data Fixture { thing: Thing, box: Box }
 
-// A rope between two ties, of which `from` is the left one.
+// A rope between two ties, of which `from` is the left one. One that has no users carries flags.
 pub data Line { from: Point, to: Point, luck: Luck, users: List<Address> }
 
 pub fn Line.sag(self) -> Int { min((@to.x - @from.x) / 16, 45) }

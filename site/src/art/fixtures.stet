@@ -1,0 +1,19 @@
+// Draws the things in the airspace. Each has to stay inside its box, or the rules about clear
+// routes would say nothing about the picture.
+import ../rules/airspace { Fixture }
+import ./balconies
+import ./figure { Figure }
+import ./homes
+import ./palette { Palette }
+import ./shops
+import ./washing
+
+pub fn draw(fixture: Fixture) -> Figure {
+  box = fixture.box
+  match fixture.thing {
+    :balcony(railing, paint) => balconies.draw(box, railing, Palette.of(paint))
+    :awning(trade) => shops.awning(box, trade)
+    :plants(luck) => homes.plants(box, luck)
+    :airing(luck) => washing.airing(box, luck)
+  }
+}

@@ -1,0 +1,51 @@
+import ./house { Apartment, Balconies, Habits, House }
+import ./luck { Luck }
+import ./scene { Scene }
+import ./street { Dial, Street }
+
+// One upper floor, with one apartment of two bays that does nothing but wash.
+fn washing_house(id: Int, balconies: Balconies) -> House {
+  var house = House { id, luck: Luck { seed: 1 }, width: 540, height: 1045, alley: 300, balconies }
+  house.choose_habits(Apartment { level: 0, unit: 0 }, Habits { washing: true })
+  house
+}
+
+fn air_of(houses: List<House>, neighborliness: Dial) -> Airspace {
+  Scene(Street { houses, neighborliness }).air
+}
+
+fn ends(air: Airspace) -> List<(Int, Int)> { air.lines.map(line => (line.from.x, line.to.x)) }
+
+test "friendly neighbors share one line across their alley" {
+  air = air_of([washing_house(1, :nowhere), washing_house(2, :nowhere)], 100)
+  expect ends(air) == [(452, 928)]
+  expect air.lines[0].users.map(user => user.house) == [1, 2]
+}
+
+test "unfriendly neighbors each hang a line under their own windows" {
+  air = air_of([washing_house(1, :nowhere), washing_house(2, :nowhere)], 0)
+  expect ends(air) == [(88, 452), (928, 1292)]
+}
+
+test "a gallery has no route for a line, so the washing goes over its railing" {
+  air = air_of([washing_house(1, :galleries)], 0)
+  expect air.lines.is_empty() and air.props.any(prop => prop.thing is :airing(_))
+}
+
+test "every household that washes has somewhere to hang it" (
+  first: House,
+  second: House,
+  dial: Dial,
+) {
+  scene = Scene(Street {
+    houses: [House { ..first, id: 1 }, House { ..second, id: 2 }],
+    neighborliness: dial,
+  })
+
+  for plot in scene.plots {
+    for household in plot.households.filter(each => each.habits.washing) {
+      has_line = scene.air.lines.any(line => line.users.has(plot.address_of(household)))
+      expect has_line or scene.air.props.any(prop => prop.thing == :airing(household.luck))
+    }
+  }
+}
