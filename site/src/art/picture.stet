@@ -1,13 +1,16 @@
 // The whole street as one SVG, in layers from the back to the front. These views have no state, so
 // the same ones draw the page and write the exported file.
-import ../rules/airspace { Fixture, Line }
+import ../rules/airspace { Basket, Fixture, Line }
 import ../rules/facade { Facade }
 import ../rules/house { House }
 import ../rules/households { Household }
+import ../rules/residents { Resident }
 import ../rules/scene { Scene }
+import ./baskets
 import ./drawing { Drawing }
 import ./fixtures
 import ./houses
+import ./people
 import ./washing
 
 pub view Picture(scene: Scene) {
@@ -23,6 +26,9 @@ pub view Picture(scene: Scene) {
           <HouseArt house={plot.house} facade={plot.facade} households={plot.households}/>
         </g>
       }
+      <g class="residents">
+        for at, resident in scene.residents key at { <ResidentArt resident={resident}/> }
+      </g>
       <g class="fixtures">
         for at, fixture in scene.air.fixtures + scene.air.props key at {
           <FixtureArt fixture={fixture}/>
@@ -30,6 +36,9 @@ pub view Picture(scene: Scene) {
       </g>
       <g class="lines">
         for at, line in scene.air.lines key at { <LineArt line={line}/> }
+      </g>
+      <g class="baskets">
+        for at, basket in scene.air.baskets key at { <BasketArt basket={basket}/> }
       </g>
     </g>
   </svg>
@@ -42,3 +51,10 @@ view HouseArt(house: House, facade: Facade, households: [Household]) {
 view FixtureArt(fixture: Fixture) { <Drawing figure={fixtures.draw(fixture)}/> }
 
 view LineArt(line: Line) { <Drawing figure={washing.line(line)}/> }
+
+view ResidentArt(resident: Resident) { <Drawing figure={people.resident(resident)}/> }
+
+view BasketArt(basket: Basket) {
+  <Drawing figure={baskets.rope(basket)}/>
+  <Drawing figure={baskets.basket(basket)}/>
+}

@@ -29,7 +29,7 @@ pub fn Line.box(self) -> Box {
 
 // The rope runs from the hand to the hook, and straight down from there. `height` is how far the
 // basket still has to go.
-pub data Basket { owner: Address, hand: Point, hook: Point, height: Int }
+pub data Basket { owner: Address, bay: Size, hand: Point, hook: Point, height: Int }
 
 // The whole way from the hook to the sidewalk, however far down the basket is.
 pub fn Basket.shaft(self) -> Box {

@@ -5,7 +5,7 @@ fn awning(left: Int) -> Fixture {
 }
 
 fn basket(x: Int) -> Basket {
-  Basket { owner, hand: Point { x, y: 900 }, hook: Point { x, y: 800 }, height: 600 }
+  Basket { owner, bay: 0, hand: Point { x, y: 900 }, hook: Point { x, y: 800 }, height: 600 }
 }
 
 fn line(left: Int, y: Int) -> Line {

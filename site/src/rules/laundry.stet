@@ -3,6 +3,7 @@ import ./airspace { Address, Airspace, Fixture, Line }
 import ./facade { Cell }
 import ./geometry { Point }
 import ./households { Household }
+import ./luck { Luck }
 import ./plots { Plot }
 
 const shortest_line = 100
@@ -17,14 +18,14 @@ pub fn hang_out(edit air: Airspace, plots: [Plot], neighborliness: Int) {
     for at, household in plot.households {
       address = plot.address_of(household)
       if not household.habits.washing or air.lines.any(line => line.users.has(address)) { continue }
-      next_door = plot.households.get(at + 1)
+      next_door: read Household? = plot.households.get(at + 1)
       hang_along_wall(edit air, plot, household, next_door, neighborliness)
     }
   }
 }
 
 // Each household at the end of a floor may throw a line to whoever lives most nearly opposite. If
-// neither of them has washing, the line carries flags.
+// neither of them has washing, a line over an alley carries flags.
 fn link_houses(edit air: Airspace, left: Plot, right: Plot, neighborliness: Int) {
   facing = right.households.filter(household => household.apartment.unit == 0)
   for ours in left.households {
@@ -34,13 +35,15 @@ fn link_houses(edit air: Airspace, left: Plot, right: Plot, neighborliness: Int)
     theirs = facing.min_by(other => (other.wall().bottom - cell.wall.bottom).abs()) else return
     from = Point { x: left.perch_of(cell).right, y: cell.wall.bottom + 88 }
     to = Point { x: right.perch_of(theirs.cells[0]).left, y: theirs.wall().bottom + 88 }
-    users = washers(left, [ours]) + washers(right, [theirs])
+    users = washer(left, ours) + washer(right, theirs)
+    if users.is_empty() and left.right() == right.left { continue }
     _ = try_line(edit air, Line { from, to, luck: ours.luck, users })
   }
 }
 
-fn washers(plot: Plot, households: [Household]) -> List<Address> {
-  households.filter(each => each.habits.washing).map(each => plot.address_of(each))
+// The household's address if it has washing, and otherwise nothing.
+fn washer(plot: Plot, household: Household) -> List<Address> {
+  if household.habits.washing { [plot.address_of(household)] } else { [] }
 }
 
 fn try_line(edit air: Airspace, line: Line) -> Bool {
@@ -54,19 +57,20 @@ fn hang_along_wall(
   edit air: Airspace,
   plot: Plot,
   household: Household,
-  next_door: Household?,
+  next_door: read Household?,
   neighborliness: Int,
 ) {
   (first, last) = (household.cells[0], household.cells[household.cells.size - 1])
+  (own, luck) = (washer(plot, household), household.luck)
   var routes = List<Line>()
   if next_door is some(neighbor)
       and neighbor.apartment.level == household.apartment.level
       and household.luck.about("share").happens(neighborliness / 2) {
-    routes.push(under_sills(plot, last, neighbor.cells[0], [household, neighbor]))
+    routes.push(under_sills(plot, last, neighbor.cells[0], own + washer(plot, neighbor), luck))
   }
 
-  routes.push(under_sills(plot, first, last, [household]))
-  for cell in household.cells { routes.push(under_sills(plot, cell, cell, [household])) }
+  routes.push(under_sills(plot, first, last, own, luck))
+  for cell in household.cells { routes.push(under_sills(plot, cell, cell, own, luck)) }
   for route in routes {
     if try_line(edit air, route) { return }
   }
@@ -76,13 +80,13 @@ fn hang_along_wall(
 }
 
 // A level line passes under a window and its flowers, but has to stop short of a balcony.
-fn under_sills(plot: Plot, first: Cell, last: Cell, households: [Household]) -> Line {
+fn under_sills(plot: Plot, first: Cell, last: Cell, users: [Address], luck: Luck) -> Line {
   (start, end) = (plot.perch_of(first), plot.perch_of(last))
   y = first.wall.bottom + 54
   Line {
     from: Point { x: if first.balcony is none { start.left } else { start.right }, y },
     to: Point { x: if last.balcony is none { end.right } else { end.left }, y },
-    luck: households[0].luck,
-    users: washers(plot, households),
+    luck,
+    users,
   }
 }

@@ -1,5 +1,4 @@
 import ./house { Apartment, Balconies, Habits, House }
-import ./luck { Luck }
 import ./scene { Scene }
 import ./street { Dial, Street }
 

@@ -1,17 +1,29 @@
 // Works out everything that's in the picture from the illustrator's design.
 import ./airspace { Airspace }
+import ./baskets
 import ./laundry
 import ./plots { Plot }
+import ./residents { Resident }
 import ./street { Street }
 
-pub data Scene { street: Street, plots: List<Plot>, air: Airspace }
+pub data Scene { street: Street, plots: List<Plot>, air: Airspace, residents: List<Resident> }
 
 pub fn Scene.new(street: Street) -> Scene {
+  // The airspace knows of every balcony on the street, so no basket passes through one.
+  claim every plot in result.plots {
+    every cell in plot.facade.cells {
+      if cell.balcony is some(box) {
+        every basket in result.air.baskets { not basket.shaft().overlaps(box.moved(plot.left)) }
+      }
+    }
+  }
+
   plots = List.filled_by(
     street.houses.size,
     at => Plot(street.houses[at], street.left_of(at), street.neighborliness),
   )
   var air = Airspace(plots.flat_map(plot => plot.fixtures()))
   laundry.hang_out(edit air, plots, street.neighborliness)
-  Scene { street, plots, air }
+  baskets.lower_all(edit air, plots)
+  Scene { street, plots, residents: residents.find(plots, air.baskets), air }
 }

@@ -1,0 +1,67 @@
+// Finds a way down for each household's basket. This only proposes ways, and the airspace decides.
+import ./airspace { Airspace, Basket, basket_reach }
+import ./facade { Cell }
+import ./geometry { Point }
+import ./households { Household }
+import ./plots { Plot }
+
+// The furthest that a pole holds a pulley out from its sill or balcony.
+const longest_pole = 90
+
+// The height at which someone on the sidewalk can unpack a basket.
+pub const within_reach = 110
+
+pub fn lower_all(edit air: Airspace, plots: [Plot]) {
+  for plot in plots {
+    for household in plot.households {
+      if household.habits.basket { _ = lower_first(edit air, ways_down(plot, household)) }
+    }
+  }
+}
+
+// A household only goes without its basket if every way is blocked.
+fn lower_first(edit air: Airspace, ways: [Basket]) -> Bool {
+  claim result == ways.any(way => (old air).is_clear(way.shaft()))
+
+  way = ways.first_where(each => air.is_clear(each.shaft())) else return false
+  air.lower(way)
+}
+
+// The ways that a household would try, best first. A basket looks best against the bare wall
+// between two bays, which is also where the awnings have their gaps.
+pub fn ways_down(plot: Plot, household: Household) -> List<Basket> {
+  var ways = List<Basket>()
+  for cell in household.cells {
+    (wall, perch) = (cell.wall.moved(plot.left), plot.perch_of(cell))
+    step = basket_reach + 4
+    beside = [wall.right, wall.left, perch.right + step, perch.left - step]
+    in_front = [perch.right - step, perch.left + step, perch.middle()]
+    for x in beside[..] + in_front {
+      if perch.left - longest_pole <= x <= perch.right + longest_pole {
+        ways.push(way_down(plot, household, cell, x))
+      }
+    }
+  }
+
+  ways
+}
+
+// In front of its own perch, a basket is put over the edge by hand, and its way begins underneath.
+// Anywhere else it hangs from a pulley.
+fn way_down(plot: Plot, household: Household, cell: Cell, x: Int) -> Basket {
+  perch = plot.perch_of(cell)
+  is_over_edge = perch.left - basket_reach < x < perch.right + basket_reach
+  hook = Point { x, y: if is_over_edge { perch.bottom } else { cell.wall.bottom + 150 } }
+  has_arrived = household.luck.about("arrived").happens(40)
+  Basket {
+    owner: plot.address_of(household),
+    bay: cell.bay,
+    hand: Point { x: x.clamp(perch.left + 4, perch.right - 4), y: cell.wall.bottom + 122 },
+    hook,
+    height: if has_arrived {
+      within_reach
+    } else {
+      household.luck.about("height").between(200, hook.y * 2 / 3)
+    },
+  }
+}
