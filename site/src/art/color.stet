@@ -12,6 +12,7 @@ pub const wood = Color(0x9a6a43)
 pub const stone = Color(0xcfc3ae)
 pub const brass = Color(0xe3b44b)
 pub const glass = Color(0x46596b)
+pub const lamplight = Color(0xffd27a)
 pub const leaf = Color(0x5b9450)
 
 // For clothes, flowers and anything else that should catch the eye.
@@ -29,6 +30,17 @@ pub fn Color.toward(self, other: Color, percent: Int) -> Color {
 
 pub fn Color.darker(self, percent: Int) -> Color { @toward(ink, percent) }
 pub fn Color.lighter(self, percent: Int) -> Color { @toward(white, percent) }
+
+pub fn Color.lit_by(self, light: Color) -> Color {
+  Color {
+    red: @red * light.red / 255,
+    green: @green * light.green / 255,
+    blue: @blue * light.blue / 255,
+  }
+}
+
+// From 0 for black to 255 for white, as the eye sees it.
+pub fn Color.brightness(self) -> Int { (30 * @red + 59 * @green + 11 * @blue) / 100 }
 
 expect Color(0x0a80ff) == Color { red: 10, green: 128, blue: 255 }
 expect Color(0x000000).toward(Color(0xc86400), 50) == Color(0x643200)

@@ -1,19 +1,25 @@
 // Turns a figure into SVG.
+import ../rules/street { Light }
 import ./figure { Figure, Lettering, Mark }
+import ./lighting
 
-pub view Drawing(figure: Figure) {
+// At noon, colors are just as they were painted.
+pub view Drawing(figure: Figure, light: Light = :noon) {
   <g class={figure.name} transform="translate({figure.x} {figure.y})">
-    for at, mark in figure.marks key at { <Path mark={mark}/> }
+    for at, mark in figure.marks key at { <Path mark={mark} light={light}/> }
     if figure.lettering is some(lettering) { <Letters lettering={lettering}/> }
   </g>
 }
 
 // Colors are written with rgb(), which every drawing program reads.
-view Path(mark: Mark) {
+view Path(mark: Mark, light: Light) {
+  (fill, stroke) =
+    (lighting.fill_of(mark, light), mark.stroke.map(color => lighting.tint(color, light)))
+
   <path
     d={mark.path}
-    fill={if mark.fill is some(c) { "rgb({c.red},{c.green},{c.blue})" } else { "none" }}
-    stroke={if mark.stroke is some(c) { "rgb({c.red},{c.green},{c.blue})" } else { "none" }}
+    fill={if fill is some(c) { "rgb({c.red},{c.green},{c.blue})" } else { "none" }}
+    stroke={if stroke is some(c) { "rgb({c.red},{c.green},{c.blue})" } else { "none" }}
     stroke-width={mark.stroke.map(_ => mark.stroke_width)}
     opacity={if mark.opacity == 1.0 { none } else { some(mark.opacity) }}
   />

@@ -1,10 +1,11 @@
 // The artwork is made of figures, such as a door or a cat. Each is a few SVG paths around an origin
 // of its own, in centimeters, with y going up as it does in the rules.
-import ./color { Color, ink }
+import ./color { Color, ink, lamplight }
 
 pub data Mark {
   path: Text,
   fill: Color? = none,
+  glow: Color? = none,  // The fill once the lamps are lit.
   stroke: Color? = none,
   stroke_width: F64 = 0.0,
   opacity: F64 = 1.0,
@@ -27,6 +28,11 @@ pub fn Figure.new(name: Literal, x: Int, y: Int) -> Figure { Figure { name, x, y
 // A solid shape with an ink outline.
 pub fn Figure.shape(edit self, path: Str, fill: Color) {
   @marks.push(Mark { path, fill, stroke: ink, stroke_width: 1.8 })
+}
+
+// A shape with a lamp behind it.
+pub fn Figure.lamp(edit self, path: Str, by_day: Color, glow: Color = lamplight) {
+  @marks.push(Mark { path, fill: by_day, glow, stroke: ink, stroke_width: 1.8 })
 }
 
 // A patch of color with no outline, such as a shadow.

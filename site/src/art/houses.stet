@@ -22,8 +22,9 @@ pub fn draw(house: House, facade: Facade, households: [Household]) -> List<Figur
   }
 
   for household in households {
+    is_lit = household.is_looking_out or household.luck.about("lamp").happens(45)
     for cell in household.cells {
-      figures.push(windows.draw(cell.opening, cell.frame, house.window, palette))
+      figures.push(windows.draw(cell.opening, cell.frame, house.window, palette, is_lit))
       figures.push(dress(cell, household, house, palette))
     }
   }

@@ -36,7 +36,7 @@ pub fn shopfront(frontage: Frontage, trade: Trade) -> Figure {
   has_door = width >= 230
   display = if has_door { width - 118 } else { width - 28 }
   art.shape(rect(14, 14, display, 40), paint.lighter(16))
-  art.shape(rect(14, 66, display, 226), interior)
+  art.lamp(rect(14, 66, display, 226), interior)
   add_shelves(edit art, trade, 14, display, [72, 128, 184])
   if has_door { add_shop_door(edit art, width - 92, paint) }
   art
@@ -57,7 +57,7 @@ fn add_shelves(edit art: Figure, trade: Trade, left: Int, width: Int, shelves: [
 
 fn add_shop_door(edit art: Figure, left: Int, paint: Color) {
   art.shape(rect(left, 0, 78, 236), paint.lighter(16))
-  art.shape(rect(left + 11, 86, 56, 136) + rect(left, 246, 78, 46), interior)
+  art.lamp(rect(left + 11, 86, 56, 136) + rect(left, 246, 78, 46), interior)
   art.shape(rect(left + 24, 164, 30, 18), white)
   art.shape(circle(left + 12, 74, 4), brass)
 }
@@ -67,7 +67,7 @@ pub fn stall(frontage: Frontage, trade: Trade, palette: Palette) -> Figure {
   rise = min(width / 2, 110)
   var art = Figure("shop", frontage.middle() - width / 2, 0)
   art.shape(arch(-16, 0, width + 32, 358, rise + 16), palette.trim)
-  art.shape(arch(0, 0, width, 342, rise), interior)
+  art.lamp(arch(0, 0, width, 342, rise), interior)
   art.shape(rect(-21, 330 - rise, 24, 14) + rect(width - 3, 330 - rise, 24, 14), palette.trim)
   art.line("M{width / 2} 340v-46", ink, 2.5)
   art.shape(arch(width / 2 - 20, 274, 40, 22, 20), brass)

@@ -12,7 +12,7 @@ pub fn rise_of(style: Window, width: Int) -> Int {
   if style == :arched { min(width / 2, 50) } else { 0 }
 }
 
-pub fn draw(opening: Opening, frame: Box, style: Window, palette: Palette) -> Figure {
+pub fn draw(opening: Opening, frame: Box, style: Window, palette: Palette, is_lit: Bool) -> Figure {
   (width, height) = (frame.width(), frame.height())
   rise = rise_of(style, width)
   var art =
@@ -22,7 +22,8 @@ pub fn draw(opening: Opening, frame: Box, style: Window, palette: Palette) -> Fi
     palette.trim,
   )
   add_lintel(edit art, style, width, height, palette)
-  art.shape(arch(0, 0, width, height, rise), glass)
+  pane = arch(0, 0, width, height, rise)
+  if is_lit { art.lamp(pane, glass) } else { art.shape(pane, glass) }
   add_glazing(edit art, width, height, rise)
   match opening {
     :window => add_sill(edit art, width, palette)
@@ -49,7 +50,7 @@ fn add_lintel(edit art: Figure, style: Window, width: Int, top: Int, palette: Pa
 }
 
 // A stretched window gets more leaves, so its panes stay about the same size.
-pub fn add_glazing(edit art: Figure, width: Int, height: Int, rise: Int) {
+fn add_glazing(edit art: Figure, width: Int, height: Int, rise: Int) {
   transom = height - max(rise, 36)
   art.wash("M0 {transom - 58}l{min(width, 60)} 58h-28L0 {transom - 27}z", white, opacity: 0.16)
   art.line(levels(between(0, transom, 52), 0, width), white, 2.0)

@@ -1,13 +1,23 @@
 // The whole design: a row of houses, and the ways to change it.
 import ./bays { Width, least_width, most_width }
+import ./geometry { Box }
 import ./house { House }
 import ./luck { Luck }
 
 pub const most_houses = 20
+pub const verge = 320
 
 pub type Dial = Int where 0 <= it <= 100
 
-pub data Street { houses: List<House>, neighborliness: Dial = 65 }
+pub table Light | label: Str {
+  morning       | "Morning"
+  noon          | "Noon"
+  sunset        | "Sunset"
+  night         | "Night"
+  ink           | "Blue ink"
+}
+
+pub data Street { houses: List<House>, neighborliness: Dial = 65, light: Light = :morning }
   where 1 <= houses.size <= most_houses and has_distinct_ids(houses)
 
 fn has_distinct_ids(houses: [House]) -> Bool {
@@ -30,6 +40,12 @@ pub fn Street.left_of(self, position: Size) -> Int {
 pub fn Street.length(self) -> Int {
   last = @houses.size - 1
   @left_of(last) + @houses[last].width
+}
+
+// The edges of the picture, which has a tree at each end, the road below and some sky above.
+pub fn Street.frame(self) -> Box {
+  tallest = @houses.map(house => Int(house.height)).max() else panic("a street has a house")
+  Box { left: -verge, bottom: -170, right: @length() + verge, top: max(tallest + 420, 1900) }
 }
 
 fn Street.alleys(self) -> Int { @length() - @houses.sum(house => house.width) }

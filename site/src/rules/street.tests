@@ -41,3 +41,9 @@ test "an added house gets an id of its own" {
   expect street.add_after(0, street.houses[2]) == 4
   expect street.houses.map(each => each.id) == [1, 4, 2, 3]
 }
+
+test "the picture has room for the whole street and its tallest roof" {
+  var street = three_houses()
+  street.houses[1].height = 2400
+  expect street.frame() == Box { left: -320, bottom: -170, right: 4620, top: 2820 }
+}

@@ -1,0 +1,43 @@
+// How the time of day changes the colors.
+import ../rules/street { Light }
+import ./color { Color, white }
+import ./figure { Mark }
+
+pub data Sky { top: Color, horizon: Color, cloud: Color, distance: Color }
+
+table sky_hexes(light: Light) -> (Int, Int, Int, Int) {
+  :morning => (0xb7dbe8, 0xfdeed6, 0xfffaf2, 0xc9c6d2)
+  :noon    => (0x74b9e6, 0xe0f2f7, 0xffffff, 0xb4cbdc)
+  :sunset  => (0x8a84bd, 0xffc586, 0xffd9c0, 0xc590a0)
+  :night   => (0x151c40, 0x4a4a85, 0x3a4172, 0x2c3160)
+  :ink     => (0xfbf8ef, 0xfbf8ef, 0xe3e9f3, 0xd0dbee)
+}
+
+pub fn Sky.of(light: Light) -> Sky {
+  (top, horizon, cloud, distance) = sky_hexes(light)
+  Sky { top: Color(top), horizon: Color(horizon), cloud: Color(cloud), distance: Color(distance) }
+}
+
+const blue_ink = Color(0x0f2f7d)
+
+pub fn tint(color: Color, light: Light) -> Color {
+  match light {
+    :morning => color.lit_by(Color(0xfff9ef)).lighter(6)
+    :noon => color
+    :sunset => color.lit_by(Color(0xffd6bb))
+    :night => color.lit_by(Color(0x8088c0))
+    :ink => blue_ink.toward(white, ((color.brightness() - 45) * 100 / 185).clamp(0, 100))
+  }
+}
+
+// A lamp makes its own light, so its glow isn't tinted.
+pub fn fill_of(mark: Mark, light: Light) -> Color? {
+  if light is :sunset | :night and mark.glow is not none { return mark.glow }
+  mark.fill.map(color => tint(color, light))
+}
+
+test "a lamp glows from sunset on, and is plain glass by day" {
+  lamp = Mark { path: "", fill: Color(0x404040), glow: Color(0xffd070) }
+  expect fill_of(lamp, :night) == Color(0xffd070) and fill_of(lamp, :sunset) == Color(0xffd070)
+  expect fill_of(lamp, :noon) == Color(0x404040)
+}
