@@ -1,11 +1,61 @@
-import ./art/picture { Picture }
-import ./rules/luck { Luck }
-import ./rules/scene { Scene }
-import ./rules/street { Street }
+// The page: a bar along the top, the street, and a dock of controls below it.
+import icons { Icon }
+import widgets/shortcuts { Command }
+import widgets/tooltips { Tooltips }
+import ./ui/editor
+import ./ui/stage { Stage }
+import ./ui/words
+
+type Action = undo | redo
+
+const commands: List<Command<Action>> = [
+  Command { id: Action.undo, label: "Undo", keys: "mod+z" },
+  Command { id: Action.redo, label: "Redo", keys: "mod+shift+z" },
+]
+
+fn run(action: Action) {
+  match action {
+    :undo => editor.step_back()
+    :redo => editor.step_forward()
+  }
+}
 
 view Page() {
-  <main>
-    <h1>"The Street of Balconies"</h1>
-    <Picture scene={Scene(Street.invent(Luck { seed: 3 }, 5))} width="100%" height="900"/>
+  var listener = shortcuts.Listener()
+
+  <main
+    class="studio light"
+    on.keydown={if @listener.press(event, commands) is some(id) { run(id) }}
+  >
+    <Header/>
+    <Stage/>
+    <Tooltips/>
   </main>
+}
+
+view Header() {
+  <header>
+    <h1>"The Street of Balconies"</h1>
+    <p class="summary">{words.summary(editor.scene)}</p>
+    <div class="actions">
+      <button
+        class="icon ghost"
+        aria-label="Undo"
+        data-tip="Undo"
+        disabled={not editor.can_undo}
+        on.click={run(:undo)}
+      >
+        <Icon name={icons.undo_2}/>
+      </button>
+      <button
+        class="icon ghost"
+        aria-label="Redo"
+        data-tip="Redo"
+        disabled={not editor.can_redo}
+        on.click={run(:redo)}
+      >
+        <Icon name={icons.redo_2}/>
+      </button>
+    </div>
+  </header>
 }

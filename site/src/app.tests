@@ -1,10 +1,100 @@
 import test_tabs { css, open_tab }
+import ./helpers { drawn, measure, open_house, open_street, plain_house }
+import ./rules/street { Street }
 
-test "the page draws a street, with a door for each balcony" with test_tabs {
+with test_tabs
+
+test "the first visit opens on a lively street, and counts what it draws" {
   tab = open_tab("/")
-  expect tab.count(css(".house")) == 5
-  expect tab.count(css(".front-door")) == 5 and tab.count(css(".cornice")) == 5
-  expect tab.count(css(".balcony")) > 0
-  expect tab.count(css(".shop")) > 0 and tab.count(css(".shop text")) == tab.count(css(".shop"))
-  expect tab.count(css(".balcony")) == tab.count(css(".balcony-door"))
+  (balconies, baskets) = (drawn(tab, "balcony"), drawn(tab, "basket"))
+  expect balconies > 20 and baskets > 4 and drawn(tab, "balcony-door") == balconies
+  expect drawn(tab, "house") == 8 and drawn(tab, "front-door") == 8 and drawn(tab, "cornice") == 8
+  expect drawn(tab, "shop") > 0 and drawn(tab, "shop text") == drawn(tab, "shop")
+  lines = drawn(tab, "lines > g")
+  expect tab.has_text(
+    css(".summary"),
+    " · {balconies} balconies · {lines} lines · {baskets} baskets",
+  )
+}
+
+test "dragging a wall adds a bay, and is one step to undo" {
+  tab = open_house(770)
+  expect tab.has_text(css(".summary"), "1 house · 4 households · 3 balconies")
+  wall = tab.bounding_box("Right wall of house 1")
+  tab.point_at("Right wall of house 1", 10.0, 100.0)
+  tab.pointer_down()
+  for distance in [20.0, 46.0] {
+    tab.point_at(css("body"), wall.x + 10.0 + distance, wall.y + 100.0)
+  }
+
+  tab.pointer_up()
+  expect measure(tab) == "10.00 m" and drawn(tab, "window") == 4 and drawn(tab, "balcony") == 4
+  tab.click("Undo")
+  expect measure(tab) == "7.70 m" and drawn(tab, "window") == 3 and tab.is_disabled("Undo")
+  tab.press("ctrl+shift+z")
+  expect measure(tab) == "10.00 m" and tab.is_disabled("Redo")
+}
+
+test "Escape calls off a drag, and leaves nothing to undo" {
+  tab = open_house(770)
+  tab.point_at("Right wall of house 1", 10.0, 100.0)
+  tab.pointer_down()
+  tab.point_at("Right wall of house 1", 50.0, 100.0)
+  expect measure(tab) == "9.70 m"
+  tab.press("escape")
+  tab.pointer_up()
+  expect measure(tab) == "7.70 m" and tab.is_disabled("Undo")
+}
+
+test "the keys move a wall and a roof, as far as their limits" {
+  tab = open_house(770)
+  tab.press_in("Right wall of house 1", "right")
+  expect measure(tab) == "8.50 m"
+  for _ in 0..7 { tab.press("left") }
+  expect measure(tab) == "4.00 m" and drawn(tab, "window") + drawn(tab, "balcony") == 2
+  for _ in 0..4 { tab.press_in("Roof of house 1", "up") }
+  expect drawn(tab, "window") + drawn(tab, "balcony") == 3
+}
+
+test "a click selects a house, and the street is still there after a reload" {
+  tab = open_street(Street { houses: [plain_house(5, 770), plain_house(6, 1000)] })
+  expect measure(tab) == "7.70 m"
+  tab.click("Select house 2")
+  tab.press_in("Right wall of house 2", "right")
+  tab.reload()
+  tab.click("Select house 2")
+  expect measure(tab) == "10.80 m"
+}
+
+test "another tab's change is shown, and can't be undone from here" {
+  tab = open_house(770)
+  tab.press_in("Right wall of house 1", "right")
+  other = open_tab("/")
+  other.resize(1280, 840)
+  other.press_in("Right wall of house 1", "right")
+  expect measure(tab) == "9.30 m" and tab.is_disabled("Undo")
+}
+
+test "editing goes on when the browser can't save" {
+  tab = open_house(770)
+  tab.set_storage_full(true)
+  tab.press_in("Right wall of house 1", "right")
+  tab.press("right")
+  expect measure(tab) == "9.30 m"
+}
+
+test "a saved street that makes no sense gives way to the sample" {
+  tab = open_tab("/")
+  tab.store(:local, "street", `{"houses":[]}`)
+  tab.reload()
+  expect drawn(tab, "house") == 8
+}
+
+test "the whole street can be brought into view, and back" {
+  tab = open_tab("/")
+  expect tab.overflows_horizontally(css(".scroller"))
+  tab.click("Whole street")
+  expect not tab.overflows_horizontally(css(".scroller"))
+  tab.click("Usual size")
+  expect tab.overflows_horizontally(css(".scroller")) and tab.is_visible("Whole street")
 }

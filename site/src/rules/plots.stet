@@ -16,6 +16,10 @@ pub fn Plot.new(house: House, left: Int, neighborliness: Int) -> Plot {
 
 pub fn Plot.right(self) -> Int { @left + @house.width }
 
+pub fn Plot.outline(self) -> Box {
+  Box { left: @left, bottom: 0, right: @right(), top: @house.height }
+}
+
 pub fn Plot.address_of(self, household: Household) -> Address {
   Address { house: @house.id, apartment: household.apartment }
 }

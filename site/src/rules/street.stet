@@ -1,4 +1,5 @@
 // The whole design: a row of houses, and the ways to change it.
+import json { Json }
 import ./bays { Width, least_width, most_width }
 import ./geometry { Box }
 import ./house { House }
@@ -19,6 +20,8 @@ pub table Light | label: Str {
 
 pub data Street { houses: List<House>, neighborliness: Dial = 65, light: Light = :morning }
   where 1 <= houses.size <= most_houses and has_distinct_ids(houses)
+
+pub Street is Json
 
 fn has_distinct_ids(houses: [House]) -> Bool {
   houses.all(house => houses.count(other => other.id == house.id) == 1)

@@ -1,0 +1,32 @@
+// What the page tests share.
+import json
+import test_tabs { BrowserTab, css, open_blank_tab }
+import ./rules/bays { Width }
+import ./rules/house { House }
+import ./rules/luck { Luck }
+import ./rules/street { Street }
+
+// Two upper floors of even bays, with checkered balconies. A width of 770 has exactly three bays.
+pub fn plain_house(id: Int, width: Width) -> House {
+  House { id, luck: Luck { seed: 1 }.at(id), width, height: 1140 }
+}
+
+// Opens the page on a saved street, in a window where the stage has five centimeters to a pixel.
+pub fn open_street(street: Street) -> BrowserTab {
+  tab = open_blank_tab()
+  tab.resize(1280, 840)
+  tab.visit("/")
+  tab.store(:local, "street", json.encode(street))
+  tab.reload()
+  tab
+}
+
+// Opens a street of one plain house, where nobody is neighborly.
+pub fn open_house(width: Width) -> BrowserTab {
+  open_street(Street { houses: [plain_house(1, width)], neighborliness: 0 })
+}
+
+// How many of a figure, such as a balcony, are in the picture on the stage.
+pub fn drawn(tab: BrowserTab, figure: Str) -> Int { tab.count(css(".sheet .{figure}")) }
+
+pub fn measure(tab: BrowserTab) -> Text { tab.texts(css(".measure")).join("") }

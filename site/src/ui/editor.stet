@@ -1,0 +1,77 @@
+// The street that's being edited, with its history and the selection. It's saved in the browser.
+//
+// A drag or a slider shows a draft, which is made afresh from the saved street at each move. So
+// nothing is lost to rounding along the way, and the whole gesture is one step to undo.
+import storage
+import extra/undo
+import ../rules/house { House }
+import ../rules/sample
+import ../rules/scene { Scene }
+import ../rules/street { Street }
+
+live slot = storage.slot("street", sample.street(), on.outside_change: forget_history())
+
+var draft: Street? = none
+var history = undo.History<Street>.new(max_steps: 200)
+var selected_id = 2
+
+pub live saved = @slot.value
+pub live street = @draft else @saved
+pub live scene = Scene(@street)
+pub live can_undo = @history.can_undo()
+pub live can_redo = @history.can_redo()
+
+// If the selected house has gone, as after an undo, the first one stands in for it.
+pub live position = @street.position_of(@selected_id) else 0
+pub live house = @street.houses[@position]
+pub live plot = @scene.plots[@position]
+
+pub fn select(id: Int) { @selected_id = id }
+
+// Undoing past another tab's work would erase it.
+fn forget_history() {
+  @draft = none
+  @history.clear()
+}
+
+pub fn preview(make_change: fn(edit Street)) {
+  var changed = copy @saved
+  make_change(edit changed)
+  @draft = changed
+}
+
+// Keeps the draft, if there is one.
+pub fn settle() {
+  changed = replace(edit @draft, none) else return
+  if changed == @saved { return }
+  @history.record(@saved)
+  @slot.set(changed)
+}
+
+pub fn change(make_change: fn(edit Street)) {
+  settle()
+  preview(make_change)
+  settle()
+}
+
+pub fn preview_house(make_change: fn(edit House)) {
+  at = @position
+  preview(changed => make_change(edit changed.houses[at]))
+}
+
+pub fn change_house(make_change: fn(edit House)) {
+  at = @position
+  change(changed => make_change(edit changed.houses[at]))
+}
+
+pub fn step_back() {
+  settle()
+  var earlier = copy @saved
+  if @history.undo(edit earlier) { @slot.set(earlier) }
+}
+
+pub fn step_forward() {
+  settle()
+  var later = copy @saved
+  if @history.redo(edit later) { @slot.set(later) }
+}
