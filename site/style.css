@@ -27,6 +27,46 @@
   padding: 4px 16px;
 }
 
+.studio :is(h1, h2, p) { margin: 0 }
 h1 { font-size: 22px; font-style: italic; letter-spacing: 0; color: var(--primary-text) }
 .summary { color: var(--muted-foreground); font-variant-numeric: tabular-nums }
 .actions { display: flex; align-items: center; gap: 6px; margin-inline-start: auto }
+
+/* The dock */
+
+.dock { display: grid; flex: 1; grid-template-columns: 290px minmax(0, 1fr) }
+
+.street-controls {
+  --picture-width: 44px;
+  --picture-height: 32px;
+  display: grid;
+  align-content: start;
+  gap: 10px;
+  padding: 14px 16px 8px;
+  border-inline-end: 1px solid var(--rule);
+  background: #f5eddd;
+}
+
+.house-controls { padding: 6px 20px 8px }
+.house-bar { display: flex; flex-wrap: wrap; align-items: center; gap: 0 20px }
+.house-bar h2 { min-width: 4em; font-size: 18px }
+
+.panel { display: flex; flex-wrap: wrap; align-items: start; gap: 10px 32px; margin: 0; padding: 10px 0 0 }
+.sliders { display: grid; flex: 0 1 240px; gap: 10px }
+.pickers { display: flex; flex: 1 1 400px; flex-wrap: wrap; gap: 10px 32px; min-width: 0 }
+.panel-bays, .panel-floors { --picture-width: 70px }
+
+.ruler { flex: 1 0 100%; min-width: 0; margin: 0 }
+.ruler ol { display: flex; gap: 2px; max-width: 860px; margin: 0; padding: 0; overflow-x: auto; list-style: none }
+.ruler li { flex-basis: 0; margin: 0; padding: 2px 3px; border-radius: 4px; background: #ecd3b5; font-size: 12px; text-align: center }
+.ruler li.margin { background: var(--primary); color: white }
+.ruler figcaption { margin-top: 4px; color: var(--muted-foreground); font-size: 13px }
+
+@media (max-width: 760px) {
+  h1 { font-size: 19px }
+  .summary { order: 1; width: 100%; font-size: 12px }
+  .dock { grid-template-columns: minmax(0, 1fr) }
+  .street-controls { order: 1; border-top: 1px solid var(--rule); border-inline-end: 0 }
+  .house-controls { padding-inline: 16px }
+  .sliders { flex-grow: 1 }
+}

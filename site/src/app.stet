@@ -2,6 +2,7 @@
 import icons { Icon }
 import widgets/shortcuts { Command }
 import widgets/tooltips { Tooltips }
+import ./ui/dock { Dock }
 import ./ui/editor
 import ./ui/stage { Stage }
 import ./ui/words
@@ -29,6 +30,7 @@ view Page() {
   >
     <Header/>
     <Stage/>
+    <Dock/>
     <Tooltips/>
   </main>
 }

@@ -1,5 +1,9 @@
 // How the page writes its figures.
+import ../rules/bays { Bays, most_width }
+import ../rules/facade { Facade }
+import ../rules/house { House }
 import ../rules/scene { Scene }
+import ../rules/street { Dial }
 
 // Written from whole centimeters, so that the figures on the page add up exactly.
 pub fn meters(centimeters: Int) -> Text {
@@ -17,3 +21,29 @@ pub fn summary(scene: Scene) -> Text {
 }
 
 expect meters(1205) == "12.05 m" and meters(40) == "0.40 m"
+
+pub table neighborliness(dial: Dial) -> Str {
+  0..=19  => "Strangers"
+  20..=44 => "Nodding terms"
+  45..=74 => "Good neighbors"
+  else    => "One big family"
+}
+
+// What will happen if the house is made wider.
+pub fn next_bay(house: House, split: Bays) -> Text {
+  if split.all.size == house.bay_limit {
+    return "That's the most bays it may have, so its windows stretch."
+  }
+
+  needed = house.rhythm.width_for(split.all.size + 1)
+  if needed > most_width {
+    "No house is wide enough for another."
+  } else {
+    "Another bay fits at {meters(needed)}."
+  }
+}
+
+pub fn floors(facade: Facade) -> Text {
+  upper = facade.floors.upper.size.with_noun("upper floor", "upper floors")
+  "{upper}, with {facade.balcony_count().with_noun("balcony", "balconies")}."
+}

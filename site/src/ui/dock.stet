@@ -1,0 +1,76 @@
+// The controls under the picture: the whole street's on the left, and the selected house's beside
+// them.
+import widgets/tabs
+import ../rules/street { Light }
+import ./controls { Picker, Slider }
+import ./editor
+import ./layout_panels { BaysPanel, FloorsPanel }
+import ./thumbnails { SkySwatch }
+import ./words { meters }
+
+pub table Panel | label: Str {
+  bays          | "Bays"
+  floors        | "Floors"
+}
+
+var panel = Panel.bays
+
+pub view Dock() {
+  <div class="dock">
+    <StreetControls/>
+    <section class="house-controls" aria-label="House {editor.position + 1}">
+      <div class="house-bar">
+        <h2>"House {editor.position + 1}"</h2>
+        <tabs.Tabs
+          id="panels"
+          aria-label="What to change"
+          items={Panel.all}
+          selected={@panel}
+          on.select={@panel = value}
+        >
+          view label(tab) { {tab.label} }
+        </tabs.Tabs>
+      </div>
+      <tabs.Panel id="panels" class="panel panel-{@panel.name}">
+        match @panel {
+          :bays => <BaysPanel/>
+          :floors => <FloorsPanel/>
+        }
+      </tabs.Panel>
+    </section>
+  </div>
+}
+
+view StreetControls() {
+  street = editor.street
+
+  <section class="street-controls" aria-label="Whole street">
+    <Slider
+      label="Street length"
+      reading={meters(street.length())}
+      amount={street.length()}
+      least={street.shortest()}
+      most={street.longest()}
+      step={10}
+      on.slide={editor.preview(it => it.stretch_to(value))}
+    />
+    <Slider
+      label="Neighborliness"
+      reading={words.neighborliness(street.neighborliness)}
+      amount={street.neighborliness}
+      least={0}
+      most={100}
+      on.slide={editor.preview(it => it.neighborliness = value)}
+    />
+    <Picker
+      legend="Light"
+      group="light"
+      choices={Light.all}
+      chosen={street.light}
+      label={it => it.label}
+      on.pick={editor.change(it => it.light = value)}
+    >
+      view picture(light) { <SkySwatch light={light}/> }
+    </Picker>
+  </section>
+}
