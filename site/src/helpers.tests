@@ -15,9 +15,8 @@ pub fn plain_house(id: Int, width: Width) -> House {
 pub fn open_street(street: Street) -> BrowserTab {
   tab = open_blank_tab()
   tab.resize(1280, 840)
-  tab.visit("/")
   tab.store(:local, "street", json.encode(street))
-  tab.reload()
+  tab.visit("/")
   tab
 }
 

@@ -5,12 +5,15 @@ import ../rules/street { Light }
 import ./controls { Picker, Slider }
 import ./editor
 import ./layout_panels { BaysPanel, FloorsPanel }
+import ./part_panels { FinishPanel, PartsPanel }
 import ./thumbnails { SkySwatch }
 import ./words { meters }
 
 pub table Panel | label: Str {
   bays          | "Bays"
   floors        | "Floors"
+  parts         | "Doors & cornices"
+  finish        | "Shops & paint"
 }
 
 var panel = Panel.bays
@@ -35,6 +38,8 @@ pub view Dock() {
         match @panel {
           :bays => <BaysPanel/>
           :floors => <FloorsPanel/>
+          :parts => <PartsPanel/>
+          :finish => <FinishPanel/>
         }
       </tabs.Panel>
     </section>

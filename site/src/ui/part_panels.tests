@@ -1,0 +1,46 @@
+import test_tabs { BrowserTab, css }
+import ../helpers { drawn, open_street, plain_house }
+import ../rules/street { Street }
+
+with test_tabs
+
+fn open_two_houses() -> BrowserTab {
+  open_street(Street { houses: [plain_house(5, 1230), plain_house(6, 1230)] })
+}
+
+// The paths of the first such figure in one of the houses.
+fn paths(tab: BrowserTab, house: Int, figure: Str) -> List<Text?> {
+  group = ".sheet :nth-child({house} of .house) > :nth-child(1 of .{figure})"
+  List.filled_by(
+    tab.count(css("{group} > path")),
+    at => tab.attribute(css("{group} > :nth-child({at + 1})"), "d"),
+  )
+}
+
+test "swapping a part redraws it on the selected house, and on no other" {
+  (choice, figure) = each(
+    ("Door: Portico", "front-door"),
+    ("Cornice: Mansard", "cornice"),
+    ("Windows: Arched", "window"),
+  )
+  tab = open_two_houses()
+  (first, second) = (paths(tab, 1, figure), paths(tab, 2, figure))
+  tab.click("Select house 2")
+  tab.click("Doors & cornices")
+  tab.click(choice)
+  expect paths(tab, 1, figure) == first and paths(tab, 2, figure) != second
+  tab.click("Select house 1")
+  expect not tab.is_checked(choice)
+}
+
+test "the ground floor can have shops, an arcade or homes" {
+  tab = open_two_houses()
+  signs = css(".sheet :nth-child(1 of .house) text")
+  tab.click("Shops & paint")
+  tab.type("First shop", "Café")
+  expect tab.texts(signs) == ["CAFÉ", "BOOKS"] and drawn(tab, "awning") == 4
+  tab.click("Ground floor: Arcade")
+  expect tab.texts(signs) == ["CAFÉ", "BOOKS", "FRUIT", "TAILOR"] and drawn(tab, "awning") == 2
+  tab.click("Ground floor: Homes")
+  expect drawn(tab, "room") == 4 and not tab.is_visible("First shop")
+}
