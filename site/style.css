@@ -48,13 +48,33 @@ h1 { font-size: 22px; font-style: italic; letter-spacing: 0; color: var(--primar
 }
 
 .house-controls { padding: 6px 20px 8px }
+.lineup { display: flex; flex-wrap: wrap; align-items: center; gap: 4px 16px; padding: 2px 0 6px; border-bottom: 1px solid var(--rule) }
+.lineup .chips { display: flex; flex-wrap: wrap; gap: 4px; margin: 0; padding: 0 }
+.lineup .chips > li { gap: 0; margin: 0; padding: 0; border: 0; background: none }
+
+/* Each chip is shaped like a little house. */
+.chip-button {
+  width: 30px;
+  height: 32px;
+  padding: 7px 0 0;
+  border-radius: 0;
+  clip-path: polygon(50% 0, 100% 28%, 100% 100%, 0 100%, 0 28%);
+  color: #2b1f1d;
+  text-align: center;
+}
+
+.chip-button[aria-pressed="true"] { box-shadow: inset 0 -4px #2b1f1d; font-weight: 700 }
+.chip-button:focus-visible { outline: 2px solid #2b1f1d; outline-offset: -4px }
+
 .house-bar { display: flex; flex-wrap: wrap; align-items: center; gap: 0 20px }
 .house-bar h2 { min-width: 4em; font-size: 18px }
 
 .panel { display: flex; flex-wrap: wrap; align-items: start; gap: 10px 32px; margin: 0; padding: 10px 0 0 }
 .sliders { display: grid; flex: 0 1 240px; gap: 10px }
 .pickers { display: flex; flex: 1 1 400px; flex-wrap: wrap; gap: 10px 32px; min-width: 0 }
-.panel-bays, .panel-floors { --picture-width: 70px }
+.panel-bays { --picture-width: 72px; --picture-height: 44px }
+.panel-floors { --picture-width: 52px; --picture-height: 62px }
+.panel-finish { --picture-width: 48px; --picture-height: 62px }
 
 .ruler { flex: 1 0 100%; min-width: 0; margin: 0 }
 .ruler ol { display: flex; gap: 2px; max-width: 860px; margin: 0; padding: 0; overflow-x: auto; list-style: none }

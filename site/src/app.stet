@@ -58,6 +58,9 @@ view Header() {
       >
         <Icon name={icons.redo_2}/>
       </button>
+      <button data-tip="Replace the houses with new ones" on.click={editor.invent_street()}>
+        <Icon name={icons.dices}/>"New street"
+      </button>
     </div>
   </header>
 }

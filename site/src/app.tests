@@ -70,7 +70,7 @@ test "another tab's change is shown, and can't be undone from here" {
   tab = open_house(770)
   tab.press_in("Right wall of house 1", "right")
   other = open_tab("/")
-  other.resize(1280, 840)
+  other.resize(1280, 830)
   other.press_in("Right wall of house 1", "right")
   expect measure(tab) == "9.30 m" and tab.is_disabled("Undo")
 }

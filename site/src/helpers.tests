@@ -14,7 +14,7 @@ pub fn plain_house(id: Int, width: Width) -> House {
 // Opens the page on a saved street, in a window where the stage has five centimeters to a pixel.
 pub fn open_street(street: Street) -> BrowserTab {
   tab = open_blank_tab()
-  tab.resize(1280, 840)
+  tab.resize(1280, 830)
   tab.store(:local, "street", json.encode(street))
   tab.visit("/")
   tab

@@ -153,3 +153,9 @@ pub fn House.invent(id: Int, luck: Luck) -> House {
     paint: luck.about("paint").pick(Paint.all),
   }
 }
+
+// Two houses of one color would run together, so this takes the next paint if it has to.
+pub fn House.beside(self, neighbor: House) -> House {
+  next = Paint.all[(Int(@paint) + 1) % Paint.all.size]
+  House { ..self, paint: if @paint == neighbor.paint { next } else { @paint } }
+}

@@ -100,5 +100,7 @@ fn rescale(widths: [Width], total: Int) -> List<Width> {
 pub fn Street.invent(luck: Luck, count: Size) -> Street {
   require 1 <= count <= most_houses
 
-  Street { houses: List.filled_by(count, at => House.invent(at + 1, luck.at(at))) }
+  var houses = List.filled_by(count, at => House.invent(at + 1, luck.at(at)))
+  for at in 1..count { houses[at] = houses[at].beside(houses[at - 1]) }
+  Street { houses }
 }

@@ -47,3 +47,8 @@ test "the picture has room for the whole street and its tallest roof" {
   street.houses[1].height = 2400
   expect street.frame() == Box { left: -320, bottom: -170, right: 4620, top: 2820 }
 }
+
+test "an invented street never has one paint twice running" (luck: Luck) {
+  houses = Street.invent(luck, 12).houses
+  for at in 1..houses.size { expect houses[at].paint != houses[at - 1].paint }
+}

@@ -12,12 +12,12 @@
 .picture {
   display: block;
   box-sizing: content-box;
-  width: var(--picture-width, 58px);
-  height: var(--picture-height, 50px);
+  width: var(--picture-width, 68px);
+  height: var(--picture-height, 84px);
   overflow: hidden;
   border: 2px solid transparent;
   border-radius: 8px;
-  background: #efe5d2;
+  background: #cfe3ea;
 }
 
 .picture > :global(svg) { display: block; width: 100%; height: 100% }

@@ -5,7 +5,8 @@ import ../rules/street { Light }
 import ./controls { Picker, Slider }
 import ./editor
 import ./layout_panels { BaysPanel, FloorsPanel }
-import ./part_panels { FinishPanel, PartsPanel }
+import ./lineup { Lineup }
+import ./part_panels { FinishPanel, PartsPanel, WindowsPanel }
 import ./thumbnails { SkySwatch }
 import ./words { meters }
 
@@ -13,6 +14,7 @@ pub table Panel | label: Str {
   bays          | "Bays"
   floors        | "Floors"
   parts         | "Doors & cornices"
+  windows       | "Windows"
   finish        | "Shops & paint"
 }
 
@@ -22,6 +24,7 @@ pub view Dock() {
   <div class="dock">
     <StreetControls/>
     <section class="house-controls" aria-label="House {editor.position + 1}">
+      <Lineup/>
       <div class="house-bar">
         <h2>"House {editor.position + 1}"</h2>
         <tabs.Tabs
@@ -39,6 +42,7 @@ pub view Dock() {
           :bays => <BaysPanel/>
           :floors => <FloorsPanel/>
           :parts => <PartsPanel/>
+          :windows => <WindowsPanel/>
           :finish => <FinishPanel/>
         }
       </tabs.Panel>

@@ -5,6 +5,7 @@
 import storage
 import extra/undo
 import ../rules/house { House }
+import ../rules/luck { Luck }
 import ../rules/sample
 import ../rules/scene { Scene }
 import ../rules/street { Street }
@@ -27,6 +28,8 @@ pub live house = @street.houses[@position]
 pub live plot = @scene.plots[@position]
 
 pub fn select(id: Int) { @selected_id = id }
+
+pub fn fresh_luck() -> Luck { Luck { seed: u32(Random.below(1 << 32)) } }
 
 // Undoing past another tab's work would erase it.
 fn forget_history() {
@@ -62,6 +65,12 @@ pub fn preview_house(make_change: fn(edit House)) {
 pub fn change_house(make_change: fn(edit House)) {
   at = @position
   change(changed => make_change(edit changed.houses[at]))
+}
+
+// Replaces the houses, and keeps the dials and the light.
+pub fn invent_street() {
+  houses = Street.invent(fresh_luck(), 8).houses
+  change(changed => changed.houses = houses)
 }
 
 pub fn step_back() {

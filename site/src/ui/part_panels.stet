@@ -44,7 +44,7 @@ pub view PartsPanel() {
       view picture(style) {
         <Part
           figure={doors.draw(style, 0, @palette)}
-          box={Box { left: -90, bottom: 100, right: 90, top: 345 }}
+          box={Box { left: -90, bottom: -10, right: 90, top: 345 }}
         />
       }
     </Picker>
@@ -66,6 +66,13 @@ pub view PartsPanel() {
         />
       }
     </Picker>
+  </div>
+}
+
+pub view WindowsPanel() {
+  house = editor.house
+
+  <div class="pickers">
     <Picker
       legend="Windows"
       group="window"
@@ -78,7 +85,7 @@ pub view PartsPanel() {
         frame = Box { left: 0, bottom: 0, right: 100, top: 150 }
         <Part
           figure={windows.draw(:window, frame, style, @palette, false)}
-          box={Box { ..frame, bottom: 30, top: 210 }}
+          box={Box { ..frame, bottom: -25, top: 210 }}
         />
       }
     </Picker>

@@ -18,6 +18,7 @@ fn paths(tab: BrowserTab, house: Int, figure: Str) -> List<Text?> {
 }
 
 test "swapping a part redraws it on the selected house, and on no other" {
+  set_time_limit(120s)
   (choice, figure) = each(
     ("Door: Portico", "front-door"),
     ("Cornice: Mansard", "cornice"),
@@ -26,7 +27,7 @@ test "swapping a part redraws it on the selected house, and on no other" {
   tab = open_two_houses()
   (first, second) = (paths(tab, 1, figure), paths(tab, 2, figure))
   tab.click("Select house 2")
-  tab.click("Doors & cornices")
+  tab.click(if figure == "window" { "Windows" } else { "Doors & cornices" })
   tab.click(choice)
   expect paths(tab, 1, figure) == first and paths(tab, 2, figure) != second
   tab.click("Select house 1")

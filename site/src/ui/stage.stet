@@ -14,7 +14,7 @@ import ./words { meters }
 const usual_view = 2430.0
 
 // The header and the dock need this many pixels.
-const controls_height = 340
+const controls_height = 330
 
 var zoom = 1.0
 
