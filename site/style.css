@@ -76,6 +76,9 @@ h1 { font-size: 22px; font-style: italic; letter-spacing: 0; color: var(--primar
 .panel-floors { --picture-width: 52px; --picture-height: 62px }
 .panel-finish { --picture-width: 48px; --picture-height: 62px }
 
+.habits { display: grid; flex: 1 1 320px; grid-template-columns: auto 1fr; align-items: center; gap: 7px 16px; margin: 0; padding: 0; border: 0 }
+.habits legend { margin-bottom: 6px; padding: 0; font-size: inherit; font-weight: 600 }
+
 .ruler { flex: 1 0 100%; min-width: 0; margin: 0 }
 .ruler ol { display: flex; gap: 2px; max-width: 860px; margin: 0; padding: 0; overflow-x: auto; list-style: none }
 .ruler li { flex-basis: 0; margin: 0; padding: 2px 3px; border-radius: 4px; background: #ecd3b5; font-size: 12px; text-align: center }

@@ -1,8 +1,13 @@
 // Pieces of SVG path data, which can be joined with +. All the closed ones go the same way round,
 // so that they merge where they overlap and leave no hole.
+import ../rules/geometry { Box }
 
 pub fn rect(left: Int, bottom: Int, width: Int, height: Int) -> Text {
   "M{left} {bottom}h{width}v{height}h{-width}z"
+}
+
+pub fn boxes(all: [Box]) -> Text {
+  all.map(box => rect(box.left, box.bottom, box.width(), box.height())).join("")
 }
 
 pub fn oval(x: Int, y: Int, half_width: Int, half_height: Int) -> Text {

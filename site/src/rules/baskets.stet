@@ -1,7 +1,7 @@
 // Finds a way down for each household's basket. This only proposes ways, and the airspace decides.
-import ./airspace { Airspace, Basket, basket_reach }
+import ./airspace { Airspace, Basket, Thing, basket_reach }
 import ./facade { Cell }
-import ./geometry { Point }
+import ./geometry { Box, Point }
 import ./households { Household }
 import ./plots { Plot }
 
@@ -29,7 +29,7 @@ fn lower_first(edit air: Airspace, ways: [Basket]) -> Bool {
 
 // The ways that a household would try, best first. A basket looks best against the bare wall
 // between two bays, which is also where the awnings have their gaps.
-pub fn ways_down(plot: Plot, household: Household) -> List<Basket> {
+fn ways_down(plot: Plot, household: Household) -> List<Basket> {
   var ways = List<Basket>()
   for cell in household.cells {
     (wall, perch) = (cell.wall.moved(plot.left), plot.perch_of(cell))
@@ -64,4 +64,39 @@ fn way_down(plot: Plot, household: Household, cell: Cell, x: Int) -> Basket {
       household.luck.about("height").between(200, hook.y * 2 / 3)
     },
   }
+}
+
+pub table Obstacle | phrase: Str {
+  balcony          | "a balcony"
+  awning           | "an awning"
+  plants           | "some plants"
+  washing          | "some washing"
+  flags            | "some flags"
+  basket           | "another basket"
+}
+
+table obstacle_of(thing: Thing) -> Obstacle {
+  :balcony(_, _) => :balcony
+  :awning(_)     => :awning
+  :plants(_)     => :plants
+  :airing(_)     => :washing
+}
+
+// What a household's basket would hit first on each of its ways down, with no repeats.
+pub fn obstacles(air: Airspace, plot: Plot, household: Household) -> List<Obstacle> {
+  var all: List<(Obstacle, Box)> =
+    (air.fixtures + air.props).map(each => (obstacle_of(each.thing), each.box))
+  for line in air.lines {
+    all.push((if line.users.is_empty() { :flags } else { :washing }, line.box()))
+  }
+
+  for basket in air.baskets { all.push((:basket, basket.shaft())) }
+  hit = ways_down(plot, household).filter_map(way => {
+    all
+      .filter(((_, box)) => box.overlaps(way.shaft()))
+      .max_by(((_, box)) => box.top)
+      .map(found => found.0)
+  })
+
+  Obstacle.all.filter(obstacle => hit.has(obstacle))
 }

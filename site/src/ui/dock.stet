@@ -3,22 +3,13 @@
 import widgets/tabs
 import ../rules/street { Light }
 import ./controls { Picker, Slider }
-import ./editor
+import ./editor { Panel }
+import ./household_panel { HouseholdPanel }
 import ./layout_panels { BaysPanel, FloorsPanel }
 import ./lineup { Lineup }
 import ./part_panels { FinishPanel, PartsPanel, WindowsPanel }
 import ./thumbnails { SkySwatch }
 import ./words { meters }
-
-pub table Panel | label: Str {
-  bays          | "Bays"
-  floors        | "Floors"
-  parts         | "Doors & cornices"
-  windows       | "Windows"
-  finish        | "Shops & paint"
-}
-
-var panel = Panel.bays
 
 pub view Dock() {
   <div class="dock">
@@ -31,19 +22,20 @@ pub view Dock() {
           id="panels"
           aria-label="What to change"
           items={Panel.all}
-          selected={@panel}
-          on.select={@panel = value}
+          selected={editor.panel}
+          on.select={editor.open(value)}
         >
           view label(tab) { {tab.label} }
         </tabs.Tabs>
       </div>
-      <tabs.Panel id="panels" class="panel panel-{@panel.name}">
-        match @panel {
+      <tabs.Panel id="panels" class="panel panel-{editor.panel.name}">
+        match editor.panel {
           :bays => <BaysPanel/>
           :floors => <FloorsPanel/>
           :parts => <PartsPanel/>
           :windows => <WindowsPanel/>
           :finish => <FinishPanel/>
+          :households => <HouseholdPanel/>
         }
       </tabs.Panel>
     </section>

@@ -4,30 +4,52 @@
 // nothing is lost to rounding along the way, and the whole gesture is one step to undo.
 import storage
 import extra/undo
-import ../rules/house { House }
+import ../rules/house { Apartment, House }
 import ../rules/luck { Luck }
 import ../rules/sample
 import ../rules/scene { Scene }
 import ../rules/street { Street }
+
+pub table Panel | label: Str {
+  bays          | "Bays"
+  floors        | "Floors"
+  parts         | "Doors & cornices"
+  windows       | "Windows"
+  finish        | "Shops & paint"
+  households    | "Households"
+}
 
 live slot = storage.slot("street", sample.street(), on.outside_change: forget_history())
 
 var draft: Street? = none
 var history = undo.History<Street>.new(max_steps: 200)
 var selected_id = 2
+var selected_apartment = Apartment { level: 0, unit: 0 }
+pub var panel = Panel.bays
 
 pub live saved = @slot.value
 pub live street = @draft else @saved
 pub live scene = Scene(@street)
+pub live frame = @street.frame()
 pub live can_undo = @history.can_undo()
 pub live can_redo = @history.can_redo()
 
-// If the selected house has gone, as after an undo, the first one stands in for it.
+// If the selected house or apartment has gone, as after an undo, the first one stands in for it.
 pub live position = @street.position_of(@selected_id) else 0
 pub live house = @street.houses[@position]
 pub live plot = @scene.plots[@position]
 
+pub live household = @plot.households.first_where(each => each.apartment == @selected_apartment)
+  else @plot.households[0]
+
 pub fn select(id: Int) { @selected_id = id }
+
+pub fn select_apartment(apartment: Apartment) {
+  @selected_apartment = apartment
+  @panel = :households
+}
+
+pub fn open(chosen: Panel) { @panel = chosen }
 
 pub fn fresh_luck() -> Luck { Luck { seed: u32(Random.below(1 << 32)) } }
 

@@ -6,13 +6,13 @@ import ../art/palette { Palette }
 import ../rules/house { House }
 import ../rules/street { most_houses }
 import ./editor
-import ./stage
+import ./zoom
 
 fn number_of(id: Int) -> Int { (editor.street.position_of(id) else 0) + 1 }
 
 fn go_to(id: Int) {
   editor.select(id)
-  stage.reveal_selection()
+  zoom.reveal_selection()
 }
 
 fn add(house: House) {

@@ -4,7 +4,7 @@ import ../art/drawing { Drawing }
 import ../art/figure { Figure }
 import ../art/lighting { Sky }
 import ../art/palette { Palette }
-import ../art/paths { rect }
+import ../art/paths { boxes, rect }
 import ../rules/facade { Facade }
 import ../rules/geometry { Box }
 import ../rules/house { House, Paint }
@@ -42,12 +42,10 @@ fn diagram(house: House, facade: Facade) -> Figure {
   var art = Figure("diagram", 0, 0)
   art.wash(rect(0, 0, house.width, house.height), Palette.of(house.paint).wall)
   art.shadow(rect(0, 0, house.width, facade.floors.ground - 80))
-  art.wash(facade.cells.map(cell => fill(cell.frame)).join(""), glass.lighter(15))
-  art.wash(facade.cells.filter_map(cell => cell.balcony).map(fill).join(""), iron)
+  art.wash(boxes(facade.cells.map(cell => cell.frame)), glass.lighter(15))
+  art.wash(boxes(facade.cells.filter_map(cell => cell.balcony)), iron)
   art
 }
-
-fn fill(box: Box) -> Text { rect(box.left, box.bottom, box.width(), box.height()) }
 
 pub view SkySwatch(light: Light) {
   <Thumbnail figures={[skyline(light)]} box={Box { left: 5, bottom: 0, right: 55, top: 36 }}/>

@@ -2,6 +2,7 @@
 import ../rules/bays { Bays, most_width }
 import ../rules/facade { Facade }
 import ../rules/house { House }
+import ../rules/households { Household }
 import ../rules/scene { Scene }
 import ../rules/street { Dial }
 
@@ -46,4 +47,9 @@ pub fn next_bay(house: House, split: Bays) -> Text {
 pub fn floors(facade: Facade) -> Text {
   upper = facade.floors.upper.size.with_noun("upper floor", "upper floors")
   "{upper}, with {facade.balcony_count().with_noun("balcony", "balconies")}."
+}
+
+pub fn nameplate(household: Household) -> Text {
+  apartment = household.apartment
+  "Floor {apartment.level + 1}, no. {apartment.unit + 1}: {household.surname()}"
 }

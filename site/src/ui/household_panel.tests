@@ -1,0 +1,79 @@
+import test_tabs { BrowserTab, css }
+import ../helpers { drawn, open_street, plain_house }
+import ../rules/house { Apartment, Habits, House }
+import ../rules/street { Street }
+
+with test_tabs
+
+// Two floors with one apartment each, whose households put nothing out.
+fn bare_house(id: Int) -> House {
+  var house = House { ..plain_house(id, 540), balconies: :nowhere, ground: :homes, alley: 300 }
+  for level in 0..2 { house.choose_habits(Apartment { level, unit: 0 }, Habits {}) }
+  house
+}
+
+fn open_upstairs(street: Street) -> BrowserTab {
+  tab = open_street(street)
+  tab.click(css(".apartment:nth-child(2 of .apartment)"))
+  tab
+}
+
+fn news(tab: BrowserTab) -> Text { tab.texts(css(".habits p")).join("") }
+
+test "clicking an apartment introduces its household, whose habits show in the picture" {
+  tab = open_upstairs(Street { houses: [bare_house(1)], neighborliness: 0 })
+  expect tab.value("Apartment") == "1" and news(tab) == ""
+  expect drawn(tab, "shutters") + drawn(tab, "plants") + drawn(tab, "washing") == 0
+  tab.click("Plants")
+  tab.click("Washing")
+  expect news(tab) == "They tend 2 troughs of flowers.It's on a line of their own."
+  tab.click("Shutters")
+  expect drawn(tab, "shutters") == 2 and drawn(tab, "plants") == 2 and drawn(tab, "washing") == 1
+  tab.type("Apartment", "0")
+  expect not tab.is_checked("Plants") and news(tab) == ""
+}
+
+test "a basket is taken in when a gallery is built under it, and the page says why" {
+  tab = open_upstairs(Street { houses: [bare_house(1)], neighborliness: 0 })
+  tab.click("A basket")
+  expect news(tab) == "It has a clear 8.90 m down to the sidewalk." and drawn(tab, "basket") == 1
+  tab.click("Floors")
+  tab.click("Balconies: Galleries")
+  tab.click("Households")
+  expect news(tab) == "It stays indoors, since it would hit a balcony."
+    and drawn(tab, "basket") == 0
+  tab.type("Apartment", "0")
+  tab.click("Washing")
+  expect news(tab) == "There's no route for a line, so it's on the railing."
+}
+
+test "friendly neighbors take the washing across their alley" {
+  tab = open_upstairs(Street { houses: [bare_house(5), bare_house(6)], neighborliness: 100 })
+  expect drawn(tab, "bunting") == 2
+  tab.click("Washing")
+  expect news(tab) == "It's on a line to the next house."
+  expect drawn(tab, "bunting") == 1 and drawn(tab, "washing") == 1
+}
+
+test "a household can be left to choose again" {
+  tab = open_upstairs(Street { houses: [bare_house(1)], neighborliness: 0 })
+  tab.click("Let them choose again")
+  expect news(tab) != "" and not tab.is_visible("Let them choose again")
+}
+
+test "when the selected apartment's floor goes, the first apartment stands in" {
+  tab = open_upstairs(Street { houses: [bare_house(1)], neighborliness: 0 })
+  tab.press_in("Roof of house 1", "down")
+  expect tab.count(css(".panel option")) == 1
+  tab.click("Plants")
+  expect drawn(tab, "plants") == 2
+}
+
+test "the diagram of routes marks each basket's way down" {
+  tab = open_upstairs(Street { houses: [bare_house(1)], neighborliness: 0 })
+  tab.click("A basket")
+  tab.click("Show routes")
+  expect tab.attribute(css(".routes > :last-child"), "d") == "M250 0h40v890h-40z"
+  tab.click("Show routes")
+  expect drawn(tab, "routes") == 0
+}
