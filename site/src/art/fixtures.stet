@@ -8,10 +8,10 @@ import ./palette { Palette }
 import ./shops
 import ./washing
 
-pub fn draw(fixture: Fixture) -> Figure {
+pub fn draw(fixture: Fixture, age: Int) -> Figure {
   box = fixture.box
   match fixture.thing {
-    :balcony(railing, paint) => balconies.draw(box, railing, Palette.of(paint))
+    :balcony(railing, paint) => balconies.draw(box, railing, Palette.of(paint, age: age))
     :awning(trade) => shops.awning(box, trade)
     :plants(luck) => homes.plants(box, luck)
     :airing(luck) => washing.airing(box, luck)

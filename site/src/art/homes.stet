@@ -32,15 +32,24 @@ fn shutter_paint(palette: Palette, luck: Luck) -> Color {
 }
 
 // Open shutters lie flat on the wall, and are folded narrower where it has little room.
-pub fn open_shutters(cell: Cell, palette: Palette, luck: Luck) -> Figure {
+pub fn open_shutters(cell: Cell, palette: Palette, luck: Luck, age: Int) -> Figure {
   (width, height) = (cell.frame.width(), cell.frame.height())
   leaf_width = min(min(width / 2, 56), (cell.wall.width() - width) / 2 - 10)
   paint = shutter_paint(palette, luck)
   var art = Figure("shutters", cell.frame.left, cell.frame.bottom)
-  lefts = [-4 - leaf_width, width + 4]
-  art.shape(repeat(lefts, x => rect(x, 0, leaf_width, height)), paint)
-  slats = between(4, height - 4, 12)
-  art.line(repeat(lefts, x => levels(slats, x + 7, x + leaf_width - 7)), paint.darker(45), 2.5)
+
+  // On an old house, the right one may have slipped on its hinges.
+  droop = if luck.about("hinge").at(cell.bay).happens(age - 50) { 18 } else { 0 }
+  art.shape(
+    rect(-4 - leaf_width, 0, leaf_width, height)
+      + "M{width + 4} 0l{leaf_width} {-droop}v{height}l{-leaf_width} {droop}z",
+    paint,
+  )
+  slats = repeat(
+    between(4, height - 4, 12),
+    y => "M-11 {y}h{14 - leaf_width}M{width + 11} {y - droop / 6}l{leaf_width - 14} {-droop * 2 / 3}",
+  )
+  art.line(slats, paint.darker(45), 2.5)
   art
 }
 

@@ -11,11 +11,14 @@ import ./homes
 import ./palette { Palette }
 import ./shops
 import ./walls
+import ./weather
 import ./windows
 
-pub fn draw(house: House, facade: Facade, households: [Household]) -> List<Figure> {
-  palette = Palette.of(house.paint)
+pub fn draw(house: House, facade: Facade, households: [Household], age: Int) -> List<Figure> {
+  palette = Palette.of(house.paint, age: age)
   var figures: List<Figure> = [walls.draw(facade, palette)]
+  figures.append(weather.draw(house, palette, age))
+  if house.luck.about("aerial").happens(age * 2 / 3) { figures.push(weather.aerial(house)) }
   figures.push(cornices.draw(house.cornice, house.width, house.height, palette, house.luck))
   for frontage in ground.divide(house, facade.bays) {
     figures.push(draw_frontage(frontage, house, palette))
@@ -25,7 +28,7 @@ pub fn draw(house: House, facade: Facade, households: [Household]) -> List<Figur
     is_lit = household.is_looking_out or household.luck.about("lamp").happens(45)
     for cell in household.cells {
       figures.push(windows.draw(cell.opening, cell.frame, house.window, palette, is_lit))
-      figures.push(dress(cell, household, house, palette))
+      figures.push(dress(cell, household, house, palette, age))
     }
   }
 
@@ -41,11 +44,11 @@ fn draw_frontage(frontage: Frontage, house: House, palette: Palette) -> Figure {
   }
 }
 
-fn dress(cell: Cell, household: Household, house: House, palette: Palette) -> Figure {
+fn dress(cell: Cell, household: Household, house: House, palette: Palette, age: Int) -> Figure {
   if household.has_shutters_closed {
     homes.closed_shutters(cell.frame, house.window, palette, household.luck)
   } else if household.habits.shutters {
-    homes.open_shutters(cell, palette, household.luck)
+    homes.open_shutters(cell, palette, household.luck, age)
   } else {
     homes.curtains(cell.frame, house.window, household.luck)
   }

@@ -1,6 +1,8 @@
 // The colors that a house is painted in.
-import ../rules/house { House, Paint }
+import ../rules/house { Paint }
 import ./color { Color }
+
+const dust = Color(0xcdb897)
 
 pub data Palette { wall: Color, trim: Color, woodwork: Color }
 
@@ -16,7 +18,12 @@ table hexes(paint: Paint) -> (Int, Int, Int) {
   :lilac  => (0xbfa6c9, 0xfaf2ec, 0x68486f)
 }
 
-pub fn Palette.of(paint: Paint) -> Palette {
+// The sun bleaches old paint, and the stonework yellows.
+pub fn Palette.of(paint: Paint, age: Int = 0) -> Palette {
   (wall, trim, woodwork) = hexes(paint)
-  Palette { wall: Color(wall), trim: Color(trim), woodwork: Color(woodwork) }
+  Palette {
+    wall: Color(wall).toward(dust, age * 2 / 5),
+    trim: Color(trim).toward(dust, age / 2),
+    woodwork: Color(woodwork).toward(dust, age / 5),
+  }
 }

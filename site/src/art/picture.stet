@@ -38,6 +38,7 @@ pub view Picture(scene: Scene, width: Str, height: Str) {
             house={plot.house}
             facade={plot.facade}
             households={plot.households}
+            age={scene.street.age}
             light={light}
           />
         </g>
@@ -49,7 +50,7 @@ pub view Picture(scene: Scene, width: Str, height: Str) {
       </g>
       <g class="fixtures">
         for at, fixture in air.fixtures + air.props key at {
-          <FixtureArt fixture={fixture} light={light}/>
+          <FixtureArt fixture={fixture} age={scene.street.age} light={light}/>
         }
       </g>
       <g class="lines">
@@ -92,14 +93,14 @@ view Tile(tile: Int, top: Int, bottom: Int, light: Light) {
   <Drawing figure={backdrop.pavement(tile, bottom)} light={light}/>
 }
 
-view HouseArt(house: House, facade: Facade, households: [Household], light: Light) {
-  for at, figure in houses.draw(house, facade, households) key at {
+view HouseArt(house: House, facade: Facade, households: [Household], age: Int, light: Light) {
+  for at, figure in houses.draw(house, facade, households, age) key at {
     <Drawing figure={figure} light={light}/>
   }
 }
 
-view FixtureArt(fixture: Fixture, light: Light) {
-  <Drawing figure={fixtures.draw(fixture)} light={light}/>
+view FixtureArt(fixture: Fixture, age: Int, light: Light) {
+  <Drawing figure={fixtures.draw(fixture, age)} light={light}/>
 }
 
 view LineArt(line: Line, light: Light) { <Drawing figure={washing.line(line)} light={light}/> }

@@ -7,6 +7,7 @@ fn house(id: Int) -> House { House { id, luck: Luck { seed: 2 }.at(id) } }
 
 pub fn street() -> Street {
   Street {
+    age: 40,
     houses: [
       House {
         ..house(1),

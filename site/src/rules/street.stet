@@ -18,8 +18,12 @@ pub table Light | label: Str {
   ink           | "Blue ink"
 }
 
-pub data Street { houses: List<House>, neighborliness: Dial = 65, light: Light = :morning }
-  where 1 <= houses.size <= most_houses and has_distinct_ids(houses)
+pub data Street {
+  houses: List<House>,
+  age: Dial = 0,
+  neighborliness: Dial = 65,
+  light: Light = :morning,
+} where 1 <= houses.size <= most_houses and has_distinct_ids(houses)
 
 pub Street is Json
 

@@ -56,6 +56,14 @@ view StreetControls() {
       on.slide={editor.preview(it => it.stretch_to(value))}
     />
     <Slider
+      label="Age"
+      reading={words.age(street.age)}
+      amount={street.age}
+      least={0}
+      most={100}
+      on.slide={editor.preview(it => it.age = value)}
+    />
+    <Slider
       label="Neighborliness"
       reading={words.neighborliness(street.neighborliness)}
       amount={street.neighborliness}

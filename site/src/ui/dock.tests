@@ -96,3 +96,14 @@ test "the light changes the color of the walls" {
   tab.click("Light: Night")
   expect tab.attribute(wall, "fill") == "rgb(117,97,65)"
 }
+
+test "age only ever adds blemishes, and moves no balcony" {
+  tab = open_house(2000)
+  expect tab.is_visible("Freshly painted")
+  expect drawn(tab, "blemish") + drawn(tab, "stains") + drawn(tab, "ivy") == 0
+  tab.type("Age", "60")
+  weathered = drawn(tab, "blemish")
+  tab.type("Age", "100")
+  expect 0 < weathered < drawn(tab, "blemish") and drawn(tab, "ivy") == 1
+  expect tab.is_visible("Crumbling") and drawn(tab, "balcony") == 8
+}

@@ -23,6 +23,13 @@ pub fn summary(scene: Scene) -> Text {
 
 expect meters(1205) == "12.05 m" and meters(40) == "0.40 m"
 
+pub table age(dial: Dial) -> Str {
+  0..=14  => "Freshly painted"
+  15..=44 => "Lived in"
+  45..=74 => "Weathered"
+  else    => "Crumbling"
+}
+
 pub table neighborliness(dial: Dial) -> Str {
   0..=19  => "Strangers"
   20..=44 => "Nodding terms"
