@@ -6,14 +6,16 @@ import ./figure { Figure }
 import ./homes
 import ./palette { Palette }
 import ./shops
+import ./sights
 import ./washing
 
-pub fn draw(fixture: Fixture, age: Int) -> Figure {
+pub fn draw(fixture: Fixture, age: Int) -> List<Figure> {
   box = fixture.box
   match fixture.thing {
-    :balcony(railing, paint) => balconies.draw(box, railing, Palette.of(paint, age: age))
-    :awning(trade) => shops.awning(box, trade)
-    :plants(luck) => homes.plants(box, luck)
-    :airing(luck) => washing.airing(box, luck)
+    :balcony(railing, paint) => [balconies.draw(box, railing, Palette.of(paint, age: age))]
+    :awning(trade) => [shops.awning(box, trade)]
+    :plants(luck) => [homes.plants(box, luck)]
+    :airing(luck) => [washing.airing(box, luck)]
+    :sight(sight, luck) => sights.draw(sight, box, luck)
   }
 }

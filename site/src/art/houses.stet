@@ -10,6 +10,7 @@ import ./figure { Figure }
 import ./homes
 import ./palette { Palette }
 import ./shops
+import ./sights
 import ./walls
 import ./weather
 import ./windows
@@ -29,6 +30,11 @@ pub fn draw(house: House, facade: Facade, households: [Household], age: Int) -> 
     for cell in household.cells {
       figures.push(windows.draw(cell.opening, cell.frame, house.window, palette, is_lit))
       figures.push(dress(cell, household, house, palette, age))
+    }
+
+    sill = household.cells.first_where(cell => cell.opening == :window) else continue
+    if household.has_cat_in_window() {
+      figures.push(sights.cat(sill.frame.middle(), sill.frame.bottom, household.luck))
     }
   }
 

@@ -32,10 +32,20 @@ pub fn resident(person: Resident) -> Figure {
   art
 }
 
+// Someone on the sidewalk, with one hand at this point and the other by their side.
+pub fn standing(x: Int, y: Int, hand: Point, luck: Luck) -> Figure {
+  var art = Figure("passerby", x, y)
+  add_legs(edit art, luck, 11)
+  add_body(edit art, luck)
+  add_arm(edit art, Point { x: if hand.x < 0 { 23 } else { -23 }, y: 88 }, luck)
+  add_arm(edit art, hand, luck)
+  art
+}
+
 fn shirt_of(luck: Luck) -> Color { luck.about("shirt").pick(bright + [white]) }
 fn skin_of(luck: Luck) -> Color { luck.about("skin").pick(skins) }
 
-pub fn add_legs(edit art: Figure, luck: Luck, stride: Int) {
+fn add_legs(edit art: Figure, luck: Luck, stride: Int) {
   legs = "M-7 86L{-stride} 9M7 86L{stride} 9"
   if luck.about("skirt").happens(45) {
     art.line(legs, skin_of(luck), 9.0)
@@ -47,7 +57,7 @@ pub fn add_legs(edit art: Figure, luck: Luck, stride: Int) {
   art.wash(oval(-stride, 4, 9, 4) + oval(stride, 4, 9, 4), ink)
 }
 
-pub fn add_body(edit art: Figure, luck: Luck) {
+fn add_body(edit art: Figure, luck: Luck) {
   hair = luck.about("hair").pick(hairs)
   hairstyle = luck.about("hairstyle").between(0, 3)
   if hairstyle == 0 { art.shape("M-18 132h36v22c0 26 -36 26 -36 0z", hair) }
@@ -60,7 +70,7 @@ pub fn add_body(edit art: Figure, luck: Luck) {
 }
 
 // The arm starts at the shoulder on the hand's side, and its elbow bends outward and down.
-pub fn add_arm(edit art: Figure, hand: Point, luck: Luck) {
+fn add_arm(edit art: Figure, hand: Point, luck: Luck) {
   side = if hand.x < 0 { -1 } else { 1 }
   arm = "M{side * 16} 128Q{side * max(hand.x.abs(), 28)} {(hand.y + 100) / 2} {hand.x} {hand.y}"
   art.line(arm, ink, 12.0)

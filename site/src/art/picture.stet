@@ -100,7 +100,7 @@ view HouseArt(house: House, facade: Facade, households: [Household], age: Int, l
 }
 
 view FixtureArt(fixture: Fixture, age: Int, light: Light) {
-  <Drawing figure={fixtures.draw(fixture, age)} light={light}/>
+  for at, figure in fixtures.draw(fixture, age) key at { <Drawing figure={figure} light={light}/> }
 }
 
 view LineArt(line: Line, light: Light) { <Drawing figure={washing.line(line)} light={light}/> }

@@ -69,11 +69,11 @@ pub fn stall(frontage: Frontage, trade: Trade, palette: Palette) -> Figure {
   art.shape(arch(-16, 0, width + 32, 358, rise + 16), palette.trim)
   art.lamp(arch(0, 0, width, 342, rise), interior)
   art.shape(rect(-21, 330 - rise, 24, 14) + rect(width - 3, 330 - rise, 24, 14), palette.trim)
-  art.line("M{width / 2} 340v-46", ink, 2.5)
-  art.shape(arch(width / 2 - 20, 274, 40, 22, 20), brass)
+  art.line(uprights([width / 2 - 30, width / 2 + 30], 262, 334), ink, 2.5)
+  art.shape(rect(8, 222, width - 16, 42), color_of(trade).darker(25))
   art.shape(rect(4, 0, width - 8, 88), color_of(trade))
   add_shelves(edit art, trade, 0, width, [92, 160])
-  art.lettering = sign(trade, width / 2, 46, width - 24, 30)
+  art.lettering = sign(trade, width / 2, 243, width - 24, 28)
   art
 }
 

@@ -9,7 +9,26 @@ pub const basket_reach = 20
 
 pub data Address { house: Int, apartment: Apartment }
 
-pub type Thing = balcony(Railing, Paint) | awning(Trade) | plants(Luck) | airing(Luck)
+// What may stand on the sidewalk, and the room that it takes.
+pub table Sight   | width: Int | height: Int {
+  lamp            | 52         | 396
+  walker          | 84         | 188
+  gossips         | 156        | 188
+  dog_walker      | 172        | 188
+  helper_on_left  | 80         | 188
+  helper_on_right | 80         | 188
+  bicycle         | 172        | 108
+  scooter         | 168        | 120
+  coffee_table    | 160        | 98
+}
+
+pub type Thing =
+  | balcony(Railing, Paint)
+  | awning(Trade)
+  | plants(Luck)
+  | airing(Luck)
+  | sight(Sight, Luck)
+
 pub data Fixture { thing: Thing, box: Box }
 
 // A rope between two ties, of which `from` is the left one. One that has no users carries flags.

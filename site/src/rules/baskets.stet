@@ -73,6 +73,7 @@ pub table Obstacle | phrase: Str {
   washing          | "some washing"
   flags            | "some flags"
   basket           | "another basket"
+  sight            | "something on the sidewalk"
 }
 
 table obstacle_of(thing: Thing) -> Obstacle {
@@ -80,6 +81,7 @@ table obstacle_of(thing: Thing) -> Obstacle {
   :awning(_)     => :awning
   :plants(_)     => :plants
   :airing(_)     => :washing
+  :sight(_, _)   => :sight
 }
 
 // What a household's basket would hit first on each of its ways down, with no repeats.

@@ -26,6 +26,10 @@ pub data Household {
 
 pub fn Household.surname(self) -> Text { @luck.about("surname").pick(surnames) }
 
+pub fn Household.has_cat_in_window(self) -> Bool {
+  not @is_looking_out and not @has_shutters_closed and @luck.about("cat").happens(40)
+}
+
 // The part of the wall that the apartment lies behind.
 pub fn Household.wall(self) -> Box {
   Box { ..@cells[0].wall, right: @cells[@cells.size - 1].wall.right }

@@ -4,6 +4,7 @@ import ./baskets
 import ./laundry
 import ./plots { Plot }
 import ./residents { Resident }
+import ./sidewalk
 import ./street { Street }
 
 pub data Scene { street: Street, plots: List<Plot>, air: Airspace, residents: List<Resident> }
@@ -25,5 +26,6 @@ pub fn Scene.new(street: Street) -> Scene {
   var air = Airspace(plots.flat_map(plot => plot.fixtures()))
   laundry.hang_out(edit air, plots, street.neighborliness)
   baskets.lower_all(edit air, plots)
+  sidewalk.fill(edit air, plots, street.neighborliness)
   Scene { street, plots, residents: residents.find(plots, air.baskets), air }
 }

@@ -29,10 +29,10 @@
 .handle:hover::after, .handle.dragging::after { scale: 1.2 }
 .handle:focus-visible::after { outline: 3px solid var(--foreground) }
 
-/* A dimension line, which lies on the sidewalk under the selected house. */
+/* A dimension line, which lies in the road under the selected house. */
 .measure {
   position: absolute;
-  inset: calc(100% + 8px) 0 auto;
+  inset: calc(100% + 14px) 0 auto;
   display: grid;
   place-content: center;
   height: 14px;
