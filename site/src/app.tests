@@ -8,7 +8,9 @@ test "the first visit opens on a lively street, and counts what it draws" {
   tab = open_tab("/")
   (balconies, baskets) = (drawn(tab, "balcony"), drawn(tab, "basket"))
   expect balconies > 20 and baskets > 4 and drawn(tab, "balcony-door") == balconies
-  expect drawn(tab, "house") == 8 and drawn(tab, "front-door") == 8 and drawn(tab, "cornice") == 8
+  expect drawn(tab, "houses > g") == 8
+    and drawn(tab, "front-door") == 8
+    and drawn(tab, "cornice") == 8
   expect drawn(tab, "shop") > 0 and drawn(tab, "shop text") == drawn(tab, "shop")
   lines = drawn(tab, "lines > g")
   expect tab.has_text(
@@ -87,7 +89,7 @@ test "a saved street that makes no sense gives way to the sample" {
   tab = open_tab("/")
   tab.store(:local, "street", `{"houses":[]}`)
   tab.reload()
-  expect drawn(tab, "house") == 8
+  expect drawn(tab, "houses > g") == 8
 }
 
 test "the whole street can be brought into view, and back" {

@@ -91,8 +91,8 @@ fn landmark(luck: Luck) -> Text {
 }
 
 // Steps that climb away between two houses, toward a tree.
-pub fn alley(left: Int, width: Int) -> Figure {
-  var art = Figure("alley", left, 0)
+pub fn alley(width: Int) -> Figure {
+  var art = Figure("alley", 0, 0)
   if width >= 200 { add_tree(edit art, width / 2, 150) }
   art.shape(rect(0, 0, width, 215), stone.darker(22))
   inset = width / 4
@@ -103,8 +103,8 @@ pub fn alley(left: Int, width: Int) -> Figure {
 }
 
 // An orange tree, which closes each end of the street.
-pub fn tree(x: Int) -> Figure {
-  var art = Figure("tree", x, 0)
+pub fn tree() -> Figure {
+  var art = Figure("tree", 0, 0)
   add_tree(edit art, 0, 0)
   art
 }

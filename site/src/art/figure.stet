@@ -14,6 +14,10 @@ pub data Mark {
 // A line of text, centered on its point.
 pub data Lettering { text: Text, x: Int, y: Int, size: Int, color: Color }
 
+pub const sign_font: Literal = "Georgia, 'Times New Roman', serif"
+
+pub fn Lettering.baseline(self) -> Int { @y - @size / 3 }
+
 // The name becomes the class of the figure's group, on the page and in an exported file.
 pub data Figure {
   name: Literal,

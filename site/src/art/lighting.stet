@@ -1,7 +1,7 @@
 // How the time of day changes the colors.
 import ../rules/street { Light }
 import ./color { Color, white }
-import ./figure { Mark }
+import ./figure { Figure }
 
 pub data Sky { top: Color, horizon: Color, cloud: Color, distance: Color }
 
@@ -31,13 +31,19 @@ pub fn tint(color: Color, light: Light) -> Color {
 }
 
 // A lamp makes its own light, so its glow isn't tinted.
-pub fn fill_of(mark: Mark, light: Light) -> Color? {
-  if light is :sunset | :night and mark.glow is not none { return mark.glow }
-  mark.fill.map(color => tint(color, light))
+pub fn shine_on(edit figure: Figure, light: Light) {
+  for edit mark in figure.marks {
+    is_glowing = light is :sunset | :night and mark.glow is not none
+    mark.fill = if is_glowing { mark.glow } else { mark.fill.map(color => tint(color, light)) }
+    mark.stroke = mark.stroke.map(color => tint(color, light))
+  }
 }
 
 test "a lamp glows from sunset on, and is plain glass by day" {
-  lamp = Mark { path: "", fill: Color(0x404040), glow: Color(0xffd070) }
-  expect fill_of(lamp, :night) == Color(0xffd070) and fill_of(lamp, :sunset) == Color(0xffd070)
-  expect fill_of(lamp, :noon) == Color(0x404040)
+  (light, expected) =
+    each((Light.noon, 0x404040), (Light.sunset, 0xffd070), (Light.night, 0xffd070))
+  var art = Figure("lamp", 0, 0)
+  art.lamp("", Color(0x404040), glow: Color(0xffd070))
+  shine_on(edit art, light)
+  expect art.marks[0].fill == Color(expected)
 }

@@ -22,7 +22,7 @@ test "the ruler adds up, and a bay arrives at the width that it promised" {
 
 test "windows keep their size until the limit on bays is reached" {
   tab = open_house(770)
-  pane = css(".sheet .house > :nth-child(1 of .window) > :first-child")
+  pane = css(".sheet .houses > g > :nth-child(1 of .window) > :first-child")
   expect tab.attribute(pane, "d") == "M-11 0h122v166h-122z"
   tab.type("Width", "1170")
   expect tab.attribute(pane, "d") == "M-11 0h122v166h-122z"

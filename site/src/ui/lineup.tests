@@ -12,7 +12,7 @@ fn open_three_houses() -> BrowserTab {
 fn widths(tab: BrowserTab) -> Text {
   List
     .filled_by(
-      drawn(tab, "house"),
+      drawn(tab, "houses > g"),
       at => tab.attribute("Right wall of house {at + 1}", "aria-valuenow") else "?",
     )
     .join(" ")
@@ -25,7 +25,7 @@ test "a new house or a copy goes to the right of the selected one, and is select
   expect widths(tab) == "500 600 600 700" and tab.is_visible("House 3")
   tab.click("Add a house")
   expect widths(tab).starts_with("500 600 600 ") and widths(tab).ends_with(" 700")
-  expect drawn(tab, "house") == 5 and tab.is_visible("House 4")
+  expect drawn(tab, "houses > g") == 5 and tab.is_visible("House 4")
   tab.click("Undo")
   expect widths(tab) == "500 600 600 700" and measure(tab) == "5.00 m"
 }
@@ -55,7 +55,7 @@ test "dragging a chip moves its house" {
 test "a new street keeps the dials, and can be undone" {
   tab = open_house(770)
   tab.click("New street")
-  expect drawn(tab, "house") == 8 and tab.is_visible("Strangers")
+  expect drawn(tab, "houses > g") == 8 and tab.is_visible("Strangers")
   tab.click("Undo")
   expect widths(tab) == "770"
 }

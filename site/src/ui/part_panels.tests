@@ -10,7 +10,7 @@ fn open_two_houses() -> BrowserTab {
 
 // The paths of the first such figure in one of the houses.
 fn paths(tab: BrowserTab, house: Int, figure: Str) -> List<Text?> {
-  group = ".sheet :nth-child({house} of .house) > :nth-child(1 of .{figure})"
+  group = ".sheet .houses > :nth-child({house}) > :nth-child(1 of .{figure})"
   List.filled_by(
     tab.count(css("{group} > path")),
     at => tab.attribute(css("{group} > :nth-child({at + 1})"), "d"),
@@ -36,7 +36,7 @@ test "swapping a part redraws it on the selected house, and on no other" {
 
 test "the ground floor can have shops, an arcade or homes" {
   tab = open_two_houses()
-  signs = css(".sheet :nth-child(1 of .house) text")
+  signs = css(".sheet .houses > :first-child text")
   tab.click("Shops & paint")
   tab.type("First shop", "Café")
   expect tab.texts(signs) == ["CAFÉ", "BOOKS"] and drawn(tab, "awning") == 4

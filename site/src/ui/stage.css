@@ -15,7 +15,7 @@
 .sheet { position: relative; user-select: none }
 
 /* With a layer of its own, the picture isn't painted again when a handle lights up. */
-.sheet > :global(svg) { position: absolute; inset: 0; will-change: transform }
+.sheet > :global(svg) { position: absolute; width: 100%; height: 100%; will-change: transform }
 
 .stage-tools, .key {
   position: absolute;

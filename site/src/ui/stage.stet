@@ -28,7 +28,7 @@ pub view Stage() {
           style.width="{pixels(frame.width())}px"
           style.height="{pixels(frame.height())}px"
         >
-          <Picture scene={editor.scene} width="100%" height="100%"/>
+          <Picture scene={editor.scene}/>
           if @shows_routes {
             <Thumbnail figures={[routes.draw(editor.scene.air, frame)]} box={frame}/>
           }

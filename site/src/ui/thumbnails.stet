@@ -1,10 +1,10 @@
 // Small pictures for the dock, which are drawn by the same rules and artwork as the street.
 import ../art/color { glass, iron }
-import ../art/drawing { Drawing }
 import ../art/figure { Figure }
 import ../art/lighting { Sky }
 import ../art/palette { Palette }
 import ../art/paths { boxes, rect }
+import ../art/picture { Drawing }
 import ../rules/facade { Facade }
 import ../rules/geometry { Box }
 import ../rules/house { House, Paint }
