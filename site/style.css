@@ -85,6 +85,18 @@ h1 { font-size: 22px; font-style: italic; letter-spacing: 0; color: var(--primar
 .ruler li.margin { background: var(--primary); color: white }
 .ruler figcaption { margin-top: 4px; color: var(--muted-foreground); font-size: 13px }
 
+/* The export dialog */
+
+dialog.export { width: min(1400px, 100vw - 32px); max-width: none; background: var(--paper) }
+.export h2 { margin-bottom: 12px }
+.export svg[role="img"] { display: block; max-width: 100%; max-height: 45dvh; margin: auto }
+.export .sizes { display: flex; flex-flow: row wrap; align-items: end; gap: 12px; margin: 16px 0 8px }
+.export .sizes button { align-self: end }
+.export .sizes label { width: 170px }
+.export [role="alert"] { min-height: 1.5em }
+.export footer { display: flex; flex-wrap: wrap; align-items: center; gap: 8px }
+.export footer p { margin-inline-end: auto }
+
 @media (max-width: 760px) {
   h1 { font-size: 19px }
   .summary { order: 1; width: 100%; font-size: 12px }

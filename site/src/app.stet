@@ -4,6 +4,7 @@ import widgets/shortcuts { Command }
 import widgets/tooltips { Tooltips }
 import ./ui/dock { Dock }
 import ./ui/editor
+import ./ui/export { ExportDialog }
 import ./ui/stage { Stage }
 import ./ui/words
 
@@ -13,6 +14,8 @@ const commands: List<Command<Action>> = [
   Command { id: Action.undo, label: "Undo", keys: "mod+z" },
   Command { id: Action.redo, label: "Redo", keys: "mod+shift+z" },
 ]
+
+var is_exporting = false
 
 fn run(action: Action) {
   match action {
@@ -31,6 +34,7 @@ view Page() {
     <Header/>
     <Stage/>
     <Dock/>
+    if @is_exporting { <ExportDialog on.close={@is_exporting = false}/> }
     <Tooltips/>
   </main>
 }
@@ -61,6 +65,7 @@ view Header() {
       <button data-tip="Replace the houses with new ones" on.click={editor.invent_street()}>
         <Icon name={icons.dices}/>"New street"
       </button>
+      <button class="primary" on.click={@is_exporting = true}><Icon name={icons.download}/>"Export"</button>
     </div>
   </header>
 }

@@ -1,0 +1,87 @@
+import test_tabs { BrowserTab, css }
+import ../helpers { drawn, measure, open_house }
+
+with test_tabs
+
+// The picture of this house is 1410 cm wide and 2070 cm high.
+fn open_dialog() -> BrowserTab {
+  tab = open_house(770)
+  tab.click("Export")
+  tab
+}
+
+fn downloaded(tab: BrowserTab) -> Text {
+  tab.click("Download SVG")
+  file = tab.downloads().last() else panic("nothing was downloaded")
+  expect file.name == "street-of-balconies.svg"
+  file.text()
+}
+
+fn times(text: Str, part: Str) -> Int { text.split_text(part).list().size - 1 }
+
+test "the file is the picture on the stage, at the size that the dialog gives" {
+  tab = open_dialog()
+  expect tab.is_visible("One continuous drawing, 40.9 cm wide and 60 cm high.")
+  svg = downloaded(tab)
+  expect svg.starts_with(
+    `<svg xmlns="http://www.w3.org/2000/svg" width="40.9cm" height="60cm" viewBox="-320 -1900 1410 2070"`
+  )
+  expect times(svg, "<svg") == 1 and times(svg, `class="balcony"`) == 3
+  expect times(svg, "<path") == tab.count(css(".sheet path"))
+}
+
+test "a path and a sign are written just as the stage shows them, in its light" {
+  tab = open_house(770)
+  tab.click("Light: Sunset")
+  tab.click("Export")
+  svg = downloaded(tab)
+  for selector in [".wall > :first-child", ".wall > :nth-child(2)", ".wall > :nth-child(3)"] {
+    names = ["d", "fill", "stroke", "stroke-width", "opacity"]
+    shown = names.map(name => "{name}=\"{tab.attribute(css(".sheet {selector}"), name) else "?"}\"")
+    expect svg.contains("<path {shown.join(" ")}/>")
+  }
+
+  expect tab.texts(css(".sheet text")) == ["BAKERY"] and svg.contains(">BAKERY</text>")
+}
+
+test "the diagram of routes stays out of the file" {
+  tab = open_house(770)
+  tab.click("Show routes")
+  tab.click("Export")
+  expect drawn(tab, "routes") == 1 and not downloaded(tab).contains("routes")
+}
+
+test "the street stretches to fill a wall" {
+  tab = open_dialog()
+  tab.type("Height in cm", "100")
+  tab.type("Your wall's width in cm", "150")
+  tab.click("Stretch the street to fit")
+  expect downloaded(tab).contains(`width="150.0cm" height="100cm"`)
+  tab.click("Close")
+  expect measure(tab) == "24.65 m"
+}
+
+test "a wall that the houses can't fill is refused, with what to do about it" {
+  tab = open_dialog()
+  tab.type("Your wall's width in cm", "400")
+  expect tab.is_visible(
+    "These houses only stretch to 105.5 cm. Add some, or make the banner taller."
+  )
+  expect tab.is_disabled("Stretch the street to fit")
+  tab.type("Your wall's width in cm", "20")
+  expect tab.is_visible(
+    "These houses only shrink to 30.1 cm. Remove some, or make the banner lower."
+  )
+  tab.type("Your wall's width in cm", "-3")
+  expect tab.is_visible("Each size has to be a whole number from 5 to 5000.")
+  expect tab.is_enabled("Download SVG")
+}
+
+test "nothing is downloaded without a height" {
+  tab = open_dialog()
+  for height in ["", "0", "tall", "5001"] {
+    tab.type("Height in cm", height)
+    expect tab.is_disabled("Download SVG")
+      and tab.is_visible("Each size has to be a whole number from 5 to 5000.")
+  }
+}
