@@ -65,7 +65,9 @@ view Header() {
       <button data-tip="Replace the houses with new ones" on.click={editor.invent_street()}>
         <Icon name={icons.dices}/>"New street"
       </button>
-      <button class="primary" on.click={@is_exporting = true}><Icon name={icons.download}/>"Export"</button>
+      <button class="primary" on.click={@is_exporting = true}>
+        <Icon name={icons.download}/>"Export"
+      </button>
     </div>
   </header>
 }

@@ -3,7 +3,8 @@ import ../rules/airspace { Basket, Fixture, Line }
 import ../rules/facade { Facade }
 import ../rules/house { House }
 import ../rules/households { Household }
-import ../rules/residents { Resident }
+import ../rules/plots { Plot }
+import ../rules/residents { Pose, Resident }
 import ../rules/scene { Scene }
 import ../rules/street { Light }
 import ./backdrop { tile_width }
@@ -26,8 +27,9 @@ pub type Part =
   | line(Line)
   | basket(Basket)
 
-// A part that only slides along the street keeps its figures, and just gets a new `x`.
-pub data Placed { part: Part, x: Int = 0 }
+// A part is measured from its own `x`, so one that only slides along the street keeps its figures.
+// No two in a layer have the same `id`.
+pub data Placed { part: Part, x: Int = 0, key id: Int = 0 }
 
 pub data Layer { key name: Literal, parts: List<Placed> }
 
@@ -35,28 +37,60 @@ pub data Layer { key name: Literal, parts: List<Placed> }
 pub fn of(scene: Scene) -> List<Layer> {
   (air, age) = (scene.air, scene.street.age)
   [
-    Layer { name: "backdrop", parts: scenery(scene) },
-    Layer {
-      name: "houses",
-      parts: scene.plots.map(plot => Placed {
-        part: :house(plot.house, plot.facade, plot.households, age),
-        x: plot.left,
-      }),
-    },
-    Layer {
-      name: "residents",
-      parts: scene.residents.map(each => Placed { part: :resident(each) }),
-    },
-    Layer { name: "fixtures", parts: air.fixtures.map(each => place(each, age)) },
-    Layer { name: "props", parts: air.props.map(each => place(each, age)) },
-    Layer { name: "lines", parts: air.lines.map(each => Placed { part: :line(each) }) },
-    Layer { name: "baskets", parts: air.baskets.map(each => Placed { part: :basket(each) }) },
+    layer("backdrop", scenery(scene), []),
+    layer("houses", scene.plots.map(each => place_house(each, age)), scene.plots),
+    layer("residents", scene.residents.map(place_resident), scene.plots),
+    layer("fixtures", air.fixtures.map(each => place_fixture(each, age)), scene.plots),
+    layer("props", air.props.map(each => place_fixture(each, age)), scene.plots),
+    layer("lines", air.lines.map(place_line), scene.plots),
+    layer("baskets", air.baskets.map(place_basket), scene.plots),
   ]
 }
 
-fn place(fixture: Fixture, age: Int) -> Placed {
+// Parts are numbered house by house, so that a new one doesn't renumber the rest of the street.
+fn layer(name: Literal, take parts: List<Placed>, plots: [Plot]) -> Layer {
+  stretches = plots.size + 1
+  var counts = List.filled(stretches, 0)
+  for edit placed in parts {
+    stretch = plots.count(plot => plot.left <= placed.x)
+    placed.id = counts[stretch] * stretches + stretch
+    counts[stretch] += 1
+  }
+
+  Layer { name, parts }
+}
+
+fn place_house(plot: Plot, age: Int) -> Placed {
+  Placed { part: :house(plot.house, plot.facade, plot.households, age), x: plot.left }
+}
+
+fn place_fixture(fixture: Fixture, age: Int) -> Placed {
   x = fixture.box.left
   Placed { part: :fixture(Fixture { ..fixture, box: fixture.box.moved(-x) }, age), x }
+}
+
+fn place_resident(resident: Resident) -> Placed {
+  x = resident.feet.x
+  pose: Pose = if resident.pose is :holding(hand) {
+    :holding(hand.moved(-x))
+  } else {
+    resident.pose
+  }
+
+  Placed { part: :resident(Resident { ..resident, feet: resident.feet.moved(-x), pose }), x }
+}
+
+fn place_line(line: Line) -> Placed {
+  x = line.from.x
+  Placed { part: :line(Line { ..line, from: line.from.moved(-x), to: line.to.moved(-x) }), x }
+}
+
+fn place_basket(basket: Basket) -> Placed {
+  x = basket.hook.x
+  Placed {
+    part: :basket(Basket { ..basket, hand: basket.hand.moved(-x), hook: basket.hook.moved(-x) }),
+    x,
+  }
 }
 
 fn scenery(scene: Scene) -> List<Placed> {

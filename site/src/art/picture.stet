@@ -22,7 +22,7 @@ pub view Picture(scene: Scene) {
       <rect x={frame.left} width={frame.width()} height={frame.top} fill="url(#sky)"/>
       for layer in layers.of(scene) {
         <g class={layer.name}>
-          for at, placed in layer.parts key at {
+          for placed in layer.parts {
             <g transform="translate({placed.x})"><PartArt part={placed.part} light={light}/></g>
           }
         </g>

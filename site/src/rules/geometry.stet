@@ -4,6 +4,8 @@
 pub data Point { x: Int, y: Int }
 pub data Box { left: Int, bottom: Int, right: Int, top: Int }
 
+pub fn Point.moved(self, by: Int) -> Point { Point { ..self, x: @x + by } }
+
 pub fn Box.width(self) -> Int { @right - @left }
 pub fn Box.height(self) -> Int { @top - @bottom }
 pub fn Box.middle(self) -> Int { @left + @width() / 2 }

@@ -87,6 +87,7 @@ pub view Apartments() {
     <Over
       box={household.wall().moved(editor.plot.left)}
       class="apartment"
+      role="presentation"
       class.chosen={
         editor.panel == :households and household.apartment == editor.household.apartment
       }
