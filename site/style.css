@@ -71,9 +71,11 @@ h1 { font-size: 22px; font-style: italic; letter-spacing: 0; color: var(--primar
 
 .panel { display: flex; flex-wrap: wrap; align-items: start; gap: 10px 32px; margin: 0; padding: 10px 0 0 }
 .sliders { display: grid; flex: 0 1 240px; gap: 10px }
+.panel label:not(.choice, .habits *) { font-weight: 600 }
 .pickers { display: flex; flex: 1 1 400px; flex-wrap: wrap; gap: 10px 32px; min-width: 0 }
 .panel-bays { --picture-width: 72px; --picture-height: 44px }
 .panel-floors { --picture-width: 52px; --picture-height: 62px }
+.panel-floors .sliders { flex-basis: 190px }
 .panel-finish { --picture-width: 48px; --picture-height: 62px }
 
 .habits { display: grid; flex: 1 1 320px; grid-template-columns: auto 1fr; align-items: center; gap: 7px 16px; margin: 0; padding: 0; border: 0 }
@@ -104,4 +106,8 @@ dialog.export { width: min(1400px, 100vw - 32px); max-width: none; background: v
   .street-controls { order: 1; border-top: 1px solid var(--rule); border-inline-end: 0 }
   .house-controls { padding-inline: 16px }
   .sliders { flex-grow: 1 }
+  .studio > header { gap: 4px; padding-block: 8px }
+  .house-bar { padding-top: 8px }
+  .house-bar [role="tablist"] { flex-wrap: wrap; row-gap: 0 }
+  .panel { --picture-width: 50px; --picture-height: 62px }
 }

@@ -1,4 +1,4 @@
-import test_tabs { css, open_tab }
+import test_tabs { css, open_tab, role }
 import ./helpers { drawn, measure, open_house, open_street, plain_house }
 import ./rules/street { Street }
 
@@ -99,4 +99,31 @@ test "the whole street can be brought into view, and back" {
   expect not tab.overflows_horizontally(css(".scroller"))
   tab.click("Usual size")
   expect tab.overflows_horizontally(css(".scroller")) and tab.is_visible("Whole street")
+}
+
+test "the hint goes once something has been changed" {
+  tab = open_house(770)
+  expect tab.count(css(".hint")) == 1
+  tab.press_in("Right wall of house 1", "right")
+  expect tab.count(css(".hint")) == 0
+}
+
+test "every panel fits a phone, where a finger can stretch a house" {
+  set_time_limit(120s)
+  tab = open_house(770)
+  tab.resize(390, 800)
+  for panel in ["Floors", "Doors & cornices", "Windows", "Shops & paint", "Households", "Bays"] {
+    tab.click(role(:tab, panel))
+    expect not tab.overflows_horizontally(css("html"))
+  }
+
+  tab.finger_down("Right wall of house 1", 10.0, 100.0)
+  tab.finger_move("Right wall of house 1", 53.0, 100.0)
+  tab.finger_up()
+  expect measure(tab) == "10.00 m"
+}
+
+test "nothing that someone clicks or types breaks the page" {
+  set_time_limit(120s)
+  open_street(Street { houses: [plain_house(1, 770), plain_house(2, 500)] }).run_random_steps(80)
 }

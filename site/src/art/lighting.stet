@@ -25,7 +25,7 @@ pub fn tint(color: Color, light: Light) -> Color {
     :morning => color.lit_by(Color(0xfff9ef)).lighter(6)
     :noon => color
     :sunset => color.lit_by(Color(0xffd6bb))
-    :night => color.lit_by(Color(0x8088c0))
+    :night => color.lit_by(Color(0x9898d0))
     :ink => blue_ink.toward(white, ((color.brightness() - 45) * 100 / 185).clamp(0, 100))
   }
 }

@@ -3,11 +3,12 @@ import ./house { House }
 import ./luck { Luck }
 import ./street { Street }
 
-fn house(id: Int) -> House { House { id, luck: Luck { seed: 2 }.at(id) } }
+fn house(id: Int) -> House { House { id, luck: Luck { seed: 249 }.at(id) } }
 
 pub fn street() -> Street {
   Street {
     age: 40,
+    neighborliness: 70,
     houses: [
       House {
         ..house(1),
@@ -17,7 +18,7 @@ pub fn street() -> Street {
         balconies: :middle,
         cornice: :tiled,
         window: :hooded,
-        trade: :florist,
+        trade: :grocer,
       },
       House {
         ..house(2),
@@ -56,7 +57,7 @@ pub fn street() -> Street {
         cornice: :brackets,
         railing: :scrolls,
         door: :studded,
-        trade: :grocer,
+        trade: :cafe,
       },
       House {
         ..house(5),
@@ -69,7 +70,7 @@ pub fn street() -> Street {
         window: :hooded,
         railing: :stone,
         door: :portico,
-        trade: :cafe,
+        trade: :cheesemonger,
       },
       House {
         ..house(6),
@@ -81,7 +82,7 @@ pub fn street() -> Street {
         balconies: :galleries,
         cornice: :tiled,
         railing: :timber,
-        trade: :cheesemonger,
+        trade: :florist,
       },
       House {
         ..house(7),

@@ -17,7 +17,7 @@
   overflow: hidden;
   border: 2px solid transparent;
   border-radius: 8px;
-  background: #cfe3ea;
+  background: #cfe3ea padding-box;
 }
 
 .picture > :global(svg) { display: block; width: 100%; height: 100% }

@@ -94,7 +94,7 @@ test "the light changes the color of the walls" {
   tab.click("Light: Noon")
   expect tab.attribute(wall, "fill") == "rgb(234,182,87)"
   tab.click("Light: Night")
-  expect tab.attribute(wall, "fill") == "rgb(117,97,65)"
+  expect tab.attribute(wall, "fill") == "rgb(139,108,70)"
 }
 
 test "age only ever adds blemishes, and moves no balcony" {

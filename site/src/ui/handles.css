@@ -23,7 +23,7 @@
   transition: opacity 0.12s, scale 0.12s;
 }
 
-.handle.side::after { content: "↔"; top: 12% }
+.handle.side::after { content: "↔"; top: 40% }
 .handle.roof::after { content: "↕" }
 .over:hover > .handle::after, .selected > .handle::after, .handle:focus-visible::after { opacity: 1 }
 .handle:hover::after, .handle.dragging::after { scale: 1.2 }
@@ -32,7 +32,7 @@
 /* A dimension line, which lies in the road under the selected house. */
 .measure {
   position: absolute;
-  inset: calc(100% + 14px) 0 auto;
+  inset-inline: 0;
   display: grid;
   place-content: center;
   height: 14px;

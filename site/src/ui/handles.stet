@@ -76,7 +76,9 @@ pub view Handles(id: Int, number: Int, box: Box) {
         on.move={raise(value)}
         on.release={editor.settle()}
       />
-      <div id="selected-house" class="measure"><span>{meters(box.width())}</span></div>
+      <div id="selected-house" class="measure" style.bottom="{pixels(editor.frame.bottom) + 4.0}px">
+        <span>{meters(box.width())}</span>
+      </div>
     }
   </Over>
 }

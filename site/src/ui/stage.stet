@@ -42,6 +42,9 @@ pub view Stage() {
     if @shows_routes {
       <p class="key">"Red is in the way. Green is a basket's clear drop."</p>
     }
+    if not @shows_routes and not editor.can_undo and not editor.can_redo {
+      <p class="hint">"Click a house, and drag its " <b>"↔"</b> " to stretch it."</p>
+    }
     <Tools/>
   </section>
 }

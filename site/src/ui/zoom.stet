@@ -2,8 +2,9 @@
 import viewport
 import ./editor
 
-// How many centimeters of street the stage shows from top to bottom, before any zoom.
-const usual_view = 2430.0
+// How many centimeters of street the stage shows from top to bottom, before any zoom. It shows
+// more if a house needs it.
+const usual_view = 2430
 
 // These are in pixels. The controls are the header and the dock together.
 const controls_height = 330
@@ -19,11 +20,11 @@ pub live is_usual = @factor == 1.0
 pub live can_zoom_in = @factor < closest
 pub live can_zoom_out = @factor > min(@whole_street, 1.0)
 
-// Pixels to a centimeter. It doesn't depend on the street, so it holds still during a drag.
+// Pixels to a centimeter. It goes by the saved street, so it holds still during a drag.
 pub live scale = @usual_scale * @factor
 
 live room = F64(max(@stage_height - scrollbar_height, 100))
-live usual_scale = @room / usual_view
+live usual_scale = @room / F64(max(usual_view, editor.saved.frame().height()))
 
 // The factor at which all of the picture just fits.
 live whole_street = min(
