@@ -8,12 +8,13 @@ import ../rules/banner { Side, least_side, length_to_fill, most_side, printed_wi
 import ../rules/street { Street }
 import ./editor
 
-// These are just as they were typed, so either may be blank or out of range.
-var typed_height: Int? = 60
-var typed_width: Int? = none
+var typed_height = "60"
+var typed_width = ""
 
-live height = Side.of(@typed_height else 0)
-live wall_width = Side.of(@typed_width else 0)
+live height = parse_side(@typed_height)
+live wall_width = parse_side(@typed_width)
+
+fn parse_side(text: Str) -> Side? { Side.of(try text.trim().to_int()) }
 
 fn centimeters(millimeters: Int) -> Text { "{millimeters / 10}.{millimeters % 10}" }
 
@@ -42,7 +43,7 @@ fn misfit(street: Street, length: Int, side: Side) -> Text? {
 fn find_problem() -> Text? {
   bad_size = "Each size has to be a whole number from {least_side} to {most_side}."
   side = @height else return bad_size
-  if @typed_width is none { return none }
+  if @typed_width.is_blank() { return none }
   width = @wall_width else return bad_size
   misfit(editor.street, length_to_fill(editor.street, width, side), side)
 }

@@ -72,8 +72,11 @@ test "a wall that the houses can't fill is refused, with what to do about it" {
   expect tab.is_visible(
     "These houses only shrink to 30.1 cm. Remove some, or make the banner lower."
   )
-  tab.type("Your wall's width in cm", "-3")
-  expect tab.is_visible("Each size has to be a whole number from 5 to 5000.")
+  for width in ["-3", "80.5", "wide"] {
+    tab.type("Your wall's width in cm", width)
+    expect tab.is_visible("Each size has to be a whole number from 5 to 5000.")
+  }
+
   expect tab.is_enabled("Download SVG")
 }
 
