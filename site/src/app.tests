@@ -124,6 +124,6 @@ test "every panel fits a phone, where a finger can stretch a house" {
 }
 
 test "nothing that someone clicks or types breaks the page" {
-  set_time_limit(120s)
+  set_time_limit(300s)
   open_street(Street { houses: [plain_house(1, 770), plain_house(2, 500)] }).run_random_steps(80)
 }

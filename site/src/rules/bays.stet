@@ -109,6 +109,22 @@ pub proof fn widening_never_takes_a_bay_away(
   claim split(narrower, rhythm, limit).all.size <= split(wider, rhythm, limit).all.size
 }
 
+// Below its limit, a house that's widened either gains a bay or keeps every window as it was.
+pub proof fn bays_come_before_stretching(
+  narrower: Width,
+  wider: Width,
+  rhythm: Rhythm,
+  limit: BayLimit,
+) {
+  require narrower <= wider
+
+  spec before = split(narrower, rhythm, limit).all
+  spec after = split(wider, rhythm, limit).all
+  claim if before.size == after.size and after.size < limit {
+    every at in 0..after.size { after[at].window == before[at].window }
+  }
+}
+
 // How far a bay's left edge is from the house's.
 pub fn Bays.left_of(self, bay: Size) -> Int {
   require bay <= @all.size

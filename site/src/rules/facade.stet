@@ -86,6 +86,8 @@ pub data Facade { bays: Bays, floors: Floors, cells: List<Cell> }
 pub fn Facade.new(house: House) -> Facade {
   claim result.bays.width == house.width and result.floors.height == house.height
 
+  claim result.bays == bays.split(house.width, house.rhythm, house.bay_limit)
+
   // The openings are as wide as the rule for bays made them.
   claim every cell in result.cells {
     cell.bay < result.bays.all.size and cell.frame.width() == result.bays.all[cell.bay].window
