@@ -127,3 +127,13 @@ test "nothing that someone clicks or types breaks the page" {
   set_time_limit(300s)
   open_street(Street { houses: [plain_house(1, 770), plain_house(2, 500)] }).run_random_steps(80)
 }
+
+test "zooming in makes the picture bigger, and a handle finer" {
+  tab = open_house(770)
+  tab.click("Zoom in")
+  tab.press_in("Right wall of house 1", "right")
+  expect measure(tab) == "8.20 m"
+  tab.click("Zoom out")
+  tab.press_in("Right wall of house 1", "right")
+  expect measure(tab) == "9.00 m" and tab.is_disabled("Zoom out")
+}

@@ -12,7 +12,8 @@ fn bare_house(id: Int) -> House {
   house
 }
 
-fn open_upstairs(street: Street) -> BrowserTab {
+// Selects the second apartment, which in a narrow house is the one upstairs.
+fn open_second(street: Street) -> BrowserTab {
   tab = open_street(street)
   tab.click(css(".apartment:nth-child(2 of .apartment)"))
   tab
@@ -21,7 +22,7 @@ fn open_upstairs(street: Street) -> BrowserTab {
 fn news(tab: BrowserTab) -> Text { tab.texts(css(".habits p")).join("") }
 
 test "clicking an apartment introduces its household, whose habits show in the picture" {
-  tab = open_upstairs(Street { houses: [bare_house(1)], neighborliness: 0 })
+  tab = open_second(Street { houses: [bare_house(1)], neighborliness: 0 })
   expect tab.value("Apartment") == "1" and news(tab) == ""
   expect drawn(tab, "shutters") + drawn(tab, "plants") + drawn(tab, "washing") == 0
   tab.click("Plants")
@@ -34,7 +35,7 @@ test "clicking an apartment introduces its household, whose habits show in the p
 }
 
 test "a basket is taken in when a gallery is built under it, and the page says why" {
-  tab = open_upstairs(Street { houses: [bare_house(1)], neighborliness: 0 })
+  tab = open_second(Street { houses: [bare_house(1)], neighborliness: 0 })
   tab.click("A basket")
   expect news(tab) == "It has a clear 8.90 m down to the sidewalk." and drawn(tab, "basket") == 1
   tab.click("Floors")
@@ -48,7 +49,7 @@ test "a basket is taken in when a gallery is built under it, and the page says w
 }
 
 test "friendly neighbors take the washing across their alley" {
-  tab = open_upstairs(Street { houses: [bare_house(5), bare_house(6)], neighborliness: 100 })
+  tab = open_second(Street { houses: [bare_house(5), bare_house(6)], neighborliness: 100 })
   expect drawn(tab, "bunting") == 2
   tab.click("Washing")
   expect news(tab) == "It's on a line to the next house."
@@ -56,13 +57,13 @@ test "friendly neighbors take the washing across their alley" {
 }
 
 test "a household can be left to choose again" {
-  tab = open_upstairs(Street { houses: [bare_house(1)], neighborliness: 0 })
+  tab = open_second(Street { houses: [bare_house(1)], neighborliness: 0 })
   tab.click("Let them choose again")
   expect news(tab) != "" and not tab.is_visible("Let them choose again")
 }
 
 test "when the selected apartment's floor goes, the first apartment stands in" {
-  tab = open_upstairs(Street { houses: [bare_house(1)], neighborliness: 0 })
+  tab = open_second(Street { houses: [bare_house(1)], neighborliness: 0 })
   tab.press_in("Roof of house 1", "down")
   expect tab.count(css(".panel option")) == 1
   tab.click("Plants")
@@ -70,10 +71,24 @@ test "when the selected apartment's floor goes, the first apartment stands in" {
 }
 
 test "the diagram of routes marks each basket's way down" {
-  tab = open_upstairs(Street { houses: [bare_house(1)], neighborliness: 0 })
+  tab = open_second(Street { houses: [bare_house(1)], neighborliness: 0 })
   tab.click("A basket")
   tab.click("Show routes")
   expect tab.attribute(css(".routes > :last-child"), "d") == "M250 0h40v890h-40z"
   tab.click("Show routes")
   expect drawn(tab, "routes") == 0
+}
+
+test "next-door neighbors can share a line, and are listed by floor and number" {
+  var house = House { ..bare_house(1), width: 1000 }
+  for level in 0..2 {
+    for unit in 0..2 {
+      house.choose_habits(Apartment { level, unit }, Habits { washing: level == 0 })
+    }
+  }
+
+  tab = open_second(Street { houses: [house], neighborliness: 100 })
+  places = tab.texts(css(".panel option")).map(plate => copy plate.cut(':').0)
+  expect places == ["Floor 1, no. 1", "Floor 1, no. 2", "Floor 2, no. 1", "Floor 2, no. 2"]
+  expect news(tab) == "It's on a line shared with next door." and drawn(tab, "washing") == 1
 }

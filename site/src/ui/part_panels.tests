@@ -45,3 +45,19 @@ test "the ground floor can have shops, an arcade or homes" {
   tab.click("Ground floor: Homes")
   expect drawn(tab, "room") == 4 and not tab.is_visible("First shop")
 }
+
+test "railings and paint change on the selected house" {
+  tab = open_two_houses()
+  tab.click("Light: Noon")
+  tab.click("Windows")
+  tab.click("Railings: Timber")
+
+  // Each house has five balconies, and only timber is drawn in the color of wood.
+  expect tab.count(css(`.sheet .balcony > [fill="rgb(154,106,67)"]`)) == 5
+  tab.click("Shops & paint")
+  tab.click("Paint: Sky")
+  expect tab.attribute(css(".sheet .houses > :first-child .wall > :first-child"), "fill")
+    == "rgb(162,194,223)"
+  expect tab.attribute(css(".sheet .houses > :last-child .wall > :first-child"), "fill")
+    == "rgb(234,182,87)"
+}
