@@ -2,13 +2,21 @@
 import json
 import test_tabs { BrowserTab, css, open_blank_tab }
 import ./rules/bays { Width }
-import ./rules/house { House }
+import ./rules/house { Apartment, Balconies, Habits, House }
 import ./rules/luck { Luck }
+import ./rules/sample
 import ./rules/street { Street }
 
 // Two upper floors of even bays, with checkered balconies. A width of 770 has exactly three bays.
 pub fn plain_house(id: Int, width: Width) -> House {
   House { id, luck: Luck { seed: 1 }.at(id), width, height: 1140 }
+}
+
+// One house with three households, one above another, who each have a basket and nothing else.
+pub fn three_baskets(width: Width, balconies: Balconies = :nowhere) -> Street {
+  var house = House { ..sample.street().houses[0], width, height: 1460, balconies, ground: :homes }
+  for level in 0..3 { house.choose_habits(Apartment { level, unit: 0 }, Habits { basket: true }) }
+  Street { houses: [house], neighborliness: 0 }
 }
 
 // Opens the page on a saved street, in a window where the stage has five centimeters to a pixel.

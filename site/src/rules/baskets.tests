@@ -1,5 +1,7 @@
+import ../helpers { three_baskets }
 import ./house { Apartment, Balconies, Ground, Habits, House }
 import ./luck { Luck }
+import ./sample
 import ./scene { Scene }
 import ./street { Dial, Street }
 
@@ -25,6 +27,30 @@ test "it goes round washing that's in its first way" {
 
 test "it stays indoors over a gallery" {
   expect hooks(house_with(Habits {}, :galleries, :homes)) == []
+}
+
+// How far along the street each basket comes down, from the lowest floor up.
+fn drops(street: Street) -> List<Int> { Scene(street).air.baskets.map(basket => basket.hook.x) }
+
+test "it goes round the pole of a household below" {
+  expect drops(three_baskets(700)) == [350, 67, 633]
+}
+
+test "it goes round someone who's holding a rope below" {
+  expect drops(three_baskets(540)) == [270, 40, 500]
+}
+
+test "it stays indoors if poles and people block all of its ways" {
+  expect drops(three_baskets(400)) == [337, 62]
+}
+
+test "three baskets find their ways past three floors of balconies" {
+  expect drops(three_baskets(700, balconies: :everywhere)) == [350, 67, 633]
+}
+
+test "the opening street has 24 lines and 14 baskets" {
+  air = Scene(sample.street()).air
+  expect air.lines.size == 24 and air.baskets.size == 14
 }
 
 test "a basket hangs between its hook and the sidewalk, and someone holds it" (

@@ -1,5 +1,5 @@
 import test_tabs { BrowserTab, css }
-import ../helpers { drawn, measure, open_house }
+import ../helpers { drawn, measure, open_house, open_street, three_baskets }
 
 with test_tabs
 
@@ -42,6 +42,16 @@ test "a path and a sign are written just as the stage shows them, in its light" 
   }
 
   expect tab.texts(css(".sheet text")) == ["BAKERY"] and svg.contains(">BAKERY</text>")
+}
+
+test "in the file too, a basket goes round the poles below it" {
+  tab = open_street(three_baskets(700))
+  tab.click("Export")
+  svg = downloaded(tab)
+  expect times(svg, `class="basket"`) == 3
+  for x in [350, 67, 633] {
+    expect svg.contains("<g transform=\"translate({x})\"><g class=\"rope\"")
+  }
 }
 
 test "the diagram of routes stays out of the file" {

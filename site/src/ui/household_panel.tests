@@ -1,5 +1,5 @@
 import test_tabs { BrowserTab, css }
-import ../helpers { drawn, open_street, plain_house }
+import ../helpers { drawn, open_street, plain_house, three_baskets }
 import ../rules/house { Apartment, Habits, House }
 import ../rules/street { Street }
 
@@ -46,6 +46,17 @@ test "a basket is taken in when a gallery is built under it, and the page says w
   tab.type("Apartment", "0")
   tab.click("Washing")
   expect news(tab) == "There's no route for a line, so it's on the railing."
+}
+
+test "a basket stays in for its neighbors and their poles, until one of them goes in" {
+  tab = open_second(three_baskets(400))
+  tab.type("Apartment", "2")
+  expect news(tab) == "It stays indoors, since it would hit another basket or a pole or a neighbor."
+  expect drawn(tab, "basket") == 2 and tab.texts(css(".summary"))[0].ends_with(" · 2 baskets")
+  tab.type("Apartment", "0")
+  tab.click("A basket")
+  tab.type("Apartment", "2")
+  expect news(tab) == "It has a clear 12.10 m down to the sidewalk." and drawn(tab, "basket") == 2
 }
 
 test "friendly neighbors take the washing across their alley" {
