@@ -14,7 +14,7 @@ const basket_height = 66
 pub fn rope(basket: Basket) -> Figure {
   (hand, hook) = (basket.hand, basket.hook)
   var art = Figure("rope", 0, 0)
-  has_pulley = hook.y > hand.y
+  has_pulley = basket.has_pulley()
   if has_pulley {
     art.line("M{hand.x} {hand.y - 30}L{hook.x} {hook.y - 6}", wood.darker(30), 6.0)
   }

@@ -39,7 +39,7 @@ pub fn of(scene: Scene) -> List<Layer> {
   [
     layer("backdrop", scenery(scene), []),
     layer("houses", scene.plots.map(each => place_house(each, age)), scene.plots),
-    layer("residents", scene.residents.map(place_resident), scene.plots),
+    layer("residents", air.residents.map(place_resident), scene.plots),
     layer("fixtures", air.fixtures.map(each => place_fixture(each, age)), scene.plots),
     layer("props", air.props.map(each => place_fixture(each, age)), scene.plots),
     layer("lines", air.lines.map(place_line), scene.plots),

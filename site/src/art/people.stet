@@ -20,13 +20,8 @@ pub fn resident(person: Resident) -> Figure {
   // At a window, only what's above the sill can be seen.
   if person.opening == :door { add_legs(edit art, luck, stride: 7) }
   add_body(edit art, luck)
-  side = if luck.about("left-handed").happens(50) { -1 } else { 1 }
-  hand = match person.pose {
-    :resting => Point { x: side * 14, y: 100 }
-    :waving => Point { x: side * 40, y: 172 }
-    :holding(at) => Point { x: at.x - feet.x, y: at.y - feet.y }
-  }
-
+  reach = person.hand()
+  hand = Point { x: reach.x - feet.x, y: reach.y - feet.y }
   add_arm(edit art, Point { x: if hand.x < 0 { 14 } else { -14 }, y: 100 }, luck)
   add_arm(edit art, hand, luck)
   art

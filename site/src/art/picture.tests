@@ -2,10 +2,14 @@
 // to them.
 import test_tabs { BrowserTab, css }
 import ../helpers { open_street }
+import ../rules/airspace { Address }
 import ../rules/geometry { Box }
 import ../rules/luck { Luck }
 import ../rules/sample
 import ../rules/street { Street }
+import ./baskets
+import ./figure { Figure }
+import ./people
 
 with test_tabs
 
@@ -31,6 +35,26 @@ fn strays(drawn: [Box], allowed: [Box]) -> List<(Box, Box)> {
   })
 }
 
+// Where these figures are drawn, counting the width of their lines, which the browser leaves out.
+fn inked(tab: BrowserTab, street: Street, figures: [Figure]) -> List<Box> {
+  var paths = measured(tab, street, ".{figures[0].name} > path").reversed(), found = List<Box>()
+  for figure in figures {
+    var edges = List<Int>(), levels = List<Int>()
+    for mark in figure.marks {
+      path = paths.pop() else panic("a mark wasn't drawn")
+      half = whole(mark.stroke_width / 2.0)
+      edges.extend([path.left - half, path.right + half])
+      levels.extend([path.bottom - half, path.top + half])
+    }
+
+    (xs, ys) = (edges.sorted(), levels.sorted())
+    found.push(Box { left: xs[0], bottom: ys[0], right: xs[xs.size - 1], top: ys[ys.size - 1] })
+  }
+
+  expect paths.is_empty()
+  found
+}
+
 fn busy_street(seed: u32) -> Street {
   houses = if seed == 0 { sample.street().houses } else { Street.invent(Luck { seed }, 8).houses }
   Street { houses, age: 80, neighborliness: 100 }
@@ -44,6 +68,31 @@ test "all that could block a basket is drawn inside its box, and each basket ins
   expect strays(measured(tab, street, ".props > g"), air.props.map(it => it.box)) == []
   expect strays(measured(tab, street, ".lines > g"), air.lines.map(it => it.box())) == []
   expect strays(measured(tab, street, ".basket"), air.baskets.map(it => it.shaft())) == []
+}
+
+test "people and poles fill the width of their boxes, and no other household's basket meets them" {
+  set_time_limit(120s)
+
+  // In these, a basket's best way would cross a pole, someone with a rope and someone without.
+  street = busy_street(each(16, 18))
+  (tab, air) = (open_street(street), Scene(street).air)
+  bodies = inked(tab, street, air.residents.map(people.resident))
+  ropes = inked(tab, street, air.baskets.map(baskets.rope))
+
+  // Each has its home, its box in the rules, and where it's drawn. A rope goes on below its tackle.
+  var all = List<(Address, Box, Box)>()
+  for at, resident in air.residents { all.push((resident.home, resident.box(), bodies[at])) }
+  for at, basket in air.baskets {
+    all.push((basket.owner, basket.tackle(), Box { ..ropes[at], bottom: basket.tackle().bottom }))
+  }
+
+  expect strays(all.map(it => it.2), all.map(it => it.1)) == []
+  expect all.filter(((_, box, ink)) => box.width() > ink.width() + 2) == []
+  for at, hanging in measured(tab, street, ".basket") {
+    basket = air.baskets[at]
+    way = Box { ..hanging, bottom: 0, top: basket.hook.y }
+    expect all.filter(((home, _, ink)) => home != basket.owner and ink.overlaps(way)) == []
+  }
 }
 
 test "as drawn, each balcony has a door on its deck, and there's nothing under any basket" {

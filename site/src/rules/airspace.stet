@@ -3,6 +3,7 @@
 import ./geometry { Box, Point }
 import ./house { Apartment, Paint, Railing, Trade }
 import ./luck { Luck }
+import ./residents { Resident }
 
 // Half of the width that a basket needs.
 pub const basket_reach = 20
@@ -55,9 +56,28 @@ pub fn Basket.shaft(self) -> Box {
   Box { left: @hook.x - basket_reach, bottom: 0, right: @hook.x + basket_reach, top: @hook.y }
 }
 
-// `fixtures` are part of the houses, and are there from the start. `props` are put out later.
+pub fn Basket.has_pulley(self) -> Bool { @hook.y > @hand.y }
+
+// The space that the rope takes between the hand and the hook, with its pole and pulley if it has
+// them.
+pub fn Basket.tackle(self) -> Box {
+  around_hook = if @has_pulley() { 9 } else { 3 }
+  Box {
+    left: min(@hand.x - 3, @hook.x - around_hook),
+    bottom: if @has_pulley() { @hand.y - 33 } else { @hook.y },
+    right: max(@hand.x + 3, @hook.x + around_hook),
+    top: max(@hand.y, @hook.y) + 3,
+  }
+}
+
+// One way to lower a basket, with where its owner would stand to hold the rope.
+pub data Way { basket: Basket, holder: Resident } where holder.home == basket.owner
+
+// `fixtures` are part of the houses, and are there from the start, as are the `residents` who are
+// looking out. `props` are put out later.
 pub type Airspace {
   pub readonly fixtures: List<Fixture>,
+  pub readonly residents: List<Resident>,
   pub readonly props: List<Fixture> = [],
   pub readonly lines: List<Line> = [],
   pub readonly baskets: List<Basket> = [],
@@ -74,6 +94,17 @@ pub type Airspace {
       not @baskets[later].shaft().overlaps(@baskets[earlier].shaft())
     }
   }
+  // That goes for other households' poles, pulleys, ropes and people, whichever came first.
+  claim every basket in @baskets {
+    every other in @baskets {
+      other.owner == basket.owner or not basket.shaft().overlaps(other.tackle())
+    }
+  }
+  claim every basket in @baskets {
+    every resident in @residents {
+      resident.home == basket.owner or not basket.shaft().overlaps(resident.box())
+    }
+  }
   // A line has a clear route too.
   claim every line in @lines { misses(line.box(), @fixtures) and misses(line.box(), @props) }
   claim every later in 0..@lines.size {
@@ -84,7 +115,9 @@ fn misses(box: Box, fixtures: [Fixture]) -> Bool {
   fixtures.all(each => not box.overlaps(each.box))
 }
 
-pub fn Airspace.new(take fixtures: List<Fixture>) -> Airspace { Airspace { fixtures } }
+pub fn Airspace.new(take fixtures: List<Fixture>, take residents: List<Resident> = []) -> Airspace {
+  Airspace { fixtures, residents }
+}
 
 fn Airspace.misses_ropes(self, box: Box) -> Bool {
   @lines.all(line => not box.overlaps(line.box()))
@@ -97,12 +130,17 @@ pub fn Airspace.is_clear(self, box: Box) -> Bool {
 
 // Each of these adds something and returns true, or else returns false and changes nothing.
 
-pub fn Airspace.lower(edit self, basket: Basket) -> Bool {
-  claim result == (old self).is_clear(basket.shaft())
-  claim @baskets == if result { old @baskets + [basket] } else { old @baskets }
+// Whoever was looking out from the basket's home moves over to hold its rope.
+pub fn Airspace.lower(edit self, way: Way) -> Bool {
+  claim result == (old self).is_clear(way.basket.shaft())
+  claim @baskets == if result { old @baskets + [way.basket] } else { old @baskets }
 
-  if not @is_clear(basket.shaft()) { return false }
-  @baskets.push(basket)
+  if not @is_clear(way.basket.shaft()) { return false }
+  @baskets.push(way.basket)
+  for edit resident in @residents {
+    if resident.home == way.holder.home { resident = way.holder }
+  }
+
   true
 }
 
@@ -130,7 +168,23 @@ pub proof fn a_basket_never_hits_anything(air: Airspace, basket: Basket, x: Int,
   claim every fixture in air.fixtures { not is_inside(x, y, fixture.box) }
   claim every prop in air.props { not is_inside(x, y, prop.box) }
   claim every line in air.lines { not is_inside(x, y, line.box()) }
+
+  // These don't rely on `tackle` or on a resident's `box` either.
+  claim every other in air.baskets {
+    other.owner == basket.owner or not is_between(x, y, other.hand, other.hook)
+  }
+
+  claim every resident in air.residents {
+    resident.home == basket.owner or not is_on_body(x - resident.feet.x, y - resident.feet.y)
+  }
 }
+
+spec fn is_between(x: Int, y: Int, one: Point, other: Point) -> Bool {
+  min(one.x, other.x) <= x <= max(one.x, other.x) and min(one.y, other.y) < y <= max(one.y, other.y)
+}
+
+// From the waist to the top of the head, measured from the feet.
+spec fn is_on_body(x: Int, y: Int) -> Bool { -25 <= x <= 25 and 90 <= y <= 180 }
 
 spec fn is_inside(x: Int, y: Int, box: Box) -> Bool {
   box.left < x < box.right and box.bottom < y < box.top

@@ -4,8 +4,13 @@ fn awning(left: Int) -> Fixture {
   Fixture { thing: :awning(:cafe), box: Box { left, bottom: 230, right: left + 200, top: 300 } }
 }
 
-fn basket(x: Int) -> Basket {
-  Basket { owner, bay: 0, hand: Point { x, y: 900 }, hook: Point { x, y: 800 }, height: 600 }
+fn person(home: Address, x: Int, y: Int) -> Resident {
+  Resident { home, feet: Point { x, y }, opening: :window, pose: :resting, luck: Luck { seed: 1 } }
+}
+
+fn basket(x: Int) -> Way {
+  (hand, hook) = (Point { x, y: 900 }, Point { x, y: 800 })
+  Way { basket: Basket { owner, bay: 0, hand, hook, height: 600 }, holder: person(owner, x, 780) }
 }
 
 fn line(left: Int, y: Int) -> Line {

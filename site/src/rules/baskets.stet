@@ -1,9 +1,10 @@
 // Finds a way down for each household's basket. This only proposes ways, and the airspace decides.
-import ./airspace { Airspace, Basket, Thing, basket_reach }
+import ./airspace { Airspace, Basket, Thing, Way, basket_reach }
 import ./facade { Cell }
 import ./geometry { Box, Point }
 import ./households { Household }
 import ./plots { Plot }
+import ./residents
 
 // The furthest that a pole holds a pulley out from its sill or balcony.
 const longest_pole = 90
@@ -20,17 +21,17 @@ pub fn lower_all(edit air: Airspace, plots: [Plot]) {
 }
 
 // A household only goes without its basket if every way is blocked.
-fn lower_first(edit air: Airspace, ways: [Basket]) -> Bool {
-  claim result == ways.any(way => (old air).is_clear(way.shaft()))
+fn lower_first(edit air: Airspace, ways: [Way]) -> Bool {
+  claim result == ways.any(way => (old air).is_clear(way.basket.shaft()))
 
-  way = ways.first_where(each => air.is_clear(each.shaft())) else return false
+  way = ways.first_where(each => air.is_clear(each.basket.shaft())) else return false
   air.lower(way)
 }
 
 // The ways that a household would try, best first. A basket looks best against the bare wall
 // between two bays, which is also where the awnings have their gaps.
-fn ways_down(plot: Plot, household: Household) -> List<Basket> {
-  var ways = List<Basket>()
+fn ways_down(plot: Plot, household: Household) -> List<Way> {
+  var ways = List<Way>()
   for cell in household.cells {
     (wall, perch) = (cell.wall.moved(plot.left), plot.perch_of(cell))
     step = basket_reach + 4
@@ -48,12 +49,12 @@ fn ways_down(plot: Plot, household: Household) -> List<Basket> {
 
 // In front of its own perch, a basket is put over the edge by hand, and its way begins underneath.
 // Anywhere else it hangs from a pulley.
-fn way_down(plot: Plot, household: Household, cell: Cell, x: Int) -> Basket {
+fn way_down(plot: Plot, household: Household, cell: Cell, x: Int) -> Way {
   perch = plot.perch_of(cell)
   is_over_edge = perch.left - basket_reach < x < perch.right + basket_reach
   hook = Point { x, y: if is_over_edge { perch.bottom } else { cell.wall.bottom + 150 } }
   has_arrived = household.luck.about("arrived").happens(40)
-  Basket {
+  basket = Basket {
     owner: plot.address_of(household),
     bay: cell.bay,
     hand: Point { x: x.clamp(perch.left + 4, perch.right - 4), y: cell.wall.bottom + 122 },
@@ -64,6 +65,8 @@ fn way_down(plot: Plot, household: Household, cell: Cell, x: Int) -> Basket {
       household.luck.about("height").between(200, hook.y * 2 / 3)
     },
   }
+
+  Way { basket, holder: residents.holding(plot, household, basket) }
 }
 
 pub table Obstacle | phrase: Str {
@@ -95,7 +98,7 @@ pub fn obstacles(air: Airspace, plot: Plot, household: Household) -> List<Obstac
   for basket in air.baskets { all.push((:basket, basket.shaft())) }
   hit = ways_down(plot, household).filter_map(way => {
     all
-      .filter(((_, box)) => box.overlaps(way.shaft()))
+      .filter(((_, box)) => box.overlaps(way.basket.shaft()))
       .max_by(((_, box)) => box.top)
       .map(found => found.0)
   })

@@ -60,6 +60,6 @@ test "a basket hangs between its hook and the sidewalk, and someone holds it" (
   scene = Scene(Street { houses: [house], neighborliness: dial })
   for basket in scene.air.baskets {
     expect 0 < basket.height and basket.height + 100 < basket.hook.y
-    expect scene.residents.count(resident => resident.pose == :holding(basket.hand)) == 1
+    expect scene.air.residents.count(resident => resident.pose == :holding(basket.hand)) == 1
   }
 }

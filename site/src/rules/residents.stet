@@ -1,23 +1,42 @@
 // Who can be seen at the windows and on the balconies.
-import ./airspace { Basket }
-import ./facade { Cell, Opening }
-import ./geometry { Point }
+import ./airspace { Address, Basket }
+import ./facade { Cell, Opening, sill_height }
+import ./geometry { Box, Point }
 import ./households { Household }
 import ./luck { Luck }
 import ./plots { Plot }
 
 pub type Pose = resting | waving | holding(hand: Point)
-pub data Resident { feet: Point, opening: Opening, pose: Pose, luck: Luck }
+pub data Resident { home: Address, feet: Point, opening: Opening, pose: Pose, luck: Luck }
 
-pub fn find(plots: [Plot], baskets: [Basket]) -> List<Resident> {
+// Where the busier hand is. The other one rests in front.
+pub fn Resident.hand(self) -> Point {
+  side = if @luck.about("left-handed").happens(50) { -1 } else { 1 }
+  match @pose {
+    :resting => Point { x: @feet.x + side * 14, y: @feet.y + 100 }
+    :waving => Point { x: @feet.x + side * 40, y: @feet.y + 172 }
+    :holding(hand) => hand
+  }
+}
+
+// The space that someone takes, out to their elbows and their hand. At a window, that's only what's
+// above the sill.
+pub fn Resident.box(self) -> Box {
+  hand = @hand()
+  Box {
+    left: min(@feet.x - 28, hand.x - 6),
+    bottom: @feet.y + if @opening == :window { sill_height - 1 } else { 0 },
+    right: max(@feet.x + 28, hand.x + 6),
+    top: @feet.y + 182,
+  }
+}
+
+// Everyone who's looking out, before any of them has a rope to hold.
+pub fn find(plots: [Plot]) -> List<Resident> {
   var residents = List<Resident>()
   for plot in plots {
     for household in plot.households {
-      if not household.is_looking_out { continue }
-      basket = baskets.first_where(each => each.owner == plot.address_of(household))
-      residents.push(
-        if basket is some(own) { holding(plot, household, own) } else { idling(plot, household) }
-      )
+      if household.is_looking_out { residents.push(idling(plot, household)) }
     }
   }
 
@@ -31,7 +50,7 @@ fn idling(plot: Plot, household: Household) -> Resident {
 }
 
 // Whoever holds the rope stands an arm's length from it, toward the middle of the opening.
-fn holding(plot: Plot, household: Household, basket: Basket) -> Resident {
+pub fn holding(plot: Plot, household: Household, basket: Basket) -> Resident {
   cell = household.cells.first_where(each => each.bay == basket.bay)
     else panic("a basket hangs from its owner's bay")
   is_on_right = basket.hand.x >= plot.left + cell.frame.middle()
@@ -48,6 +67,7 @@ fn standing(plot: Plot, household: Household, cell: Cell, x: Int, pose: Pose) ->
   frame = cell.frame.moved(plot.left)
   inside = if cell.opening == :window { x.clamp(frame.left + 22, frame.right - 22) } else { x }
   Resident {
+    home: plot.address_of(household),
     feet: Point { x: inside, y: cell.wall.bottom },
     opening: cell.opening,
     pose,

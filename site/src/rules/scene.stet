@@ -3,11 +3,11 @@ import ./airspace { Airspace }
 import ./baskets
 import ./laundry
 import ./plots { Plot }
-import ./residents { Resident }
+import ./residents
 import ./sidewalk
 import ./street { Street }
 
-pub data Scene { street: Street, plots: List<Plot>, air: Airspace, residents: List<Resident> }
+pub data Scene { street: Street, plots: List<Plot>, air: Airspace }
 
 pub fn Scene.new(street: Street) -> Scene {
   // The airspace knows of every balcony on the street, so no basket passes through one.
@@ -23,9 +23,9 @@ pub fn Scene.new(street: Street) -> Scene {
     street.houses.size,
     at => Plot(street.houses[at], street.left_of(at), street.neighborliness),
   )
-  var air = Airspace(plots.flat_map(plot => plot.fixtures()))
+  var air = Airspace(plots.flat_map(plot => plot.fixtures()), residents: residents.find(plots))
   laundry.hang_out(edit air, plots, street.neighborliness)
   baskets.lower_all(edit air, plots)
   sidewalk.fill(edit air, plots, street.neighborliness)
-  Scene { street, plots, residents: residents.find(plots, air.baskets), air }
+  Scene { street, plots, air }
 }
