@@ -15,7 +15,10 @@ pub fn plain_house(id: Int, width: Width) -> House {
 // One house with three households, one above another, who each have a basket and nothing else.
 pub fn three_baskets(width: Width, balconies: Balconies = :nowhere) -> Street {
   var house = House { ..sample.street().houses[0], width, height: 1460, balconies, ground: :homes }
-  for level in 0..3 { house.choose_habits(Apartment { level, unit: 0 }, Habits { basket: true }) }
+  for level in 0..3 {
+    house.choose_habits(Apartment { level, unit: 0 }, Habits { basket: true })
+  }
+
   Street { houses: [house], neighborliness: 0 }
 }
 

@@ -128,14 +128,29 @@ pub fn Airspace.is_clear(self, box: Box) -> Bool {
   misses(box, @fixtures) and misses(box, @props) and @misses_ropes(box)
 }
 
+// A basket and its holder mustn't get in the way of a basket that's already down.
+pub fn Way.blocks(self, other: Basket) -> Bool {
+  other.owner != @basket.owner
+    and (other.shaft().overlaps(@basket.tackle()) or other.shaft().overlaps(@holder.box()))
+}
+
+// Poles and people are only in the way of baskets, and not of their own household's.
+pub fn Airspace.has_room_for(self, way: Way) -> Bool {
+  (owner, shaft) = (way.basket.owner, way.basket.shaft())
+  @is_clear(shaft)
+    and @baskets.all(other => other.owner == owner or not shaft.overlaps(other.tackle()))
+    and @residents.all(resident => resident.home == owner or not shaft.overlaps(resident.box()))
+    and not @baskets.any(other => way.blocks(other))
+}
+
 // Each of these adds something and returns true, or else returns false and changes nothing.
 
 // Whoever was looking out from the basket's home moves over to hold its rope.
 pub fn Airspace.lower(edit self, way: Way) -> Bool {
-  claim result == (old self).is_clear(way.basket.shaft())
+  claim result == (old self).has_room_for(way)
   claim @baskets == if result { old @baskets + [way.basket] } else { old @baskets }
 
-  if not @is_clear(way.basket.shaft()) { return false }
+  if not @has_room_for(way) { return false }
   @baskets.push(way.basket)
   for edit resident in @residents {
     if resident.home == way.holder.home { resident = way.holder }
@@ -169,13 +184,17 @@ pub proof fn a_basket_never_hits_anything(air: Airspace, basket: Basket, x: Int,
   claim every prop in air.props { not is_inside(x, y, prop.box) }
   claim every line in air.lines { not is_inside(x, y, line.box()) }
 
-  // These don't rely on `tackle` or on a resident's `box` either.
+  // These don't rely on what `tackle` or a resident's `box` says, so long as it doesn't overflow.
   claim every other in air.baskets {
-    other.owner == basket.owner or not is_between(x, y, other.hand, other.hook)
+    if other.tackle() returns _ {
+      other.owner == basket.owner or not is_between(x, y, other.hand, other.hook)
+    }
   }
 
   claim every resident in air.residents {
-    resident.home == basket.owner or not is_on_body(x - resident.feet.x, y - resident.feet.y)
+    if resident.box() returns _ {
+      resident.home == basket.owner or not is_on_body(x - resident.feet.x, y - resident.feet.y)
+    }
   }
 }
 

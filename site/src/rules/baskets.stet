@@ -22,9 +22,9 @@ pub fn lower_all(edit air: Airspace, plots: [Plot]) {
 
 // A household only goes without its basket if every way is blocked.
 fn lower_first(edit air: Airspace, ways: [Way]) -> Bool {
-  claim result == ways.any(way => (old air).is_clear(way.basket.shaft()))
+  claim result == ways.any(way => (old air).has_room_for(way))
 
-  way = ways.first_where(each => air.is_clear(each.basket.shaft())) else return false
+  way = ways.first_where(each => air.has_room_for(each)) else return false
   air.lower(way)
 }
 
@@ -76,6 +76,8 @@ pub table Obstacle | phrase: Str {
   washing          | "some washing"
   flags            | "some flags"
   basket           | "another basket"
+  pole             | "a pole"
+  neighbor         | "a neighbor"
   sight            | "something on the sidewalk"
 }
 
@@ -89,19 +91,30 @@ table obstacle_of(thing: Thing) -> Obstacle {
 
 // What a household's basket would hit first on each of its ways down, with no repeats.
 pub fn obstacles(air: Airspace, plot: Plot, household: Household) -> List<Obstacle> {
+  hit = ways_down(plot, household).filter_map(way => first_hit(air, way))
+  Obstacle.all.filter(obstacle => hit.has(obstacle))
+}
+
+fn first_hit(air: Airspace, way: Way) -> Obstacle? {
+  (owner, shaft) = (way.basket.owner, way.basket.shaft())
   var all: List<(Obstacle, Box)> =
     (air.fixtures + air.props).map(each => (obstacle_of(each.thing), each.box))
   for line in air.lines {
     all.push((if line.users.is_empty() { :flags } else { :washing }, line.box()))
   }
 
-  for basket in air.baskets { all.push((:basket, basket.shaft())) }
-  hit = ways_down(plot, household).filter_map(way => {
-    all
-      .filter(((_, box)) => box.overlaps(way.basket.shaft()))
-      .max_by(((_, box)) => box.top)
-      .map(found => found.0)
-  })
+  for resident in air.residents {
+    if resident.home != owner { all.push((:neighbor, resident.box())) }
+  }
 
-  Obstacle.all.filter(obstacle => hit.has(obstacle))
+  // Where two baskets want the same way down, that says more than the pole at the top of it.
+  for other in air.baskets {
+    is_pole = other.has_pulley() and not other.shaft().overlaps(shaft)
+    all.push((if is_pole { :pole } else { :basket }, other.tackle()))
+    all.push((:basket, other.shaft()))
+  }
+
+  highest = all.filter(((_, box)) => box.overlaps(shaft)).max_by(((_, box)) => box.top)
+  if highest is some(found) { return found.0 }
+  if air.baskets.any(other => way.blocks(other)) { :basket } else { none }
 }

@@ -63,3 +63,50 @@ test "a basket hangs between its hook and the sidewalk, and someone holds it" (
     expect scene.air.residents.count(resident => resident.pose == :holding(basket.hand)) == 1
   }
 }
+
+// This judges by the finished street, so it notices a way that was refused for someone who has
+// since moved.
+test "a basket only stays indoors if all its ways are blocked, and then there's a reason to give" (
+  first: House,
+  luck: Luck,
+  dial: Dial,
+) {
+  var houses: List<House> = [House { ..first, id: 1 }, House.invent(2, luck)]
+  for edit house in houses {
+    for at in 0..48 {
+      habits = Habits { basket: luck.at(house.id).at(at).happens(70) }
+      house.choose_habits(Apartment { level: at / 8, unit: at % 8 }, habits)
+    }
+  }
+
+  Scene { plots, air, .. } = Scene(Street { houses, neighborliness: dial })
+  for plot in plots {
+    for household in plot.households {
+      home = plot.address_of(household)
+      people = air.residents.filter(resident => resident.home == home)
+      is_lowered = air.baskets.any(basket => basket.owner == home)
+      expect people.size == if household.is_looking_out { 1 } else { 0 }
+      expect people.any(person => person.pose is :holding(_)) == is_lowered
+      if is_lowered or not household.habits.basket { continue }
+      for way in ways_down(plot, household) {
+        expect is_blocked(air, way) and first_hit(air, way) is not none
+      }
+    }
+  }
+}
+
+// What's on the sidewalk is no excuse, since it's put out after the baskets.
+fn is_blocked(air: Airspace, way: Way) -> Bool {
+  var solid =
+    (air.fixtures + air.props).filter(each => each.thing is not :sight(_, _)).map(each => each.box)
+  solid.extend(air.lines.map(line => line.box()))
+  solid.extend(air.residents.filter(each => each.home != way.basket.owner).map(each => each.box()))
+  for other in air.baskets {
+    solid.extend([other.shaft(), other.tackle()])
+    if [way.basket.tackle(), way.holder.box()].any(box => box.overlaps(other.shaft())) {
+      return true
+    }
+  }
+
+  solid.any(box => box.overlaps(way.basket.shaft()))
+}
