@@ -90,6 +90,15 @@ test "the diagram of routes marks each basket's way down" {
   expect drawn(tab, "routes") == 0
 }
 
+test "the diagram of routes marks a pole and whoever holds it as in the way" {
+  tab = open_street(three_baskets(700))
+  tab.click("Show routes")
+  red = tab.attribute(css(".routes > :nth-child(2)"), "d") else panic("nothing is marked")
+
+  // On floor 1, the pole reaches from 271 to 350, and someone stands at 229.
+  expect red.contains("M268 509h91v64h-91z") and red.contains("M201 509h76v93h-76z")
+}
+
 test "next-door neighbors can share a line, and are listed by floor and number" {
   var house = House { ..bare_house(1), width: 1000 }
   for level in 0..2 {
