@@ -4,7 +4,7 @@ import ../rules/facade { Facade }
 import ../rules/house { House }
 import ../rules/households { Household }
 import ../rules/plots { Plot }
-import ../rules/residents { Pose, Resident }
+import ../rules/residents { Resident }
 import ../rules/scene { Scene }
 import ../rules/street { Light }
 import ./backdrop { tile_width }
@@ -71,13 +71,8 @@ fn place_fixture(fixture: Fixture, age: Int) -> Placed {
 
 fn place_resident(resident: Resident) -> Placed {
   x = resident.feet.x
-  pose: Pose = if resident.pose is :holding(hand) {
-    :holding(hand.moved(-x))
-  } else {
-    resident.pose
-  }
-
-  Placed { part: :resident(Resident { ..resident, feet: resident.feet.moved(-x), pose }), x }
+  (feet, hand) = (resident.feet.moved(-x), resident.hand.moved(-x))
+  Placed { part: :resident(Resident { ..resident, feet, hand }), x }
 }
 
 fn place_line(line: Line) -> Placed {

@@ -20,8 +20,7 @@ pub fn resident(person: Resident) -> Figure {
   // At a window, only what's above the sill can be seen.
   if person.opening == :door { add_legs(edit art, luck, stride: 7) }
   add_body(edit art, luck)
-  reach = person.hand()
-  hand = Point { x: reach.x - feet.x, y: reach.y - feet.y }
+  hand = Point { x: person.hand.x - feet.x, y: person.hand.y - feet.y }
   add_arm(edit art, Point { x: if hand.x < 0 { 14 } else { -14 }, y: 100 }, luck)
   add_arm(edit art, hand, luck)
   art

@@ -130,16 +130,17 @@ pub fn Airspace.is_clear(self, box: Box) -> Bool {
 
 // A basket and its holder mustn't get in the way of a basket that's already down.
 pub fn Way.blocks(self, other: Basket) -> Bool {
-  other.owner != @basket.owner
-    and (other.shaft().overlaps(@basket.tackle()) or other.shaft().overlaps(@holder.box()))
+  shaft = other.shaft()
+  (shaft.overlaps(@basket.tackle()) or shaft.overlaps(@holder.box()))
+    and other.owner != @basket.owner
 }
 
 // Poles and people are only in the way of baskets, and not of their own household's.
 pub fn Airspace.has_room_for(self, way: Way) -> Bool {
   (owner, shaft) = (way.basket.owner, way.basket.shaft())
   @is_clear(shaft)
-    and @baskets.all(other => other.owner == owner or not shaft.overlaps(other.tackle()))
-    and @residents.all(resident => resident.home == owner or not shaft.overlaps(resident.box()))
+    and @baskets.all(other => not shaft.overlaps(other.tackle()) or other.owner == owner)
+    and @residents.all(resident => not shaft.overlaps(resident.box()) or resident.home == owner)
     and not @baskets.any(other => way.blocks(other))
 }
 

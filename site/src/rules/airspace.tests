@@ -6,7 +6,8 @@ fn awning(left: Int) -> Fixture {
 }
 
 fn person(home: Address, x: Int, y: Int) -> Resident {
-  Resident { home, feet: Point { x, y }, opening: :window, pose: :resting, luck: Luck { seed: 1 } }
+  (feet, hand) = (Point { x, y }, Point { x, y: y + 100 })
+  Resident { home, feet, hand, opening: :window, luck: Luck { seed: 1 } }
 }
 
 fn basket(x: Int) -> Way {

@@ -60,7 +60,7 @@ test "a basket hangs between its hook and the sidewalk, and someone holds it" (
   scene = Scene(Street { houses: [house], neighborliness: dial })
   for basket in scene.air.baskets {
     expect 0 < basket.height and basket.height + 100 < basket.hook.y
-    expect scene.air.residents.count(resident => resident.pose == :holding(basket.hand)) == 1
+    expect scene.air.residents.count(resident => resident.hand == basket.hand) == 1
   }
 }
 
@@ -86,7 +86,6 @@ test "a basket only stays indoors if all its ways are blocked, and then there's 
       people = air.residents.filter(resident => resident.home == home)
       is_lowered = air.baskets.any(basket => basket.owner == home)
       expect people.size == if household.is_looking_out { 1 } else { 0 }
-      expect people.any(person => person.pose is :holding(_)) == is_lowered
       if is_lowered or not household.habits.basket { continue }
       for way in ways_down(plot, household) {
         expect is_blocked(air, way) and first_hit(air, way) is not none

@@ -6,27 +6,16 @@ import ./households { Household }
 import ./luck { Luck }
 import ./plots { Plot }
 
-pub type Pose = resting | waving | holding(hand: Point)
-pub data Resident { home: Address, feet: Point, opening: Opening, pose: Pose, luck: Luck }
-
-// Where the busier hand is. The other one rests in front.
-pub fn Resident.hand(self) -> Point {
-  side = if @luck.about("left-handed").happens(50) { -1 } else { 1 }
-  match @pose {
-    :resting => Point { x: @feet.x + side * 14, y: @feet.y + 100 }
-    :waving => Point { x: @feet.x + side * 40, y: @feet.y + 172 }
-    :holding(hand) => hand
-  }
-}
+// `hand` is the one that waves or holds a rope, if either does.
+pub data Resident { home: Address, feet: Point, hand: Point, opening: Opening, luck: Luck }
 
 // The space that someone takes, out to their elbows and their hand. At a window, that's only what's
 // above the sill.
 pub fn Resident.box(self) -> Box {
-  hand = @hand()
   Box {
-    left: min(@feet.x - 28, hand.x - 6),
+    left: min(@feet.x - 28, @hand.x - 6),
     bottom: @feet.y + if @opening == :window { sill_height - 1 } else { 0 },
-    right: max(@feet.x + 28, hand.x + 6),
+    right: max(@feet.x + 28, @hand.x + 6),
     top: @feet.y + 182,
   }
 }
@@ -45,8 +34,10 @@ pub fn find(plots: [Plot]) -> List<Resident> {
 
 fn idling(plot: Plot, household: Household) -> Resident {
   cell = household.luck.about("lookout").pick(household.cells)
-  pose: Pose = if household.luck.about("waving").happens(45) { :waving } else { :resting }
-  standing(plot, household, cell, plot.left + cell.frame.middle(), pose)
+  x = plot.left + cell.frame.middle()
+  side = if household.luck.about("left-handed").happens(50) { -1 } else { 1 }
+  (out, up) = if household.luck.about("waving").happens(45) { (40, 172) } else { (14, 100) }
+  standing(plot, household, cell, x, Point { x: x + side * out, y: cell.wall.bottom + up })
 }
 
 // Whoever holds the rope stands an arm's length from it, toward the middle of the opening.
@@ -54,23 +45,17 @@ pub fn holding(plot: Plot, household: Household, basket: Basket) -> Resident {
   cell = household.cells.first_where(each => each.bay == basket.bay)
     else panic("a basket hangs from its owner's bay")
   is_on_right = basket.hand.x >= plot.left + cell.frame.middle()
-  standing(
-    plot,
-    household,
-    cell,
-    basket.hand.x + if is_on_right { -42 } else { 42 },
-    :holding(basket.hand),
-  )
+  standing(plot, household, cell, basket.hand.x + if is_on_right { -42 } else { 42 }, basket.hand)
 }
 
-fn standing(plot: Plot, household: Household, cell: Cell, x: Int, pose: Pose) -> Resident {
+fn standing(plot: Plot, household: Household, cell: Cell, x: Int, hand: Point) -> Resident {
   frame = cell.frame.moved(plot.left)
   inside = if cell.opening == :window { x.clamp(frame.left + 22, frame.right - 22) } else { x }
   Resident {
     home: plot.address_of(household),
     feet: Point { x: inside, y: cell.wall.bottom },
+    hand,
     opening: cell.opening,
-    pose,
     luck: household.luck,
   }
 }
