@@ -3,7 +3,11 @@
 import test_tabs { BrowserTab, css }
 import ../helpers { open_street }
 import ../rules/airspace { Address }
+import ../rules/bays { least_width, most_bays, most_width }
+import ../rules/facade { Opening }
+import ../rules/floors { least_height, most_height }
 import ../rules/geometry { Box }
+import ../rules/house { Apartment, Balconies, Cornice, Habits, Railing, Window }
 import ../rules/luck { Luck }
 import ../rules/sample
 import ../rules/street { Street }
@@ -60,9 +64,46 @@ fn busy_street(seed: u32) -> Street {
   Street { houses, age: 80, neighborliness: 100 }
 }
 
+// Six old houses at the limits of their size, most of them with stretched windows. Each seed gives
+// each size other parts and other neighbors. The lower households on the left all have baskets.
+fn extreme_street(seed: u32) -> Street {
+  sizes = [
+    (least_width, least_height, most_bays),
+    (most_width, most_height, 1),
+    (least_width, most_height, 1),
+    (most_width, least_height, most_bays),
+    (most_width, 1460, 3),
+    (777, most_height, 2),
+  ]
+
+  var houses = Street.invent(Luck { seed }, sizes.size).houses
+  for at, edit house in houses {
+    turn = at + seed
+    (house.width, house.height, house.bay_limit) = sizes[turn % sizes.size]
+    house.alley = [0, 800, 1, 150][at % 4]
+    house.balconies = Balconies.all[(at + 2 * seed) % Balconies.all.size]
+    house.cornice = Cornice.all[at % Cornice.all.size]
+    house.railing = Railing.all[(turn + seed) % Railing.all.size]
+    house.window = Window.all[at % Window.all.size]
+    for level in 0..3 {
+      habits = Habits { basket: true, plants: level == 1, washing: level == 2, shutters: true }
+      house.choose_habits(Apartment { level, unit: 0 }, habits)
+    }
+  }
+
+  Street { houses, age: 100, neighborliness: 100 }
+}
+
+// Four busy streets of ordinary houses, and then four of extreme ones.
+const street_count = 8
+
+fn street_number(number: u32) -> Street {
+  if number < 4 { busy_street(number) } else { extreme_street(number) }
+}
+
 test "all that could block a basket is drawn inside its box, and each basket inside its shaft" {
-  set_time_limit(120s)
-  street = busy_street(each(0, 1, 2))
+  set_time_limit(300s)
+  street = street_number(u32(each(0..street_count)))
   (tab, air) = (open_street(street), Scene(street).air)
   expect strays(measured(tab, street, ".fixtures > g"), air.fixtures.map(it => it.box)) == []
   expect strays(measured(tab, street, ".props > g"), air.props.map(it => it.box)) == []
@@ -71,10 +112,11 @@ test "all that could block a basket is drawn inside its box, and each basket ins
 }
 
 test "people and poles fill the width of their boxes, and no other household's basket meets them" {
-  set_time_limit(120s)
+  set_time_limit(300s)
 
-  // In these, a basket's best way would cross a pole, someone with a rope and someone without.
-  street = busy_street(each(16, 18))
+  // In the busy ones, a basket's best way would cross a pole, someone with a rope and someone
+  // without.
+  street = each(busy_street(16), busy_street(18), extreme_street(4), extreme_street(5))
   (tab, air) = (open_street(street), Scene(street).air)
   bodies = inked(tab, street, air.residents.map(people.resident))
   ropes = inked(tab, street, air.baskets.map(baskets.rope))
@@ -96,11 +138,12 @@ test "people and poles fill the width of their boxes, and no other household's b
 }
 
 test "as drawn, each balcony has a door on its deck, and there's nothing under any basket" {
-  set_time_limit(120s)
-  street = busy_street(3)
+  set_time_limit(300s)
+  street = street_number(u32(each(0..street_count)))
   tab = open_street(street)
-  doors = measured(tab, street, ".balcony-door")
-  for balcony in measured(tab, street, ".balcony") {
+  (doors, balconies) = (measured(tab, street, ".balcony-door"), measured(tab, street, ".balcony"))
+  expect doors.size == balconies.size
+  for balcony in balconies {
     expect doors.count(
       door => door.bottom == balcony.bottom + 44
         and balcony.left < door.left
@@ -115,4 +158,24 @@ test "as drawn, each balcony has a door on its deck, and there's nothing under a
   for basket in baskets {
     expect others.filter(other => other.overlaps(Box { ..basket, bottom: 0 })) == []
   }
+}
+
+test "each wall, window and door is drawn just where the rules put it, and none is cut off" {
+  set_time_limit(300s)
+  street = street_number(u32(each(0..street_count)))
+  (tab, plots) = (open_street(street), Scene(street).plots)
+  expect measured(tab, street, ".wall > :first-child") == plots.map(plot => plot.outline())
+  for (opening, selector) in [(Opening.window, ".window"), (Opening.door, ".balcony-door")] {
+    frames = plots.flat_map(plot => {
+      plot.facade.cells.filter(it => it.opening == opening).map(it => it.frame.moved(plot.left))
+    })
+
+    // One of an opening's paths is its glass, which fills the frame.
+    shapes = Set.of(measured(tab, street, "{selector} > path"))
+    expect tab.count(css(".sheet {selector}")) == frames.size
+    expect frames.filter(frame => not shapes.has(frame)) == []
+  }
+
+  parts = measured(tab, street, ":is(.houses, .props, .tree) > *")
+  expect strays(parts, List.filled(parts.size, street.frame())) == []
 }
