@@ -57,6 +57,7 @@ pub type Bays {
   // Nothing is squeezed to make that sum come out, and the facade isn't lopsided.
   claim 1 <= @all.size <= most_bays
   claim least_margin <= @left_margin <= @right_margin <= @left_margin + 1
+  claim every bay in @all { bay.width >= bay.kind.width }
   claim every bay in @all { bay.kind.window <= bay.window <= bay.width - 100 }
 
 fn count_bays(width: Width, rhythm: Rhythm, limit: BayLimit) -> BayLimit {

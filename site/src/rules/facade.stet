@@ -36,6 +36,9 @@ pub type Cell {
   }
   // No door opens onto thin air.
   claim if @opening == :door { @balcony is not none }
+  // The opening is in the middle of its own bay, with wall on both sides and above it.
+  claim 50 <= @frame.left - @wall.left <= @wall.right - @frame.right <= @frame.left - @wall.left + 1
+  claim @wall.bottom <= @frame.bottom < @frame.top <= @wall.top - 75
   // No balcony reaches into the next bay.
   claim if @balcony is some(balcony) { @wall.left <= balcony.left and balcony.right <= @wall.right }
 
@@ -58,7 +61,7 @@ pub fn Cell.planter(self) -> Box {
 type Ledge = absent | single | gallery
 
 fn Cell.new(level: Size, bay: Size, wall: Box, window: Int, headroom: Int, ledge: Ledge) -> Cell {
-  require 70 <= window <= wall.width() - 100 and headroom >= 205
+  require 70 <= window <= wall.width() - 100 and 205 <= headroom <= wall.height() - 75
   claim result.level == level and result.bay == bay and result.wall == wall
   claim result.frame.right - result.frame.left == window
   claim (result.balcony is none) == (ledge == :absent)
@@ -81,12 +84,59 @@ fn Cell.new(level: Size, bay: Size, wall: Box, window: Int, headroom: Int, ledge
 }
 
 // `cells` go from left to right, starting with the lowest floor.
-pub data Facade { bays: Bays, floors: Floors, cells: List<Cell> }
+pub type Facade {
+  pub readonly bays: Bays,
+  pub readonly floors: Floors,
+  pub readonly cells: List<Cell>,
+}
+  // Every bay of every upper floor has just one cell.
+  claim @cells.size == @floors.upper.size * @bays.all.size
+  claim every at, cell in @cells {
+    cell.level < @floors.upper.size
+      and cell.bay < @bays.all.size
+      and at == cell.level * @bays.all.size + cell.bay
+  }
+  // A cell begins where the margin and the bays before it end, on top of the floors below it.
+  claim every cell in @cells { is_in_place(cell, @bays, @floors) }
+
+spec fn is_in_place(cell: Cell, bays: Bays, floors: Floors) -> Bool {
+  cell.bay < bays.all.size
+    and cell.level < floors.upper.size
+    and cell.wall.left == bays.left_margin + bays.all[..cell.bay].sum(bay => bay.width)
+    and cell.wall.right == cell.wall.left + bays.all[cell.bay].width
+    and cell.wall.bottom == floors.ground + floors.upper[..cell.level].sum(floor => floor.height)
+    and cell.wall.top == cell.wall.bottom + floors.upper[cell.level].height
+}
+
+// This says what someone with a ruler would find. Each floor's cells run from margin to margin,
+// with no gap and no overlap, and none is off the wall.
+pub proof fn cells_fill_the_wall(facade: Facade, at: Size) {
+  require at < facade.cells.size
+
+  spec (cell, bays) = (facade.cells[at], facade.bays)
+  claim if cell.bay == 0 { cell.wall.left == bays.left_margin }
+  claim if cell.bay == bays.all.size - 1 {
+    cell.wall.right == bays.width - bays.right_margin
+  } else {
+    at + 1 < facade.cells.size
+      and facade.cells[at + 1].wall.left == cell.wall.right
+      and facade.cells[at + 1].wall.bottom == cell.wall.bottom
+  }
+
+  claim 40 <= cell.wall.left and cell.wall.right <= bays.width - 40
+  claim 420 <= cell.wall.bottom and cell.wall.top <= facade.floors.height - 80
+}
 
 pub fn Facade.new(house: House) -> Facade {
   claim result.bays.width == house.width and result.floors.height == house.height
 
   claim result.bays == bays.split(house.width, house.rhythm, house.bay_limit)
+  claim result.floors == floors.split(house.height, house.stacking)
+
+  // The balconies are just where the house's rule asks for them.
+  claim every cell in result.cells {
+    (cell.balcony is not none) == house.has_balcony(cell.level, cell.bay, result.bays.all.size)
+  }
 
   // The openings are as wide as the rule for bays made them.
   claim every cell in result.cells {
