@@ -79,7 +79,8 @@ test "a basket only stays indoors if all its ways are blocked, and then there's 
     }
   }
 
-  Scene { plots, air, .. } = Scene(Street { houses, neighborliness: dial })
+  scene = Scene(Street { houses, neighborliness: dial })
+  (plots, air) = (scene.plots, scene.air)
   for plot in plots {
     for household in plot.households {
       home = plot.address_of(household)

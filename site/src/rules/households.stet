@@ -15,13 +15,25 @@ const surnames: List<Text> = """
   .list()
   .map(name => copy name)
 
-pub data Household {
-  apartment: Apartment,
-  luck: Luck,
-  cells: List<Cell>,
-  habits: Habits,
-  is_looking_out: Bool,
-  has_shutters_closed: Bool,
+pub type Household {
+  pub readonly apartment: Apartment,
+  pub readonly luck: Luck,
+  pub readonly cells: List<Cell>,
+  pub readonly habits: Habits,
+  pub readonly is_looking_out: Bool,
+  pub readonly has_shutters_closed: Bool,
+}
+  claim @cells.size > 0
+  // There's someone to hold a basket's rope, and nobody looks out through closed shutters.
+  claim if @habits.basket { @is_looking_out }
+  claim if @has_shutters_closed { @habits.shutters and not @is_looking_out }
+
+// A household does as the illustrator chose, and if she didn't, it has shutters, plants or washing.
+pub spec fn Household.has_habits_for(self, house: House) -> Bool {
+  match house.habits_chosen_for(@apartment) {
+    some(chosen) => @habits == chosen
+    none => @habits.shutters or @habits.plants or @habits.washing
+  }
 }
 
 pub fn Household.surname(self) -> Text { @luck.about("surname").pick(surnames) }
@@ -54,6 +66,9 @@ fn Household.new(
   take cells: List<Cell>,
   neighborliness: Int,
 ) -> Household {
+  proved require cells.size > 0
+  claim result.apartment == apartment and result.cells == cells and result.has_habits_for(house)
+
   luck = house.luck.about("household").at(apartment.level).at(apartment.unit)
   habits = house.habits_chosen_for(apartment) else usual_habits(luck, neighborliness)
   is_looking_out = habits.basket or luck.about("looking out").happens(neighborliness / 2)
@@ -64,9 +79,29 @@ fn Household.new(
 
 // Apartments are counted from the left, so that those already there stay put when a house widens.
 pub fn move_in(house: House, facade: Facade, neighborliness: Int) -> List<Household> {
+  claim result.flat_map(household => household.cells) == facade.cells
+  claim every household in result { household.has_habits_for(house) }
+  claim every later in 0..result.size {
+    every earlier in 0..later { result[earlier].apartment != result[later].apartment }
+  }
+
   var households = List<Household>()
   for level, floor in facade.cells.chunks(facade.bays.all.size) {
+    invariant households.flat_map(household => household.cells)
+        + _rest.remaining().flat_map(it => it)
+      == facade.cells
+    invariant every household in households { household.apartment.level < level }
+
+    spec below = households.flat_map(household => household.cells)
     for unit, cells in floor.chunks(bays_per_apartment) {
+      invariant households.flat_map(household => household.cells)
+          + _rest.remaining().flat_map(it => it)
+        == below + floor
+      invariant every household in households {
+        household.apartment.level < level
+          or (household.apartment.level == level and household.apartment.unit < unit)
+      }
+
       households.push(Household(house, Apartment { level, unit }, cells, neighborliness))
     }
   }

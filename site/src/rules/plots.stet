@@ -7,9 +7,35 @@ import ./house { House }
 import ./households { Household }
 
 // The facade and the households are measured from `left`.
-pub data Plot { house: House, left: Int, facade: Facade, households: List<Household> }
+pub type Plot {
+  pub readonly house: House,
+  pub readonly left: Int,
+  pub readonly facade: Facade,
+  pub readonly households: List<Household>,
+}
+  // The facade is as big as the house, so its bays and margins add up to the house's own width.
+  claim @facade.bays.width == @house.width and @facade.floors.height == @house.height
+  // Until it has its most bays, there's no room for another, and no window is stretched.
+  claim @facade.bays.all.size <= @house.bay_limit
+  claim if @facade.bays.all.size < @house.bay_limit {
+    @house.rhythm.width_for(@facade.bays.all.size + 1) > @house.width
+      and every cell in @facade.cells {
+        cell.frame.right - cell.frame.left
+          == @house.rhythm.kind_of(cell.bay, @facade.bays.all.size).window
+      }
+  }
+  // Windows and doors are drawn from the households, and each cell belongs to just one of those.
+  claim @households.flat_map(household => household.cells) == @facade.cells
+  claim every household in @households { household.has_habits_for(@house) }
+  claim every later in 0..@households.size {
+    every earlier in 0..later {
+      @households[earlier].apartment != @households[later].apartment
+    }
+  }
 
 pub fn Plot.new(house: House, left: Int, neighborliness: Int) -> Plot {
+  claim result.house == house and result.left == left and result.facade == Facade(house)
+
   facade = Facade(house)
   Plot { house, left, facade, households: households.move_in(house, facade, neighborliness) }
 }

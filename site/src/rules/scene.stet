@@ -7,9 +7,22 @@ import ./residents
 import ./sidewalk
 import ./street { Street }
 
-pub data Scene { street: Street, plots: List<Plot>, air: Airspace }
+pub type Scene {
+  pub readonly street: Street,
+  pub readonly plots: List<Plot>,
+  pub readonly air: Airspace,
+}
+  // The plots are the street's houses, in order, each one an alley's width from the one before.
+  claim @plots.size == @street.houses.size
+  claim every at, plot in @plots { plot.house == @street.houses[at] }
+  claim @plots[0].left == 0
+  claim every at in 1..@plots.size {
+    @plots[at].left == @plots[at - 1].left + @plots[at - 1].house.width + @plots[at - 1].house.alley
+  }
 
 pub fn Scene.new(street: Street) -> Scene {
+  claim result.street == street
+
   // The airspace knows of every balcony on the street, so no basket passes through one.
   claim every plot in result.plots {
     every cell in plot.facade.cells {
