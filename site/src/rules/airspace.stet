@@ -105,6 +105,8 @@ pub type Airspace {
       resident.home == basket.owner or not basket.shaft().overlaps(resident.box())
     }
   }
+  // A balcony needs a door, so none is put out later.
+  claim every prop in @props { prop.thing is not :balcony(_, _) }
   // A line has a clear route too.
   claim every line in @lines { misses(line.box(), @fixtures) and misses(line.box(), @props) }
   claim every later in 0..@lines.size {
@@ -171,6 +173,8 @@ pub fn Airspace.string(edit self, line: Line) -> Bool {
 
 // A prop may be in front of a fixture, as when a sheet hangs over a railing.
 pub fn Airspace.place(edit self, prop: Fixture) -> Bool {
+  proved require prop.thing is not :balcony(_, _)
+
   if not @misses_ropes(prop.box) { return false }
   @props.push(prop)
   true

@@ -12,6 +12,11 @@ pub fn Box.middle(self) -> Int { @left + @width() / 2 }
 
 pub fn Box.moved(self, by: Int) -> Box { Box { ..self, left: @left + by, right: @right + by } }
 
+// Claims say this in place of calling `moved`, so that a slip there can't hide.
+pub spec fn Box.is_moved(self, box: Box, by: Int) -> Bool {
+  @left == box.left + by and @right == box.right + by and @bottom == box.bottom and @top == box.top
+}
+
 // Boxes that only touch don't overlap.
 pub fn Box.overlaps(self, other: Box) -> Bool {
   @left < other.right and other.left < @right and @bottom < other.top and other.bottom < @top

@@ -52,11 +52,21 @@ pub fn Plot.address_of(self, household: Household) -> Address {
 
 pub fn Plot.perch_of(self, cell: Cell) -> Box { cell.perch().moved(@left) }
 
+pub spec fn Plot.is_balcony_of(self, fixture: Fixture, cell: Cell) -> Bool {
+  fixture.thing is :balcony(_, _) and cell.balcony is some(box) and fixture.box.is_moved(box, @left)
+}
+
 // All that sticks out from this house, in the order that it's drawn.
 pub fn Plot.fixtures(self) -> List<Fixture> {
   claim every cell in @facade.cells {
-    if cell.balcony is some(box) {
-      any fixture in result { fixture.box == box.moved(@left) }
+    if cell.balcony is not none {
+      any fixture in result { @is_balcony_of(fixture, cell) }
+    }
+  }
+
+  claim every fixture in result {
+    if fixture.thing is :balcony(_, _) {
+      any cell in @facade.cells { @is_balcony_of(fixture, cell) }
     }
   }
 

@@ -1,5 +1,5 @@
 // Works out everything that's in the picture from the illustrator's design.
-import ./airspace { Airspace }
+import ./airspace { Airspace, Fixture }
 import ./baskets
 import ./laundry
 import ./plots { Plot }
@@ -19,6 +19,38 @@ pub type Scene {
   claim every at in 1..@plots.size {
     @plots[at].left == @plots[at - 1].left + @plots[at - 1].house.width + @plots[at - 1].house.alley
   }
+  // Balconies are drawn from the airspace. Each one there is a cell's, and so has a door.
+  claim every fixture in @air.fixtures {
+    if fixture.thing is :balcony(_, _) {
+      any plot in @plots {
+        any cell in plot.facade.cells { plot.is_balcony_of(fixture, cell) }
+      }
+    }
+  }
+  // Each cell's balcony is there too, so no door is drawn without one.
+  claim every plot in @plots {
+    every cell in plot.facade.cells {
+      if cell.balcony is not none {
+        any fixture in @air.fixtures { plot.is_balcony_of(fixture, cell) }
+      }
+    }
+  }
+
+// This says what must never happen in terms of what's drawn. Whoever is on a balcony has a door
+// behind them, at the level of the deck, and that door is some household's.
+pub proof fn nobody_is_stranded_on_a_balcony(scene: Scene, balcony: Fixture) {
+  require (scene.air.fixtures + scene.air.props).has(balcony) and balcony.thing is :balcony(_, _)
+  claim any plot in scene.plots {
+    any household in plot.households {
+      any cell in household.cells {
+        cell.opening == :door
+          and cell.frame.bottom == balcony.box.bottom + 45
+          and balcony.box.left <= plot.left + cell.frame.left
+          and plot.left + cell.frame.right <= balcony.box.right
+      }
+    }
+  }
+}
 
 pub fn Scene.new(street: Street) -> Scene {
   claim result.street == street
@@ -37,6 +69,18 @@ pub fn Scene.new(street: Street) -> Scene {
     at => Plot(street.houses[at], street.left_of(at), street.neighborliness),
   )
   var air = Airspace(plots.flat_map(plot => plot.fixtures()), residents: residents.find(plots))
+  prove every plot in plots {
+    every fixture in plot.fixtures() { air.fixtures.has(fixture) }
+  }
+
+  prove every plot in plots {
+    every cell in plot.facade.cells {
+      if cell.balcony is not none {
+        any fixture in air.fixtures { plot.is_balcony_of(fixture, cell) }
+      }
+    }
+  }
+
   laundry.hang_out(edit air, plots, street.neighborliness)
   baskets.lower_all(edit air, plots)
   sidewalk.fill(edit air, plots, street.neighborliness)
