@@ -71,7 +71,8 @@ pub fn Basket.tackle(self) -> Box {
 }
 
 // One way to lower a basket, with where its owner would stand to hold the rope.
-pub data Way { basket: Basket, holder: Resident } where holder.home == basket.owner
+pub data Way { basket: Basket, holder: Resident }
+  where holder.home == basket.owner and holder.hand == basket.hand
 
 // `fixtures` are part of the houses, and are there from the start, as are the `residents` who are
 // looking out. `props` are put out later.
@@ -152,6 +153,10 @@ pub fn Airspace.has_room_for(self, way: Way) -> Bool {
 pub fn Airspace.lower(edit self, way: Way) -> Bool {
   claim result == (old self).has_room_for(way)
   claim @baskets == if result { old @baskets + [way.basket] } else { old @baskets }
+  claim @residents.size == (old @residents).size
+  claim every at, before in old @residents {
+    @residents[at] == if result and before.home == way.basket.owner { way.holder } else { before }
+  }
 
   if not @has_room_for(way) { return false }
   @baskets.push(way.basket)

@@ -12,7 +12,10 @@ fn person(home: Address, x: Int, y: Int) -> Resident {
 
 fn basket(x: Int) -> Way {
   (hand, hook) = (Point { x, y: 900 }, Point { x, y: 800 })
-  Way { basket: Basket { owner, bay: 0, hand, hook, height: 600 }, holder: person(owner, x, 780) }
+  Way {
+    basket: Basket { owner, bay: 0, hand, hook, height: 600 },
+    holder: Resident { ..person(owner, x, 780), hand },
+  }
 }
 
 // A neighbor lower down, who stands at 60 and has a pole from 100 to 200.
@@ -20,7 +23,7 @@ fn pole() -> Way {
   (hand, hook) = (Point { x: 100, y: 522 }, Point { x: 200, y: 550 })
   Way {
     basket: Basket { owner: neighbor, bay: 0, hand, hook, height: 300 },
-    holder: person(neighbor, 60, 400),
+    holder: Resident { ..person(neighbor, 60, 400), hand },
   }
 }
 

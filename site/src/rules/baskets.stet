@@ -12,12 +12,63 @@ const longest_pole = 90
 // The height at which someone on the sidewalk can unpack a basket.
 pub const within_reach = 110
 
+// Each basket's rope is in the hand of someone from its own household.
+pub spec fn are_held(air: Airspace) -> Bool {
+  every basket in air.baskets {
+    any person in air.residents { person.home == basket.owner and person.hand == basket.hand }
+  }
+}
+
+// No household has two baskets down.
+pub spec fn has_one_each(air: Airspace) -> Bool {
+  every later in 0..air.baskets.size {
+    every earlier in 0..later { air.baskets[earlier].owner != air.baskets[later].owner }
+  }
+}
+
 pub fn lower_all(edit air: Airspace, plots: [Plot]) {
-  for plot in plots {
-    for household in plot.households {
-      if household.habits.basket { _ = lower_first(edit air, ways_down(plot, household)) }
+  proved require air.baskets.is_empty() and residents.are_those_looking_out(air.residents, plots)
+  proved require every later in 0..plots.size {
+    every earlier in 0..later { plots[earlier].house.id != plots[later].house.id }
+  }
+
+  claim residents.are_those_looking_out(air.residents, plots)
+  claim are_held(air) and has_one_each(air)
+
+  for at, plot in plots {
+    invariant residents.are_those_looking_out(air.residents, plots)
+    invariant are_held(air) and has_one_each(air)
+    invariant every basket in air.baskets {
+      any earlier in 0..at { plots[earlier].house.id == basket.owner.house }
+    }
+
+    for turn, household in plot.households {
+      invariant residents.are_those_looking_out(air.residents, plots)
+      invariant are_held(air) and has_one_each(air)
+      invariant every basket in air.baskets {
+        (any earlier in 0..at { plots[earlier].house.id == basket.owner.house })
+          or any earlier in 0..turn { plot.address_of(plot.households[earlier]) == basket.owner }
+      }
+
+      if household.habits.basket { take_turn(edit air, plot, household) }
     }
   }
+}
+
+fn take_turn(edit air: Airspace, plot: Plot, household: Household) {
+  spec home = plot.address_of(household)
+  proved require every basket in air.baskets { basket.owner != plot.address_of(household) }
+  proved require any person in air.residents { person.home == plot.address_of(household) }
+  proved require are_held(air) and has_one_each(air)
+  claim are_held(air) and has_one_each(air)
+  claim every basket in air.baskets { basket.owner == home or (old air).baskets.has(basket) }
+  claim air.residents.size == (old air).residents.size
+  claim every at, person in air.residents {
+    person == (old air).residents[at]
+      or (person.home == (old air).residents[at].home and person.is_at_home(plot, household))
+  }
+
+  _ = lower_first(edit air, ways_down(plot, household))
 }
 
 // A household only goes without its basket if every way is blocked.
@@ -31,6 +82,8 @@ fn lower_first(edit air: Airspace, ways: [Way]) -> Bool {
 // The ways that a household would try, best first. A basket looks best against the bare wall
 // between two bays, which is also where the awnings have their gaps.
 fn ways_down(plot: Plot, household: Household) -> List<Way> {
+  claim every way in result { way.holder.is_at_home(plot, household) }
+
   var ways = List<Way>()
   for cell in household.cells {
     (wall, perch) = (cell.wall.moved(plot.left), plot.perch_of(cell))
@@ -50,6 +103,9 @@ fn ways_down(plot: Plot, household: Household) -> List<Way> {
 // In front of its own perch, a basket is put over the edge by hand, and its way begins underneath.
 // Anywhere else it hangs from a pulley.
 fn way_down(plot: Plot, household: Household, cell: Cell, x: Int) -> Way {
+  proved require household.cells.has(cell)
+  claim result.holder.is_at_home(plot, household)
+
   perch = plot.perch_of(cell)
   is_over_edge = perch.left - basket_reach < x < perch.right + basket_reach
   hook = Point { x, y: if is_over_edge { perch.bottom } else { cell.wall.bottom + 150 } }
@@ -66,7 +122,7 @@ fn way_down(plot: Plot, household: Household, cell: Cell, x: Int) -> Way {
     },
   }
 
-  Way { basket, holder: residents.holding(plot, household, basket) }
+  Way { basket, holder: residents.holding(plot, household, cell, basket) }
 }
 
 pub table Obstacle | phrase: Str {

@@ -20,8 +20,42 @@ pub fn Resident.box(self) -> Box {
   }
 }
 
+// They stand on their household's own floor, in one of its windows or on one of its balconies,
+// and their hand is within an arm's length.
+pub spec fn Resident.is_at_home(self, plot: Plot, household: Household) -> Bool {
+  @home == plot.address_of(household)
+    and -45 <= @hand.x - @feet.x <= 45
+    and 90 <= @hand.y - @feet.y <= 180
+    and any cell in household.cells {
+      @opening == cell.opening
+        and @feet.y == cell.wall.bottom
+        and plot.left + cell.wall.left <= @feet.x <= plot.left + cell.wall.right
+    }
+}
+
+// There's someone for each household that's looking out, and nobody else.
+pub spec fn are_those_looking_out(people: [Resident], plots: [Plot]) -> Bool {
+  is_nobody_missing = every plot in plots {
+    every household in plot.households {
+      if household.is_looking_out {
+        any person in people { person.home == plot.address_of(household) }
+      }
+    }
+  }
+
+  is_nobody_missing and every person in people {
+    any plot in plots {
+      any household in plot.households {
+        household.is_looking_out and person.is_at_home(plot, household)
+      }
+    }
+  }
+}
+
 // Everyone who's looking out, before any of them has a rope to hold.
 pub fn find(plots: [Plot]) -> List<Resident> {
+  claim are_those_looking_out(result, plots)
+
   var residents = List<Resident>()
   for plot in plots {
     for household in plot.households {
@@ -33,6 +67,8 @@ pub fn find(plots: [Plot]) -> List<Resident> {
 }
 
 fn idling(plot: Plot, household: Household) -> Resident {
+  claim result.is_at_home(plot, household)
+
   cell = household.luck.about("lookout").pick(household.cells)
   x = plot.left + cell.frame.middle()
   side = if household.luck.about("left-handed").happens(50) { -1 } else { 1 }
@@ -41,9 +77,7 @@ fn idling(plot: Plot, household: Household) -> Resident {
 }
 
 // Whoever holds the rope stands an arm's length from it, toward the middle of the opening.
-pub fn holding(plot: Plot, household: Household, basket: Basket) -> Resident {
-  cell = household.cells.first_where(each => each.bay == basket.bay)
-    else panic("a basket hangs from its owner's bay")
+pub fn holding(plot: Plot, household: Household, cell: Cell, basket: Basket) -> Resident {
   is_on_right = basket.hand.x >= plot.left + cell.frame.middle()
   standing(plot, household, cell, basket.hand.x + if is_on_right { -42 } else { 42 }, basket.hand)
 }

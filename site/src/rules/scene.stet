@@ -5,7 +5,7 @@ import ./laundry
 import ./plots { Plot }
 import ./residents
 import ./sidewalk
-import ./street { Street }
+import ./street { Street, ids_differ }
 
 pub type Scene {
   pub readonly street: Street,
@@ -35,6 +35,10 @@ pub type Scene {
       }
     }
   }
+  // People are drawn from the airspace too, which has everyone who's looking out.
+  claim residents.are_those_looking_out(@air.residents, @plots)
+  // Each basket's rope is in the hand of someone from its own household, which has no other basket.
+  claim baskets.are_held(@air) and baskets.has_one_each(@air)
 
 // This says what must never happen in terms of what's drawn. Whoever is on a balcony has a door
 // behind them, at the level of the deck, and that door is some household's.
@@ -82,6 +86,7 @@ pub fn Scene.new(street: Street) -> Scene {
   }
 
   laundry.hang_out(edit air, plots, street.neighborliness)
+  proof ids_differ(street)
   baskets.lower_all(edit air, plots)
   sidewalk.fill(edit air, plots, street.neighborliness)
   Scene { street, plots, air }

@@ -31,6 +31,12 @@ fn has_distinct_ids(houses: [House]) -> Bool {
   houses.all(house => houses.count(other => other.id == house.id) == 1)
 }
 
+pub proof fn ids_differ(street: Street) {
+  claim every later in 0..street.houses.size {
+    every earlier in 0..later { street.houses[earlier].id != street.houses[later].id }
+  }
+}
+
 pub fn Street.position_of(self, id: Int) -> Size? { @houses.find_where(house => house.id == id) }
 
 pub fn Street.is_full(self) -> Bool { @houses.size == most_houses }
