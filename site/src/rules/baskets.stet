@@ -12,85 +12,38 @@ const longest_pole = 90
 // The height at which someone on the sidewalk can unpack a basket.
 pub const within_reach = 110
 
-// Each basket's rope is in the hand of someone from its own household.
-pub spec fn are_held(air: Airspace) -> Bool {
-  every basket in air.baskets {
-    any person in air.residents { person.home == basket.owner and person.hand == basket.hand }
-  }
-}
-
-// No household has two baskets down.
-pub spec fn has_one_each(air: Airspace) -> Bool {
-  every later in 0..air.baskets.size {
-    every earlier in 0..later { air.baskets[earlier].owner != air.baskets[later].owner }
-  }
-}
-
-pub fn lower_all(edit air: Airspace, plots: [Plot]) {
-  proved require air.baskets.is_empty() and residents.are_those_looking_out(air.residents, plots)
-  proved require every later in 0..plots.size {
-    every earlier in 0..later { plots[earlier].house.id != plots[later].house.id }
-  }
-
-  claim residents.are_those_looking_out(air.residents, plots)
-  claim are_held(air) and has_one_each(air)
-
-  for at, plot in plots {
-    invariant residents.are_those_looking_out(air.residents, plots)
-    invariant are_held(air) and has_one_each(air)
-    invariant every basket in air.baskets {
-      any earlier in 0..at { plots[earlier].house.id == basket.owner.house }
-    }
-
-    for turn, household in plot.households {
-      invariant residents.are_those_looking_out(air.residents, plots)
-      invariant are_held(air) and has_one_each(air)
-      invariant every basket in air.baskets {
-        (any earlier in 0..at { plots[earlier].house.id == basket.owner.house })
-          or any earlier in 0..turn { plot.address_of(plot.households[earlier]) == basket.owner }
-      }
-
-      if household.habits.basket { take_turn(edit air, plot, household) }
-    }
-  }
-}
-
-fn take_turn(edit air: Airspace, plot: Plot, household: Household) {
-  spec home = plot.address_of(household)
-  proved require every basket in air.baskets { basket.owner != plot.address_of(household) }
-  proved require any person in air.residents { person.home == plot.address_of(household) }
-  proved require are_held(air) and has_one_each(air)
-  claim are_held(air) and has_one_each(air)
-  claim every basket in air.baskets { basket.owner == home or (old air).baskets.has(basket) }
-  claim air.residents.size == (old air).residents.size
-  claim every at, person in air.residents {
-    person == (old air).residents[at]
-      or (person.home == (old air).residents[at].home and person.is_at_home(plot, household))
-  }
-
-  _ = lower_first(edit air, ways_down(plot, household))
-}
-
-// A household only goes without its basket if every way is blocked.
-fn lower_first(edit air: Airspace, ways: [Way]) -> Bool {
-  claim result == ways.any(way => (old air).has_room_for(way))
-
-  way = ways.first_where(each => air.has_room_for(each)) else return false
-  air.lower(way)
+spec fn is_straight_down(way: Way, plot: Plot, cell: Cell) -> Bool {
+  (hook, perch) = (way.basket.hook, cell.perch())
+  hook.x == plot.left + perch.left + (perch.right - perch.left) / 2 and hook.y == perch.bottom
 }
 
 // The ways that a household would try, best first. A basket looks best against the bare wall
 // between two bays, which is also where the awnings have their gaps.
-fn ways_down(plot: Plot, household: Household) -> List<Way> {
+pub fn ways_down(plot: Plot, household: Household) -> List<Way> {
   claim every way in result { way.holder.is_at_home(plot, household) }
 
+  // Whatever else it tries, it tries straight down from the middle of each sill and balcony.
+  claim every cell in household.cells {
+    any way in result { is_straight_down(way, plot, cell) }
+  }
+
   var ways = List<Way>()
-  for cell in household.cells {
+  for at, cell in household.cells {
+    invariant every done in household.cells[..at] {
+      any way in ways { is_straight_down(way, plot, done) }
+    }
+
     (wall, perch) = (cell.wall.moved(plot.left), plot.perch_of(cell))
     step = basket_reach + 4
     beside = [wall.right, wall.left, perch.right + step, perch.left - step]
     in_front = [perch.right - step, perch.left + step, perch.middle()]
-    for x in beside[..] + in_front {
+    for tried, x in beside[..] + in_front {
+      invariant every done in household.cells[..at] {
+        any way in ways { is_straight_down(way, plot, done) }
+      }
+
+      invariant tried < 7 or any way in ways { is_straight_down(way, plot, cell) }
+
       if perch.left - longest_pole <= x <= perch.right + longest_pole {
         ways.push(way_down(plot, household, cell, x))
       }

@@ -38,6 +38,7 @@ pub type Cell {
   claim if @opening == :door { @balcony is not none }
   // The opening is in the middle of its own bay, with wall on both sides and above it.
   claim 50 <= @frame.left - @wall.left <= @wall.right - @frame.right <= @frame.left - @wall.left + 1
+  claim @frame.right - @frame.left >= 70
   claim @wall.bottom <= @frame.bottom < @frame.top <= @wall.top - 75
   // No balcony reaches into the next bay.
   claim if @balcony is some(balcony) { @wall.left <= balcony.left and balcony.right <= @wall.right }

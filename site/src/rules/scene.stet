@@ -1,11 +1,11 @@
 // Works out everything that's in the picture from the illustrator's design.
 import ./airspace { Airspace, Fixture }
-import ./baskets
 import ./laundry
 import ./plots { Plot }
 import ./residents
 import ./sidewalk
 import ./street { Street, ids_differ }
+import ./turns
 
 pub type Scene {
   pub readonly street: Street,
@@ -38,7 +38,14 @@ pub type Scene {
   // People are drawn from the airspace too, which has everyone who's looking out.
   claim residents.are_those_looking_out(@air.residents, @plots)
   // Each basket's rope is in the hand of someone from its own household, which has no other basket.
-  claim baskets.are_held(@air) and baskets.has_one_each(@air)
+  claim turns.are_held(@air)
+  claim turns.are_wanted(@air, @plots)
+  // A household's basket only stays indoors if something stops each of its ways down.
+  claim if residents.find(@plots) returns idlers {
+    every plot in @plots {
+      every household in plot.households { turns.has_had_its_turn(plot, household, @air, idlers) }
+    }
+  }
 
 // This says what must never happen in terms of what's drawn. Whoever is on a balcony has a door
 // behind them, at the level of the deck, and that door is some household's.
@@ -87,7 +94,10 @@ pub fn Scene.new(street: Street) -> Scene {
 
   laundry.hang_out(edit air, plots, street.neighborliness)
   proof ids_differ(street)
-  baskets.lower_all(edit air, plots)
+  spec idlers = air.residents
+  turns.lower_all(edit air, plots)
+  spec before = air
   sidewalk.fill(edit air, plots, street.neighborliness)
+  proof turns.turns_stay_taken(plots, before, air, idlers)
   Scene { street, plots, air }
 }

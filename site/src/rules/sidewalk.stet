@@ -10,6 +10,8 @@ import ./plots { Plot }
 const footing = -34
 
 pub fn fill(edit air: Airspace, plots: [Plot], neighborliness: Int) {
+  claim every prop in (old air).props { air.props.has(prop) }
+
   arrived = air.baskets.filter(basket => basket.height == within_reach)
   for basket in arrived { meet(edit air, basket) }
   for at, plot in plots {
