@@ -1,3 +1,6 @@
+import ./bays { Rhythm }
+import ./floors { Stacking }
+import ./geometry { Box }
 import ./house { Apartment, Balconies, Habits, House }
 import ./scene { Scene }
 import ./street { Dial, Street }
@@ -45,6 +48,37 @@ test "every household that washes has somewhere to hang it" (
     for household in plot.households.filter(each => each.habits.washing) {
       has_line = scene.air.lines.any(line => line.users.has(plot.address_of(household)))
       expect has_line or scene.air.props.any(prop => prop.thing == :airing(household.luck))
+    }
+  }
+}
+
+// Generated houses are mostly small, and few of their households wash.
+test "there's room for everyone's washing at once, at each limit of a house's size" {
+  (width, bay_limit) = each((400, 16), (590, 16), (3000, 16), (3000, 1), (3000, 3))
+  (balconies, dial) = (each(Balconies.all), each(0, 100))
+  var houses = Street.invent(Luck { seed: u32(width + bay_limit) }, 5).houses
+  for at, edit house in houses {
+    (house.width, house.bay_limit, house.balconies) = (width, bay_limit, balconies)
+    (house.rhythm, house.stacking) = (Rhythm.all[at], Stacking.all[at])
+    (house.height, house.alley) = [(2400, 0), (900, 800), (2400, 30), (1500, 200), (2400, 0)][at]
+    for index in 0..48 {
+      habits = Habits { washing: true, plants: index % 3 > 0 }
+      house.choose_habits(Apartment { level: index / 8, unit: index % 8 }, habits)
+    }
+  }
+
+  scene = Scene(Street { houses, neighborliness: dial })
+  for plot in scene.plots {
+    for household in plot.households {
+      (home, wall) = (plot.address_of(household), household.wall().moved(plot.left))
+      var places = scene.air.lines.filter(line => line.users.has(home)).map(line => line.box())
+      for prop in scene.air.props {
+        if prop.thing == :airing(household.luck) { places.push(prop.box) }
+      }
+
+      // A line that's tied to the end of a gallery only touches the apartment's edge.
+      edged = Box { ..wall, left: wall.left - 1, right: wall.right + 1 }
+      expect not places.is_empty() and places.all(place => place.overlaps(edged))
     }
   }
 }

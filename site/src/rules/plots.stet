@@ -56,6 +56,10 @@ pub spec fn Plot.is_balcony_of(self, fixture: Fixture, cell: Cell) -> Bool {
   fixture.thing is :balcony(_, _) and cell.balcony is some(box) and fixture.box.is_moved(box, @left)
 }
 
+pub spec fn Plot.has_flowers_in(self, fixtures: [Fixture], cell: Cell) -> Bool {
+  any fixture in fixtures { fixture.thing is :plants(_) and fixture.box.is_moved(cell.planter(), @left) }
+}
+
 // All that sticks out from this house, in the order that it's drawn.
 pub fn Plot.fixtures(self) -> List<Fixture> {
   claim every cell in @facade.cells {
@@ -68,6 +72,10 @@ pub fn Plot.fixtures(self) -> List<Fixture> {
     if fixture.thing is :balcony(_, _) {
       any cell in @facade.cells { @is_balcony_of(fixture, cell) }
     }
+  }
+
+  claim every household in @households {
+    if household.habits.plants { every cell in household.cells { @has_flowers_in(result, cell) } }
   }
 
   @balconies() + @awnings() + @plants()

@@ -35,6 +35,12 @@ pub type Scene {
       }
     }
   }
+  // A household with plants has some at each of its windows and balconies.
+  claim every plot in @plots {
+    every household in plot.households {
+      if household.habits.plants { every cell in household.cells { plot.has_flowers_in(@air.fixtures, cell) } }
+    }
+  }
   // People are drawn from the airspace too, which has everyone who's looking out.
   claim residents.are_those_looking_out(@air.residents, @plots)
   // Each basket's rope is in the hand of someone from its own household, which has no other basket.
