@@ -33,8 +33,60 @@ pub data Placed { part: Part, x: Int = 0, key id: Int = 0 }
 
 pub data Layer { key name: Literal, parts: List<Placed> }
 
+// Each of these says that a part, once it's slid to its `x`, is just what the scene has.
+
+spec fn Placed.is_house(self, plot: Plot) -> Bool {
+  @part is :house(house, facade, households, _)
+    and house == plot.house
+    and facade == plot.facade
+    and households == plot.households
+    and @x == plot.left
+}
+
+spec fn Placed.is_resident(self, resident: Resident) -> Bool {
+  @part is :resident(drawn)
+    and resident == Resident { ..drawn, feet: resident.feet, hand: resident.hand }
+    and resident.feet.is_moved(drawn.feet, @x)
+    and resident.hand.is_moved(drawn.hand, @x)
+}
+
+spec fn Placed.is_fixture(self, fixture: Fixture) -> Bool {
+  @part is :fixture(drawn, _)
+    and fixture.thing == drawn.thing
+    and fixture.box.is_moved(drawn.box, @x)
+}
+
+spec fn Placed.is_line(self, line: Line) -> Bool {
+  @part is :line(drawn)
+    and line == Line { ..drawn, from: line.from, to: line.to }
+    and line.from.is_moved(drawn.from, @x)
+    and line.to.is_moved(drawn.to, @x)
+}
+
+spec fn Placed.is_basket(self, basket: Basket) -> Bool {
+  @part is :basket(drawn)
+    and basket == Basket { ..drawn, hand: basket.hand, hook: basket.hook }
+    and basket.hand.is_moved(drawn.hand, @x)
+    and basket.hook.is_moved(drawn.hook, @x)
+}
+
+spec fn Layer.shows<T>(self, items: [T], is_shown: fn(Placed, T) -> Bool) -> Bool {
+  @parts.size == items.size and every at, item in items { is_shown(@parts[at], item) }
+}
+
 // From the back to the front.
 pub fn of(scene: Scene) -> List<Layer> {
+  // All that's in the scene is handed to the artwork once, in its own place, and only scenery is
+  // added.
+  claim result.size == 7
+  claim every placed in result[0].parts { placed.part is :tile(_, _, _) | :alley(_) | :tree }
+  claim result[1].shows(scene.plots, (placed, plot) => placed.is_house(plot))
+  claim result[2].shows(scene.air.residents, (placed, person) => placed.is_resident(person))
+  claim result[3].shows(scene.air.fixtures, (placed, fixture) => placed.is_fixture(fixture))
+  claim result[4].shows(scene.air.props, (placed, prop) => placed.is_fixture(prop))
+  claim result[5].shows(scene.air.lines, (placed, line) => placed.is_line(line))
+  claim result[6].shows(scene.air.baskets, (placed, basket) => placed.is_basket(basket))
+
   (air, age) = (scene.air, scene.street.age)
   [
     layer("backdrop", scenery(scene), []),
@@ -49,6 +101,11 @@ pub fn of(scene: Scene) -> List<Layer> {
 
 // Parts are numbered house by house, so that a new one doesn't renumber the rest of the street.
 fn layer(name: Literal, take parts: List<Placed>, plots: [Plot]) -> Layer {
+  claim result.shows(
+    old parts,
+    (after, before) => after.part == before.part and after.x == before.x,
+  )
+
   stretches = plots.size + 1
   var counts = List.filled(stretches, 0)
   for edit placed in parts {

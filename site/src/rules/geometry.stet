@@ -12,7 +12,12 @@ pub fn Box.middle(self) -> Int { @left + @width() / 2 }
 
 pub fn Box.moved(self, by: Int) -> Box { Box { ..self, left: @left + by, right: @right + by } }
 
-// Claims say this in place of calling `moved`, so that a slip there can't hide.
+// Claims say these in place of calling `moved`, so that a slip there can't hide.
+
+pub spec fn Point.is_moved(self, point: Point, by: Int) -> Bool {
+  @x == point.x + by and @y == point.y
+}
+
 pub spec fn Box.is_moved(self, box: Box, by: Int) -> Bool {
   @left == box.left + by and @right == box.right + by and @bottom == box.bottom and @top == box.top
 }

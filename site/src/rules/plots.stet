@@ -57,7 +57,9 @@ pub spec fn Plot.is_balcony_of(self, fixture: Fixture, cell: Cell) -> Bool {
 }
 
 pub spec fn Plot.has_flowers_in(self, fixtures: [Fixture], cell: Cell) -> Bool {
-  any fixture in fixtures { fixture.thing is :plants(_) and fixture.box.is_moved(cell.planter(), @left) }
+  any fixture in fixtures {
+    fixture.thing is :plants(_) and fixture.box.is_moved(cell.planter(), @left)
+  }
 }
 
 // All that sticks out from this house, in the order that it's drawn.
@@ -75,7 +77,9 @@ pub fn Plot.fixtures(self) -> List<Fixture> {
   }
 
   claim every household in @households {
-    if household.habits.plants { every cell in household.cells { @has_flowers_in(result, cell) } }
+    if household.habits.plants {
+      every cell in household.cells { @has_flowers_in(result, cell) }
+    }
   }
 
   @balconies() + @awnings() + @plants()

@@ -38,7 +38,9 @@ pub type Scene {
   // A household with plants has some at each of its windows and balconies.
   claim every plot in @plots {
     every household in plot.households {
-      if household.habits.plants { every cell in household.cells { plot.has_flowers_in(@air.fixtures, cell) } }
+      if household.habits.plants {
+        every cell in household.cells { plot.has_flowers_in(@air.fixtures, cell) }
+      }
     }
   }
   // People are drawn from the airspace too, which has everyone who's looking out.
