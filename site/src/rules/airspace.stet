@@ -208,6 +208,31 @@ pub proof fn a_basket_never_hits_anything(air: Airspace, basket: Basket, x: Int,
   }
 }
 
+// Two baskets never knock together, since their ropes are a whole basket's width apart.
+pub proof fn baskets_keep_their_distance(air: Airspace, earlier: Size, later: Size) {
+  require earlier < later < air.baskets.size
+
+  spec one = air.baskets[earlier]
+  spec other = air.baskets[later]
+  claim if one.shaft() returns _
+      and other.shaft() returns _
+      and one.hook.y > 0
+      and other.hook.y > 0 {
+    (one.hook.x - other.hook.x).abs() >= 40
+  }
+}
+
+// The same for a line, without using its `box`. No point between its ties is inside anything that
+// sticks out or stands on the sidewalk, from the higher tie to a garment's length below the lower.
+pub proof fn washing_never_hangs_through_anything(air: Airspace, line: Line, x: Int, y: Int) {
+  require air.lines.has(line)
+  require line.from.x <= x <= line.to.x
+  require min(line.from.y, line.to.y) - 70 <= y <= max(line.from.y, line.to.y)
+  claim if line.box() returns _ {
+    every each in air.fixtures + air.props { not is_inside(x, y, each.box) }
+  }
+}
+
 spec fn is_between(x: Int, y: Int, one: Point, other: Point) -> Bool {
   min(one.x, other.x) <= x <= max(one.x, other.x) and min(one.y, other.y) < y <= max(one.y, other.y)
 }

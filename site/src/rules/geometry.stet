@@ -24,6 +24,17 @@ pub spec fn Box.is_moved(self, box: Box, by: Int) -> Bool {
 
 // Boxes that only touch don't overlap.
 pub fn Box.overlaps(self, other: Box) -> Bool {
+  // Every claim about a clear route relies on this. Two boxes overlap just if the part that they
+  // have in common has some width and some height.
+  claim if @left < @right
+      and @bottom < @top
+      and other.left < other.right
+      and other.bottom < other.top {
+    result
+      == (max(@left, other.left) < min(@right, other.right)
+        and max(@bottom, other.bottom) < min(@top, other.top))
+  }
+
   @left < other.right and other.left < @right and @bottom < other.top and other.bottom < @top
 }
 

@@ -24,10 +24,20 @@ fn entrance_bay(house: House, count: Size) -> Int {
 }
 
 pub fn divide(house: House, bays: Bays) -> List<Frontage> {
+  // There's one front door, and the frontages run from margin to margin with no gap or overlap.
+  claim result.count(frontage => frontage.use == :entrance) == 1
+  claim result[0].left == bays.left_margin
+  claim every at in 1..result.size { result[at].left == result[at - 1].right }
+  claim result[result.size - 1].right == bays.width - bays.right_margin
+
   count = bays.all.size
   entrance = entrance_bay(house, count)
   var frontages = List<Frontage>(), bay = 0, trade = house.trade
   while bay < count {
+    invariant frontages.count(frontage => frontage.use == :entrance)
+      == if bay > entrance { 1 } else { 0 }
+    invariant if frontages.is_empty() { bay == 0 } else { frontages[0].left == bays.left_margin }
+
     use: Use = match house.ground {
       _ if bay == entrance => :entrance
       :homes => :room

@@ -11,6 +11,7 @@ const shortest_line = 100
 // Lines between houses go up first, since they have the fewest routes to choose from.
 pub fn hang_out(edit air: Airspace, plots: [Plot], neighborliness: Int) {
   claim every prop in air.props { prop.thing is :airing(_) or (old air).props.has(prop) }
+  claim every line in air.lines { line.from.x < line.to.x or (old air).lines.has(line) }
 
   for at in 1..plots.size {
     link_houses(edit air, plots[at - 1], plots[at], neighborliness)

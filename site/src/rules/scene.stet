@@ -19,6 +19,7 @@ pub type Scene {
   claim every at in 1..@plots.size {
     @plots[at].left == @plots[at - 1].left + @plots[at - 1].house.width + @plots[at - 1].house.alley
   }
+  claim @plots[@plots.size - 1].right() == @street.length()
   // Balconies are drawn from the airspace. Each one there is a cell's, and so has a door.
   claim every fixture in @air.fixtures {
     if fixture.thing is :balcony(_, _) {
@@ -43,6 +44,8 @@ pub type Scene {
       }
     }
   }
+  // A line's box would be inside out, and meet nothing, if its ties were the wrong way round.
+  claim every line in @air.lines { line.from.x < line.to.x }
   // People are drawn from the airspace too, which has everyone who's looking out.
   claim residents.are_those_looking_out(@air.residents, @plots)
   // Each basket's rope is in the hand of someone from its own household, which has no other basket.

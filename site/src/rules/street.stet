@@ -78,6 +78,10 @@ pub fn Street.add_after(edit self, position: Size, house: House) -> Int {
 
 // Makes the street this long, or as nearly as its houses allow. The alleys stay as they are.
 pub fn Street.stretch_to(edit self, length: Int) {
+  claim @length() == length.clamp((old self).shortest(), (old self).longest())
+  claim @houses.size == (old @houses).size
+  claim every at, house in @houses { house == House { ..(old @houses)[at], width: house.width } }
+
   total = length.clamp(@shortest(), @longest()) - @alleys()
   widths = rescale(@houses.map(house => house.width), total)
   for at, width in widths { @houses[at].width = width }
