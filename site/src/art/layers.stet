@@ -33,6 +33,8 @@ pub data Placed { part: Part, x: Int = 0, key id: Int = 0 }
 
 pub data Layer { key name: Literal, parts: List<Placed> }
 
+spec fn Placed.is_scenery(self) -> Bool { @part is :tile(_, _, _) | :alley(_) | :tree }
+
 // Each of these says that a part, once it's slid to its `x`, is just what the scene has.
 
 spec fn Placed.is_house(self, plot: Plot) -> Bool {
@@ -79,7 +81,7 @@ pub fn of(scene: Scene) -> List<Layer> {
   // All that's in the scene is handed to the artwork once, in its own place, and only scenery is
   // added.
   claim result.size == 7
-  claim every placed in result[0].parts { placed.part is :tile(_, _, _) | :alley(_) | :tree }
+  claim every placed in result[0].parts { placed.is_scenery() }
   claim result[1].shows(scene.plots, (placed, plot) => placed.is_house(plot))
   claim result[2].shows(scene.air.residents, (placed, person) => placed.is_resident(person))
   claim result[3].shows(scene.air.fixtures, (placed, fixture) => placed.is_fixture(fixture))
@@ -146,6 +148,8 @@ fn place_basket(basket: Basket) -> Placed {
 }
 
 fn scenery(scene: Scene) -> List<Placed> {
+  claim every placed in result { placed.is_scenery() }
+
   frame = scene.street.frame()
   var parts = List<Placed>()
   for index in -1..=frame.right / tile_width {

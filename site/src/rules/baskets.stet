@@ -29,10 +29,6 @@ pub fn ways_down(plot: Plot, household: Household) -> List<Way> {
 
   var ways = List<Way>()
   for at, cell in household.cells {
-    invariant every done in household.cells[..at] {
-      any way in ways { is_straight_down(way, plot, done) }
-    }
-
     (wall, perch) = (cell.wall.moved(plot.left), plot.perch_of(cell))
     step = basket_reach + 4
     beside = [wall.right, wall.left, perch.right + step, perch.left - step]

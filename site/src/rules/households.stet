@@ -90,7 +90,6 @@ pub fn move_in(house: House, facade: Facade, neighborliness: Int) -> List<Househ
     invariant households.flat_map(household => household.cells)
         + _rest.remaining().flat_map(it => it)
       == facade.cells
-    invariant every household in households { household.apartment.level < level }
 
     spec below = households.flat_map(household => household.cells)
     for unit, cells in floor.chunks(bays_per_apartment) {

@@ -106,6 +106,13 @@ fn Plot.awnings(self) -> List<Fixture> {
 }
 
 fn Plot.plants(self) -> List<Fixture> {
+  claim every fixture in result { fixture.thing is :plants(_) }
+  claim every household in @households {
+    if household.habits.plants {
+      every cell in household.cells { @has_flowers_in(result, cell) }
+    }
+  }
+
   var found = List<Fixture>()
   for household in @households {
     if not household.habits.plants { continue }

@@ -103,6 +103,14 @@ pub fn Scene.new(street: Street) -> Scene {
     }
   }
 
+  prove every plot in plots {
+    every household in plot.households {
+      if household.habits.plants {
+        every cell in household.cells { plot.has_flowers_in(air.fixtures, cell) }
+      }
+    }
+  }
+
   laundry.hang_out(edit air, plots, street.neighborliness)
   proof ids_differ(street)
   spec idlers = air.residents
