@@ -62,7 +62,8 @@ pub fn Cell.planter(self) -> Box {
 type Ledge = absent | single | gallery
 
 fn Cell.new(level: Size, bay: Size, wall: Box, window: Int, headroom: Int, ledge: Ledge) -> Cell {
-  require 70 <= window <= wall.width() - 100 and 205 <= headroom <= wall.height() - 75
+  proved require 70 <= window <= wall.right - wall.left - 100
+  proved require 205 <= headroom <= wall.top - wall.bottom - 75
   claim result.level == level and result.bay == bay and result.wall == wall
   claim result.frame.right - result.frame.left == window
   claim (result.balcony is none) == (ledge == :absent)

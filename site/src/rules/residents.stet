@@ -78,6 +78,8 @@ fn idling(plot: Plot, household: Household) -> Resident {
 
 // Whoever holds the rope stands an arm's length from it, toward the middle of the opening.
 pub fn holding(plot: Plot, household: Household, cell: Cell, basket: Basket) -> Resident {
+  claim result.home == plot.address_of(household) and result.hand == basket.hand
+
   is_on_right = basket.hand.x >= plot.left + cell.frame.middle()
   standing(plot, household, cell, basket.hand.x + if is_on_right { -42 } else { 42 }, basket.hand)
 }
