@@ -48,6 +48,45 @@ test "three baskets find their ways past three floors of balconies" {
   expect drops(three_baskets(700, balconies: :everywhere)) == [350, 67, 633]
 }
 
+// A house with a single upper floor and no shops, where only one household puts anything out.
+fn low_house(width: Int, balconies: Balconies, unit: Size, habits: Habits) -> House {
+  var house = House { id: 1, luck: Luck { seed: 1 }, width, height: 900, balconies, ground: :homes }
+  for at in 0..3 {
+    house.choose_habits(
+      Apartment { level: 0, unit: at },
+      if at == unit { habits } else { Habits {} },
+    )
+  }
+
+  house
+}
+
+test "it isn't put over the end of a gallery where a washing line is tied" {
+  // The gallery runs from 62 to 337, and the line goes on from there.
+  ours = House {
+    ..low_house(400, :galleries, 0, Habits { basket: true, washing: true }),
+    alley: 300,
+  }
+
+  theirs = House { ..low_house(400, :nowhere, 0, Habits {}), id: 2 }
+  air = Scene(Street { houses: [ours, theirs], neighborliness: 100 }).air
+  expect air.lines.map(line => line.from.x) == [337]
+  expect air.baskets.map(basket => basket.hook.x) == [38]
+}
+
+test "it isn't squeezed between two balconies that are closer than it's wide" {
+  // They run from 58 to 192, and from 228 to 362.
+  house = House { ..low_house(420, :everywhere, 0, Habits { basket: true }), rhythm: :close }
+  expect hooks(house) == [Point { x: 34, y: 596 }]
+}
+
+test "it's put over its own railing, but not through the flowers or the washing on that" {
+  // This household is in the middle of a gallery, so it has nowhere to put out a pole.
+  expect hooks(low_house(1230, :galleries, 1, Habits { basket: true })).map(it => it.x) == [706]
+  expect hooks(low_house(1230, :galleries, 1, Habits { basket: true, plants: true })) == []
+  expect hooks(low_house(1230, :galleries, 1, Habits { basket: true, washing: true })) == []
+}
+
 test "the opening street has 24 lines and 14 baskets" {
   air = Scene(sample.street()).air
   expect air.lines.size == 24 and air.baskets.size == 14
