@@ -132,12 +132,12 @@ test "people and poles fill the width of their boxes, and no other household's b
   expect all.filter(((_, box, ink)) => box.width() > ink.width() + 2) == []
   for at, hanging in measured(tab, street, ".basket") {
     basket = air.baskets[at]
-    way = Box { ..hanging, bottom: 0, top: basket.hook.y }
+    way = Box { ..hanging, bottom: 0, top: ropes[at].top }
     expect all.filter(((home, _, ink)) => home != basket.owner and ink.overlaps(way)) == []
   }
 }
 
-test "as drawn, each balcony has a door on its deck, and there's nothing under any basket" {
+test "as drawn, each balcony has a door on its deck, and nothing is in any basket's way" {
   set_time_limit(300s)
   street = street_number(u32(each(0..street_count)))
   tab = open_street(street)
@@ -153,10 +153,16 @@ test "as drawn, each balcony has a door on its deck, and there's nothing under a
 
   others =
     measured(tab, street, ":is(.fixtures, .props, .lines) > g") + measured(tab, street, ".tree")
-  baskets = measured(tab, street, ".basket")
+  (baskets, ropes) = (measured(tab, street, ".basket"), measured(tab, street, ".rope"))
   expect baskets.size > 5
-  for basket in baskets {
-    expect others.filter(other => other.overlaps(Box { ..basket, bottom: 0 })) == []
+  for at, basket in baskets {
+    way = Box { ..basket, bottom: 0, top: ropes[at].top }
+
+    // It may be put over a balcony, if its rope starts at the rail and none of it is past the end.
+    railing = balconies.first_where(
+      it => 0 < way.top - it.top < 30 and it.left <= way.left and way.right <= it.right
+    )
+    expect others.filter(other => other.overlaps(way) and other != railing) == []
   }
 }
 

@@ -186,11 +186,16 @@ pub fn Airspace.place(edit self, prop: Fixture) -> Bool {
 }
 
 // This says what must never happen without using `shaft` or `overlaps`, in case either is wrong. No
-// point that a basket passes on its way down is inside anything else.
+// point that a basket passes, from the top of its rope down, is inside anything else. All that it
+// may cross is the balcony that it's put over.
 pub proof fn a_basket_never_hits_anything(air: Airspace, basket: Basket, x: Int, y: Int) {
   require air.baskets.has(basket)
-  require basket.hook.x - 20 <= x <= basket.hook.x + 20 and 0 <= y <= basket.hook.y
-  claim every fixture in air.fixtures { not is_inside(x, y, fixture.box) }
+  require basket.hook.x - 20 <= x <= basket.hook.x + 20
+  require 0 <= y <= max(basket.hand.y, basket.hook.y)
+  claim every fixture in air.fixtures {
+    not is_inside(x, y, fixture.box) or is_railing_at_hand(fixture, basket)
+  }
+
   claim every prop in air.props { not is_inside(x, y, prop.box) }
   claim every line in air.lines { not is_inside(x, y, line.box()) }
 
@@ -231,6 +236,13 @@ pub proof fn washing_never_hangs_through_anything(air: Airspace, line: Line, x: 
   claim if line.box() returns _ {
     every each in air.fixtures + air.props { not is_inside(x, y, each.box) }
   }
+}
+
+// Its rail is just under the hand that holds the rope, and all of the basket is in front of it.
+spec fn is_railing_at_hand(fixture: Fixture, basket: Basket) -> Bool {
+  fixture.thing is :balcony(_, _)
+    and 0 <= basket.hand.y - fixture.box.top <= 30
+    and fixture.box.left + 20 <= basket.hook.x <= fixture.box.right - 20
 }
 
 spec fn is_between(x: Int, y: Int, one: Point, other: Point) -> Bool {
