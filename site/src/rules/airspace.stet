@@ -51,9 +51,26 @@ pub fn Line.box(self) -> Box {
 // basket still has to go.
 pub data Basket { owner: Address, bay: Size, hand: Point, hook: Point, height: Int }
 
-// The whole way from the hook to the sidewalk, however far down the basket is.
+// The whole way from the top of the rope to the sidewalk, however far down the basket is.
 pub fn Basket.shaft(self) -> Box {
-  Box { left: @hook.x - basket_reach, bottom: 0, right: @hook.x + basket_reach, top: @hook.y }
+  Box {
+    left: @hook.x - basket_reach,
+    bottom: 0,
+    right: @hook.x + basket_reach,
+    top: max(@hand.y, @hook.y),
+  }
+}
+
+// A basket may be put over the railing that's just under its holder's hand, so long as none of it
+// is past the end.
+pub fn Basket.is_blocked_by(self, fixture: Fixture) -> Bool {
+  (shaft, box) = (@shaft(), fixture.box)
+  is_put_over = fixture.thing is :balcony(_, _)
+    and @hand.x == @hook.x
+    and 0 <= @hand.y - box.top <= 30
+    and box.left <= shaft.left
+    and shaft.right <= box.right
+  shaft.overlaps(box) and not is_put_over
 }
 
 pub fn Basket.has_pulley(self) -> Bool { @hook.y > @hand.y }
@@ -85,8 +102,9 @@ pub type Airspace {
 }
   // A basket is lowered only where nothing blocks its way to the sidewalk.
   claim every basket in @baskets {
-    misses(basket.shaft(), @fixtures) and misses(basket.shaft(), @props)
+    every fixture in @fixtures { not basket.is_blocked_by(fixture) }
   }
+  claim every basket in @baskets { misses(basket.shaft(), @props) }
   claim every basket in @baskets {
     every line in @lines { not basket.shaft().overlaps(line.box()) }
   }
@@ -141,7 +159,9 @@ pub fn Way.blocks(self, other: Basket) -> Bool {
 // Poles and people are only in the way of baskets, and not of their own household's.
 pub fn Airspace.has_room_for(self, way: Way) -> Bool {
   (owner, shaft) = (way.basket.owner, way.basket.shaft())
-  @is_clear(shaft)
+  not @fixtures.any(each => way.basket.is_blocked_by(each))
+    and misses(shaft, @props)
+    and @misses_ropes(shaft)
     and @baskets.all(other => not shaft.overlaps(other.tackle()) or other.owner == owner)
     and @residents.all(resident => not shaft.overlaps(resident.box()) or resident.home == owner)
     and not @baskets.any(other => way.blocks(other))
@@ -242,6 +262,7 @@ pub proof fn washing_never_hangs_through_anything(air: Airspace, line: Line, x: 
 spec fn is_railing_at_hand(fixture: Fixture, basket: Basket) -> Bool {
   fixture.thing is :balcony(_, _)
     and 0 <= basket.hand.y - fixture.box.top <= 30
+    and fixture.box.left <= basket.hand.x <= fixture.box.right
     and fixture.box.left + 20 <= basket.hook.x <= fixture.box.right - 20
 }
 

@@ -49,14 +49,14 @@ pub fn ways_down(plot: Plot, household: Household) -> List<Way> {
   ways
 }
 
-// In front of its own perch, a basket is put over the edge by hand, and its way begins underneath.
-// Anywhere else it hangs from a pulley.
+// If all of it is in front of its own perch, a basket is put over the edge by hand, and hangs free
+// underneath. Anywhere else it hangs from a pulley.
 fn way_down(plot: Plot, household: Household, cell: Cell, x: Int) -> Way {
   proved require household.cells.has(cell)
   claim result.holder.is_at_home(plot, household)
 
   perch = plot.perch_of(cell)
-  is_over_edge = perch.left - basket_reach < x < perch.right + basket_reach
+  is_over_edge = perch.left + basket_reach <= x <= perch.right - basket_reach
   hook = Point { x, y: if is_over_edge { perch.bottom } else { cell.wall.bottom + 150 } }
   has_arrived = household.luck.about("arrived").happens(40)
   basket = Basket {
@@ -102,8 +102,8 @@ pub fn obstacles(air: Airspace, plot: Plot, household: Household) -> List<Obstac
 
 fn first_hit(air: Airspace, way: Way) -> Obstacle? {
   (owner, shaft) = (way.basket.owner, way.basket.shaft())
-  var all: List<(Obstacle, Box)> =
-    (air.fixtures + air.props).map(each => (obstacle_of(each.thing), each.box))
+  things = (air.fixtures + air.props).filter(each => way.basket.is_blocked_by(each))
+  var all: List<(Obstacle, Box)> = things.map(each => (obstacle_of(each.thing), each.box))
   for line in air.lines {
     all.push((if line.users.is_empty() { :flags } else { :washing }, line.box()))
   }

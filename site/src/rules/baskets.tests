@@ -1,4 +1,5 @@
 import ../helpers { three_baskets }
+import ./airspace { Fixture }
 import ./house { Apartment, Balconies, Ground, Habits, House }
 import ./luck { Luck }
 import ./sample
@@ -82,9 +83,13 @@ test "it isn't squeezed between two balconies that are closer than it's wide" {
 
 test "it's put over its own railing, but not through the flowers or the washing on that" {
   // This household is in the middle of a gallery, so it has nowhere to put out a pole.
-  expect hooks(low_house(1230, :galleries, 1, Habits { basket: true })).map(it => it.x) == [706]
-  expect hooks(low_house(1230, :galleries, 1, Habits { basket: true, plants: true })) == []
-  expect hooks(low_house(1230, :galleries, 1, Habits { basket: true, washing: true })) == []
+  // Its washing hangs on the first of its two bays, which ends at 730.
+  (habits, expected): (Habits, List<Int>) = each(
+    (Habits { basket: true }, [706]),
+    (Habits { basket: true, washing: true }, [936]),
+    (Habits { basket: true, plants: true }, []),
+  )
+  expect hooks(low_house(1230, :galleries, 1, habits)).map(hook => hook.x) == expected
 }
 
 test "the opening street has 24 lines and 14 baskets" {
@@ -134,10 +139,17 @@ test "a basket only stays indoors if all its ways are blocked, and then there's 
   }
 }
 
+fn is_own_railing(fixture: Fixture, basket: Basket) -> Bool {
+  fixture.thing is :balcony(_, _)
+    and fixture.box.bottom == basket.hook.y
+    and fixture.box.left + 20 <= basket.hook.x <= fixture.box.right - 20
+}
+
 // What's on the sidewalk is no excuse, since it's put out after the baskets.
 fn is_blocked(air: Airspace, way: Way) -> Bool {
-  var solid =
-    (air.fixtures + air.props).filter(each => each.thing is not :sight(_, _)).map(each => each.box)
+  var solid = (air.fixtures + air.props)
+    .filter(each => each.thing is not :sight(_, _) and not is_own_railing(each, way.basket))
+    .map(each => each.box)
   solid.extend(air.lines.map(line => line.box()))
   solid.extend(air.residents.filter(each => each.home != way.basket.owner).map(each => each.box()))
   for other in air.baskets {

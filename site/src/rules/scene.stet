@@ -77,11 +77,16 @@ pub proof fn nobody_is_stranded_on_a_balcony(scene: Scene, balcony: Fixture) {
 pub fn Scene.new(street: Street) -> Scene {
   claim result.street == street
 
-  // The airspace knows of every balcony on the street, so no basket passes through one.
+  // The airspace knows of every balcony on the street, so no basket crosses one, unless it's
+  // put over that one's railing.
   claim every plot in result.plots {
     every cell in plot.facade.cells {
       if cell.balcony is some(box) {
-        every basket in result.air.baskets { not basket.shaft().overlaps(box.moved(plot.left)) }
+        every basket in result.air.baskets {
+          not basket.shaft().overlaps(box.moved(plot.left))
+            or (0 <= basket.hand.y - box.top <= 30
+              and box.left + 20 <= basket.hook.x - plot.left <= box.right - 20)
+        }
       }
     }
   }

@@ -44,7 +44,7 @@ pub spec fn has_had_its_turn(
 // What's on the sidewalk is no excuse, since it's put out after the baskets.
 spec fn is_stopped(way: Way, air: Airspace, idlers: [Resident]) -> Bool {
   (owner, shaft) = (way.basket.owner, way.basket.shaft())
-  air.fixtures.any(fixture => shaft.overlaps(fixture.box))
+  air.fixtures.any(fixture => way.basket.is_blocked_by(fixture))
     or air.props.any(prop => prop.thing is :airing(_) and shaft.overlaps(prop.box))
     or air.lines.any(line => shaft.overlaps(line.box()))
     or air.residents.any(person => person.home != owner and shaft.overlaps(person.box()))
