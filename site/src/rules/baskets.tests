@@ -92,6 +92,13 @@ test "it's put over its own railing, but not through the flowers or the washing 
   expect hooks(low_house(1230, :galleries, 1, habits)).map(hook => hook.x) == expected
 }
 
+test "it goes round the cornice of a lower house next door" {
+  // The washing is in its first way. In its second, at 440, the cornice reaches to 428.
+  tall = house_with(Habits { washing: true }, :nowhere, :homes)
+  low = House { ..low_house(400, :nowhere, 0, Habits {}), id: 2, cornice: :brackets }
+  expect drops(Street { houses: [low, House { ..tall, height: 1400 }], neighborliness: 0 }) == [464]
+}
+
 test "the opening street has 24 lines and 14 baskets" {
   air = Scene(sample.street()).air
   expect air.lines.size == 24 and air.baskets.size == 14
