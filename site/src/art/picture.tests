@@ -185,3 +185,15 @@ test "each wall, window and door is drawn just where the rules put it, and none 
   parts = measured(tab, street, ":is(.houses, .props, .tree) > *")
   expect strays(parts, List.filled(parts.size, street.frame())) == []
 }
+
+// Anything that sticks out has to be in the airspace, or a basket could go through it.
+test "nothing that's drawn flat on a house reaches past its walls" {
+  set_time_limit(300s)
+  street = street_number(u32(each(0..street_count)))
+  houses = measured(open_street(street), street, ".houses > g")
+
+  // A leaf of ivy may curl a centimeter round the corner.
+  walls = Scene(street).plots
+    .map(plot => Box { ..street.frame(), left: plot.left - 1, right: plot.right() + 1 })
+  expect strays(houses, walls) == []
+}
