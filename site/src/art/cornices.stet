@@ -1,5 +1,6 @@
 // The tops of houses. Each is fitted to its width by repeating a part, and never by stretching one.
-import ../rules/house { Cornice }
+import ../rules/geometry { Box }
+import ../rules/house { Cornice, cornice_drop }
 import ../rules/luck { Luck }
 import ./color { Color, glass, white }
 import ./figure { Figure }
@@ -10,10 +11,11 @@ const terracotta = Color(0xc9683f)
 const slate = Color(0x66718a)
 
 // The origin is at the top left corner of the wall.
-pub fn draw(style: Cornice, width: Int, height: Int, palette: Palette, luck: Luck) -> Figure {
-  var art = Figure("cornice", 0, height)
+pub fn draw(style: Cornice, box: Box, palette: Palette, luck: Luck) -> Figure {
+  width = box.width() - 2 * style.overhang
+  var art = Figure("cornice", box.left + style.overhang, box.bottom + cornice_drop)
   add_chimney(edit art, width, if style is :mansard | :tiled { 230 } else { 130 }, palette, luck)
-  art.shadow(rect(0, -84, width, 50))
+  art.shadow(rect(0, -cornice_drop, width, 50))
   art.shape(rect(0, -70, width, 46), palette.trim.toward(palette.wall, 25))
   match style {
     :dentils => add_dentils(edit art, width, palette)

@@ -4,7 +4,6 @@ import ../rules/facade { Cell, Facade }
 import ../rules/ground { Frontage }
 import ../rules/house { House }
 import ../rules/households { Household }
-import ./cornices
 import ./doors
 import ./figure { Figure }
 import ./homes
@@ -20,7 +19,6 @@ pub fn draw(house: House, facade: Facade, households: [Household], age: Int) -> 
   var figures: List<Figure> = [walls.draw(facade, palette)]
   figures.append(weather.draw(house, palette, age))
   if house.luck.about("aerial").happens(age * 2 / 3) { figures.push(weather.aerial(house)) }
-  figures.push(cornices.draw(house.cornice, house.width, house.height, palette, house.luck))
   for frontage in ground.divide(house, facade.bays) {
     figures.push(draw_frontage(frontage, house, palette))
   }

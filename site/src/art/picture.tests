@@ -182,7 +182,7 @@ test "each wall, window and door is drawn just where the rules put it, and none 
     expect frames.filter(frame => not shapes.has(frame)) == []
   }
 
-  parts = measured(tab, street, ":is(.houses, .props, .tree) > *")
+  parts = measured(tab, street, ":is(.houses, .fixtures, .props, .tree) > *")
   expect strays(parts, List.filled(parts.size, street.frame())) == []
 }
 

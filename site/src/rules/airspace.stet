@@ -1,7 +1,7 @@
 // The air in front of the houses. Everything that sticks out from a wall or stands on the sidewalk
 // is drawn from these lists, and can only get into them where there's room for it.
 import ./geometry { Box, Point }
-import ./house { Apartment, Paint, Railing, Trade }
+import ./house { Apartment, Cornice, Paint, Railing, Trade }
 import ./luck { Luck }
 import ./residents { Resident }
 
@@ -26,6 +26,7 @@ pub table Sight   | width: Int | height: Int {
 pub type Thing =
   | balcony(Railing, Paint)
   | awning(Trade)
+  | cornice(Cornice, Paint, Luck)
   | plants(Luck)
   | airing(Luck)
   | sight(Sight, Luck)

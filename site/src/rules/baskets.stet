@@ -77,6 +77,7 @@ fn way_down(plot: Plot, household: Household, cell: Cell, x: Int) -> Way {
 pub table Obstacle | phrase: Str {
   balcony          | "a balcony"
   awning           | "an awning"
+  cornice          | "a cornice"
   plants           | "some plants"
   washing          | "some washing"
   flags            | "some flags"
@@ -87,11 +88,12 @@ pub table Obstacle | phrase: Str {
 }
 
 table obstacle_of(thing: Thing) -> Obstacle {
-  :balcony(_, _) => :balcony
-  :awning(_)     => :awning
-  :plants(_)     => :plants
-  :airing(_)     => :washing
-  :sight(_, _)   => :sight
+  :balcony(_, _)    => :balcony
+  :awning(_)        => :awning
+  :cornice(_, _, _) => :cornice
+  :plants(_)        => :plants
+  :airing(_)        => :washing
+  :sight(_, _)      => :sight
 }
 
 // What a household's basket would hit first on each of its ways down, with no repeats.

@@ -1,6 +1,7 @@
 // What the illustrator chooses about one house.
 import ./bays { BayLimit, Rhythm, Width }
 import ./floors { Height, Stacking }
+import ./geometry { Box }
 import ./luck { Luck }
 
 pub const widest_alley = 800
@@ -41,13 +42,27 @@ pub table Door | label: Str {
   nouveau      | "Nouveau"
 }
 
-pub table Cornice | label: Str {
-  dentils         | "Dentils"
-  brackets        | "Brackets"
-  balustrade      | "Urns"
-  gable           | "Gable"
-  tiled           | "Tiles"
-  mansard         | "Mansard"
+// `overhang` is how far it reaches past each wall, and `rise` how far above, with its chimney.
+pub table Cornice | label: Str | overhang: Int | rise: Int {
+  dentils         | "Dentils"  | 14            | 160
+  brackets        | "Brackets" | 28            | 160
+  balustrade      | "Urns"     | 14            | 160
+  gable           | "Gable"    | 14            | 226
+  tiled           | "Tiles"    | 22            | 260
+  mansard         | "Mansard"  | 14            | 260
+}
+
+// How far a cornice hangs below the top of its wall.
+pub const cornice_drop = 84
+
+// The space that it takes on top of this wall.
+pub fn Cornice.box(self, wall: Box) -> Box {
+  Box {
+    left: wall.left - @overhang,
+    bottom: wall.top - cornice_drop,
+    right: wall.right + @overhang,
+    top: wall.top + @rise,
+  }
 }
 
 pub table Window | label: Str {

@@ -82,7 +82,12 @@ pub fn Plot.fixtures(self) -> List<Fixture> {
     }
   }
 
-  @balconies() + @awnings() + @plants()
+  [@cornice()] + @balconies() + @awnings() + @plants()
+}
+
+fn Plot.cornice(self) -> Fixture {
+  style = @house.cornice
+  Fixture { thing: :cornice(style, @house.paint, @house.luck), box: style.box(@outline()) }
 }
 
 fn Plot.balconies(self) -> List<Fixture> {

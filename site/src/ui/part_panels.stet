@@ -60,7 +60,12 @@ pub view PartsPanel() {
         <Thumbnail
           figures={[
             wall(@palette, top: 0),
-            cornices.draw(style, 900, 0, @palette, Luck { seed: 0 }),
+            cornices.draw(
+              style,
+              style.box(Box { left: 0, bottom: -900, right: 900, top: 0 }),
+              @palette,
+              Luck { seed: 0 },
+            ),
           ]}
           box={Box { left: 260, bottom: -110, right: 640, top: 230 }}
         />

@@ -10,7 +10,7 @@ fn open_two_houses() -> BrowserTab {
 
 // The paths of the first such figure in one of the houses.
 fn paths(tab: BrowserTab, house: Int, figure: Str) -> List<Text?> {
-  group = ".sheet .houses > :nth-child({house}) > :nth-child(1 of .{figure})"
+  group = ".sheet :nth-child({house} of :has(> .{figure})) > :nth-child(1 of .{figure})"
   List.filled_by(
     tab.count(css("{group} > path")),
     at => tab.attribute(css("{group} > :nth-child({at + 1})"), "d"),
