@@ -27,6 +27,19 @@ test "what one house can't take goes to the others" {
   expect widths(street) == [400, 400, 400]
 }
 
+test "the others share it evenly, whichever side of that house they're on" {
+  var street = Street {
+    houses: [house(1, 800, 0), house(2, 800, 0), house(3, 800, 0), house(4, 3000, 0)],
+  }
+
+  street.stretch_to(7200)
+  expect widths(street) == [1400, 1400, 1400, 3000]
+
+  street = Street { houses: [house(1, 2000, 0), house(2, 2000, 0), house(3, 400, 0)] }
+  street.stretch_to(1600)
+  expect widths(street) == [600, 600, 400]
+}
+
 test "a street stretches to any length within its reach" (luck: Luck, count: u8, length: u16) {
   before = Street.invent(luck, 1 + count % most_houses)
   var street = copy before
