@@ -81,16 +81,30 @@ pub fn Street.stretch_to(edit self, length: Int) {
   claim @length() == length.clamp((old self).shortest(), (old self).longest())
   claim @houses.size == (old @houses).size
   claim every at, house in @houses { house == House { ..(old @houses)[at], width: house.width } }
+  claim are_in_proportion((old @houses).map(it => it.width), @houses.map(it => it.width))
 
   total = length.clamp(@shortest(), @longest()) - @alleys()
   widths = rescale(@houses.map(house => house.width), total)
   for at, width in widths { @houses[at].width = width }
 }
 
+// Give or take a centimeter, no house has grown by a greater factor than another, unless it's at
+// its narrowest or the other is at its widest.
+spec fn are_in_proportion(before: [Width], after: [Width]) -> Bool {
+  before.size == after.size and every one in 0..after.size {
+    every other in 0..after.size {
+      after[one] == least_width
+        or after[other] == most_width
+        or (after[one] - 1) * before[other] <= (after[other] + 1) * before[one]
+    }
+  }
+}
+
 // Keeps the widths in proportion, as far as the limits on a house's width allow.
 fn rescale(widths: [Width], total: Int) -> List<Width> {
   require widths.size * least_width <= total <= widths.size * most_width
   claim result.size == widths.size and result.sum() == total
+  claim are_in_proportion(widths, result)
 
   var scaled = List<Width>(), remaining = total
   for at, width in widths {
