@@ -88,16 +88,18 @@ pub fn Street.stretch_to(edit self, length: Int) {
   for at, width in widths { @houses[at].width = width }
 }
 
-// Give or take a centimeter, no house has grown by a greater factor than another, unless it's at
-// its narrowest or the other is at its widest.
 spec fn are_in_proportion(before: [Width], after: [Width]) -> Bool {
   before.size == after.size and every one in 0..after.size {
     every other in 0..after.size {
-      after[one] == least_width
-        or after[other] == most_width
-        or (after[one] - 1) * before[other] <= (after[other] + 1) * before[one]
+      keeps_pace(before[one], after[one], before[other], after[other])
     }
   }
+}
+
+// Give or take a centimeter, a house has grown by no greater a factor than another, unless it's at
+// its narrowest or the other is at its widest.
+spec fn keeps_pace(was: Width, now: Width, other_was: Width, other_now: Width) -> Bool {
+  now == least_width or other_now == most_width or (now - 1) * other_was <= (other_now + 1) * was
 }
 
 // Keeps the widths in proportion, as far as the limits on a house's width allow.
@@ -106,23 +108,70 @@ fn rescale(widths: [Width], total: Int) -> List<Width> {
   claim result.size == widths.size and result.sum() == total
   claim are_in_proportion(widths, result)
 
-  var scaled = List<Width>(), remaining = total
+  // This closes in on two scales a step apart, which have the total between them.
+  var low: Scale = 0, high: Scale = largest_scale
+  while high - low > 1 {
+    invariant low < high
+    invariant widths.sum(it => at_scale(it, low)) <= total <= widths.sum(it => at_scale(it, high))
+
+    middle: Scale = (low + high) / 2
+    if widths.sum(it => at_scale(it, middle)) <= total { low = middle } else { high = middle }
+  }
+
+  // Houses take that last step until there's nothing to spare.
+  var scaled = List<Width>(), spare = total - widths.sum(it => at_scale(it, low))
   for at, width in widths {
-    invariant scaled.size == at and scaled.sum() + remaining == total
-    invariant (widths.size - at) * least_width <= remaining <= (widths.size - at) * most_width
+    invariant scaled.size == at and spare >= 0
+    invariant scaled.sum() + spare + widths[at..].sum(it => at_scale(it, low)) == total
+    invariant scaled.sum() + widths[at..].sum(it => at_scale(it, high)) >= total
+    invariant every done in 0..at {
+      at_scale(widths[done], low) <= scaled[done] <= at_scale(widths[done], high)
+    }
 
-    fair = remaining * width / widths[at..].sum()
+    step = min(spare, at_scale(width, high) - at_scale(width, low))
+    scaled.push(at_scale(width, low) + step)
+    spare -= step
+  }
 
-    // Each house leaves an amount that the ones after it are able to take up.
-    later = widths.size - at - 1
-    least = max(least_width, remaining - later * most_width)
-    most = min(most_width, remaining - later * least_width)
-    chosen = fair.clamp(least, most)
-    scaled.push(chosen)
-    remaining -= chosen
+  prove every one in 0..widths.size {
+    every other in 0..widths.size {
+      keeps_pace(widths[one], scaled[one], widths[other], scaled[other])
+    }
+  } by {
+    a_step_is_small(low, high, widths[one], scaled[one], widths[other], scaled[other])
   }
 
   scaled
+}
+
+// A scale is in steps so fine that none adds more than a centimeter to a house. At the largest,
+// every house is at its widest.
+const full_scale = most_width
+const largest_scale = full_scale * most_width / least_width
+
+type Scale = Int where 0 <= it <= largest_scale
+
+fn at_scale(width: Width, scale: Scale) -> Width {
+  (width * scale / full_scale).clamp(least_width, most_width)
+}
+
+proof fn a_step_is_small(
+  low: Scale,
+  high: Scale,
+  was: Width,
+  now: Width,
+  other_was: Width,
+  other_now: Width,
+) {
+  require high == low + 1 and now <= at_scale(was, high) and at_scale(other_was, low) <= other_now
+  claim keeps_pace(was, now, other_was, other_now)
+
+  if now > least_width and other_now < most_width {
+    prove (now - 1) * full_scale <= was * low
+    prove other_was * low <= (other_now + 1) * full_scale
+    prove (now - 1) * full_scale * other_was <= was * low * other_was
+    prove other_was * low * was <= (other_now + 1) * full_scale * was
+  }
 }
 
 pub fn Street.invent(luck: Luck, count: Size) -> Street {
