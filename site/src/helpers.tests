@@ -39,4 +39,14 @@ pub fn open_house(width: Width) -> BrowserTab {
 // How many of a figure, such as a balcony, are in the picture on the stage.
 pub fn drawn(tab: BrowserTab, figure: Str) -> Int { tab.count(css(".sheet .{figure}")) }
 
+// The widths of the houses on the stage, from left to right.
+pub fn widths(tab: BrowserTab) -> Text {
+  List
+    .filled_by(
+      drawn(tab, "houses > g"),
+      at => tab.attribute("Right wall of house {at + 1}", "aria-valuenow") else "?",
+    )
+    .join(" ")
+}
+
 pub fn measure(tab: BrowserTab) -> Text { tab.texts(css(".measure")).join("") }

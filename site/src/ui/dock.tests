@@ -1,5 +1,5 @@
 import test_tabs { BrowserTab, css }
-import ../helpers { drawn, measure, open_house, open_street, plain_house }
+import ../helpers { drawn, measure, open_house, open_street, plain_house, widths }
 import ../rules/house { House }
 import ../rules/street { Street }
 
@@ -64,6 +64,12 @@ test "the street's length stretches every house, and leaves the alley" {
   expect tab.attribute("Street length", "aria-valuetext") == "27.00 m" and drawn(tab, "alley") == 0
   tab.click("Select house 2")
   expect measure(tab) == "18.00 m" and not tab.is_visible("Alley on the right")
+}
+
+test "the keys stretch the street as evenly as a drag does" {
+  tab = open_street(Street { houses: List.filled_by(12, at => plain_house(at, 500)) })
+  for _ in 0..12 { tab.press_in("Street length", "right") }
+  expect widths(tab) == List.filled(12, "510").join(" ")
 }
 
 test "a slider's many moves are one step, which can be undone even while it's held" {

@@ -1,21 +1,11 @@
 import test_tabs { BrowserTab, css }
-import ../helpers { drawn, measure, open_house, open_street, plain_house }
+import ../helpers { drawn, measure, open_house, open_street, plain_house, widths }
 import ../rules/street { Street }
 
 with test_tabs
 
 fn open_three_houses() -> BrowserTab {
   open_street(Street { houses: [plain_house(5, 500), plain_house(6, 600), plain_house(7, 700)] })
-}
-
-// The widths of the houses on the stage, from left to right.
-fn widths(tab: BrowserTab) -> Text {
-  List
-    .filled_by(
-      drawn(tab, "houses > g"),
-      at => tab.attribute("Right wall of house {at + 1}", "aria-valuenow") else "?",
-    )
-    .join(" ")
 }
 
 test "a new house or a copy goes to the right of the selected one, and is selected" {
