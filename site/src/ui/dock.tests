@@ -72,6 +72,37 @@ test "the keys stretch the street as evenly as a drag does" {
   expect widths(tab) == List.filled(12, "510").join(" ")
 }
 
+type Stretch = longer | shorter | slide_to(notch: u8) | fit_wall(extra: u8)
+
+test "however the street is stretched, it's as it was once it's back at its length" (
+  stretches: [Stretch; 4],
+) {
+  set_time_limit(120s)
+  tab = open_street(Street {
+    houses: [plain_house(5, 430), plain_house(6, 1210), plain_house(7, 560)],
+  })
+
+  for stretch in stretches {
+    match stretch {
+      :longer => tab.press_in("Street length", "right")
+      :shorter => tab.press_in("Street length", "left")
+      :slide_to(notch) => {
+        tab.type("Street length", "{1200 + 30 * Int(notch)}")
+        tab.focus("Age")
+      }
+      :fit_wall(extra) => {
+        tab.click("Export")
+        tab.type("Your wall's width in cm", "{54 + extra / 2}")
+        tab.click("Stretch the street to fit")
+        tab.click("Close")
+      }
+    }
+  }
+
+  tab.type("Street length", "2200")
+  expect widths(tab) == "430 1210 560"
+}
+
 test "a slider's many moves are one step, which can be undone even while it's held" {
   tab = open_house(770)
   tab.point_at("Width", 100.0, 8.0)
