@@ -53,7 +53,7 @@ view StreetControls() {
       least={street.shortest()}
       most={street.longest()}
       step={10}
-      on.slide={editor.preview(it => it.stretch_to(value))}
+      on.slide={editor.preview_length(value)}
     />
     <Slider
       label="Age"

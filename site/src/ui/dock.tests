@@ -1,3 +1,4 @@
+import json
 import test_tabs { BrowserTab, css }
 import ../helpers { drawn, measure, open_house, open_street, plain_house, widths }
 import ../rules/house { House }
@@ -74,15 +75,15 @@ test "the keys stretch the street as evenly as a drag does" {
 
 type Stretch = longer | shorter | slide_to(notch: u8) | fit_wall(extra: u8)
 
-test "however the street is stretched, it's as it was once it's back at its length" (
-  stretches: [Stretch; 4],
-) {
+test "however the street is stretched, it's as it was once it's back at its length" {
   set_time_limit(120s)
+  kinds = [Stretch.longer, :shorter, :slide_to(0), :slide_to(255), :fit_wall(77)]
+  (first, second) = (each(kinds), each(kinds))
   tab = open_street(Street {
     houses: [plain_house(5, 430), plain_house(6, 1210), plain_house(7, 560)],
   })
 
-  for stretch in stretches {
+  for stretch in [first, first, second, second] {
     match stretch {
       :longer => tab.press_in("Street length", "right")
       :shorter => tab.press_in("Street length", "left")
@@ -101,6 +102,20 @@ test "however the street is stretched, it's as it was once it's back at its leng
 
   tab.type("Street length", "2200")
   expect widths(tab) == "430 1210 560"
+}
+
+test "a stretch starts from the street as it is after an edit, an undo or another tab's work" {
+  tab = open_street(Street { houses: [plain_house(5, 500), plain_house(6, 1000)] })
+  tab.type("Street length", "3000")
+  tab.type("Width", "2000")
+  tab.type("Street length", "2000")
+  expect widths(tab) == "1000 1000"
+  for _ in 0..2 { tab.click("Undo") }
+  tab.type("Street length", "2400")
+  expect widths(tab) == "800 1600"
+  tab.store(:local, "street", json.encode(Street { houses: [plain_house(5, 900)] }))
+  tab.type("Street length", "1000")
+  expect widths(tab) == "1000"
 }
 
 test "a slider's many moves are one step, which can be undone even while it's held" {

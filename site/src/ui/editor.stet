@@ -22,6 +22,10 @@ pub table Panel | label: Str {
 live slot = storage.slot("street", sample.street(), on.outside_change: forget_history())
 
 var draft: Street? = none
+
+// The street from before a run of stretches, until it's changed in some other way.
+var unstretched: Street? = none
+
 var history = undo.History<Street>.new(max_steps: 200)
 var selected_id = 2
 var selected_apartment = Apartment { level: 0, unit: 0 }
@@ -56,6 +60,7 @@ pub fn fresh_luck() -> Luck { Luck { seed: u32(Random.below(1 << 32)) } }
 // Undoing past another tab's work would erase it.
 fn forget_history() {
   @draft = none
+  @unstretched = none
   @history.clear()
 }
 
@@ -63,6 +68,16 @@ pub fn preview(make_change: fn(edit Street)) {
   var changed = copy @saved
   make_change(edit changed)
   @draft = changed
+  @unstretched = none
+}
+
+// Each stretch in a run starts from the same widths, or its rounding would add up.
+pub fn preview_length(length: Int) {
+  before = @unstretched else @saved
+  var changed = copy before
+  changed.stretch_to(length)
+  @draft = changed
+  @unstretched = before
 }
 
 // Keeps the draft, if there is one.
@@ -98,11 +113,16 @@ pub fn invent_street() {
 pub fn step_back() {
   settle()
   var earlier = copy @saved
-  if @history.undo(edit earlier) { @slot.set(earlier) }
+  if @history.undo(edit earlier) { restore(earlier) }
 }
 
 pub fn step_forward() {
   settle()
   var later = copy @saved
-  if @history.redo(edit later) { @slot.set(later) }
+  if @history.redo(edit later) { restore(later) }
+}
+
+fn restore(version: Street) {
+  @unstretched = none
+  @slot.set(version)
 }

@@ -52,7 +52,8 @@ live problem = find_problem()
 
 fn fit() {
   (some(width), some(side)) = (@wall_width, @height) else return
-  editor.change(street => street.stretch_to(length_to_fill(street, width, side)))
+  editor.preview_length(length_to_fill(editor.street, width, side))
+  editor.settle()
 }
 
 pub view ExportDialog(on.close) {
