@@ -1,5 +1,5 @@
 import test_tabs { css, open_tab, role }
-import ./helpers { drawn, measure, open_house, open_street, plain_house }
+import ./helpers { drawn, measure, open_house, open_street, plain_house, widths }
 import ./rules/street { Street }
 
 with test_tabs
@@ -121,6 +121,16 @@ test "every panel fits a phone, where a finger can stretch a house" {
   tab.finger_move("Right wall of house 1", 53.0, 100.0)
   tab.finger_up()
   expect measure(tab) == "10.00 m"
+}
+
+test "a wall that's being dragged stays its own house's, when a second finger picks another" {
+  tab = open_street(Street { houses: [plain_house(5, 770), plain_house(6, 2000)] })
+  tab.finger_down("Right wall of house 1", 10.0, 100.0)
+  tab.finger_down("Right wall of house 2", 10.0, 100.0, finger: 2)
+  tab.finger_move("Right wall of house 1", 30.0, 100.0)
+  tab.finger_up()
+  tab.finger_up(finger: 2)
+  expect widths(tab) == "870 2000"
 }
 
 test "nothing that someone clicks or types breaks the page" {
