@@ -133,6 +133,32 @@ test "a wall that's being dragged stays its own house's, when a second finger pi
   expect widths(tab) == "870 2000"
 }
 
+test "a drag and whatever is done during it both take effect, each on its own house" {
+  set_time_limit(120s)
+  tab = open_street(Street { houses: [plain_house(5, 770), plain_house(6, 2000)] })
+  wall = tab.bounding_box("Right wall of house 1")
+  tab.finger_down("Right wall of house 1", 10.0, 100.0)
+  tab.finger_move(css("body"), wall.x + 20.0, wall.y + 100.0)
+  (meanwhile, expected) = each(
+    ("Go to house 2", "870 2000"),
+    ("Duplicate", "870 820 2000"),
+    ("Remove", "2000"),
+    ("Right wall of house 2", "870 2100"),
+  )
+  is_second_drag = meanwhile == "Right wall of house 2"
+  if is_second_drag {
+    tab.finger_down(meanwhile, 10.0, 100.0, finger: 2)
+    tab.finger_move(meanwhile, 30.0, 100.0, finger: 2)
+  } else {
+    tab.press_in(meanwhile, "enter")
+  }
+
+  tab.finger_move(css("body"), wall.x + 30.0, wall.y + 100.0)
+  tab.finger_up()
+  if is_second_drag { tab.finger_up(finger: 2) }
+  expect widths(tab) == expected
+}
+
 test "nothing that someone clicks or types breaks the page" {
   set_time_limit(300s)
   open_street(Street { houses: [plain_house(1, 770), plain_house(2, 500)] }).run_random_steps(80)
