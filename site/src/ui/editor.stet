@@ -1,7 +1,7 @@
 // The street that's being edited, with its history and the selection. It's saved in the browser.
 //
-// A drag or a slider shows a draft, which is made afresh from the saved street at each move. So
-// nothing is lost to rounding along the way, and the whole gesture is one step to undo.
+// A drag or a slider shows a draft, which is saved when it's let go. So the whole gesture is one
+// step to undo.
 import storage
 import extra/undo
 import ../rules/house { Apartment, House }
@@ -65,7 +65,7 @@ fn forget_history() {
 }
 
 pub fn preview(make_change: fn(edit Street)) {
-  var changed = copy @saved
+  var changed = copy @street
   make_change(edit changed)
   @draft = changed
   @unstretched = none
@@ -73,7 +73,7 @@ pub fn preview(make_change: fn(edit Street)) {
 
 // Each stretch in a run starts from the same widths, or its rounding would add up.
 pub fn preview_length(length: Int) {
-  before = @unstretched else @saved
+  before = @unstretched else @street
   var changed = copy before
   changed.stretch_to(length)
   @draft = changed
@@ -94,8 +94,9 @@ pub fn change(make_change: fn(edit Street)) {
   settle()
 }
 
-pub fn preview_house(make_change: fn(edit House)) {
-  at = @position
+// A gesture names its house, since another may be selected before it's over.
+pub fn preview_house(id: Int, make_change: fn(edit House)) {
+  at = @street.position_of(id) else return
   preview(changed => make_change(edit changed.houses[at]))
 }
 

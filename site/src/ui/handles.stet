@@ -37,12 +37,12 @@ pub view Handles(id: Int, number: Int, box: Box) {
 
   fn widen(distance: Int) {
     width = (@grabbed.width() + dragged(distance)).clamp(least_width, most_width)
-    editor.preview_house(house => house.width = width)
+    editor.preview_house(id, house => house.width = width)
   }
 
   fn raise(distance: Int) {
     height = (@grabbed.height() - dragged(distance)).clamp(least_height, most_height)
-    editor.preview_house(house => house.height = height)
+    editor.preview_house(id, house => house.height = height)
   }
 
   is_selected = editor.house.id == id

@@ -18,7 +18,7 @@ pub view BaysPanel() {
       least={least_width}
       most={most_width}
       step={10}
-      on.slide={editor.preview_house(it => it.width = value)}
+      on.slide={editor.preview_house(house.id, it => it.width = value)}
     />
     <Slider
       label="Most bays"
@@ -26,7 +26,7 @@ pub view BaysPanel() {
       amount={house.bay_limit}
       least={1}
       most={most_bays}
-      on.slide={editor.preview_house(it => it.bay_limit = value)}
+      on.slide={editor.preview_house(house.id, it => it.bay_limit = value)}
     />
     if editor.position + 1 < editor.street.houses.size {
       <Slider
@@ -36,7 +36,7 @@ pub view BaysPanel() {
         least={0}
         most={widest_alley}
         step={10}
-        on.slide={editor.preview_house(it => it.alley = value)}
+        on.slide={editor.preview_house(house.id, it => it.alley = value)}
       />
     }
   </div>
@@ -85,7 +85,7 @@ pub view FloorsPanel() {
       least={least_height}
       most={most_height}
       step={10}
-      on.slide={editor.preview_house(it => it.height = value)}
+      on.slide={editor.preview_house(house.id, it => it.height = value)}
     />
     <p class="muted" id="floor-count">{words.floors(editor.plot.facade)}</p>
   </div>
