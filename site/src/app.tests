@@ -1,3 +1,4 @@
+import json
 import test_tabs { css, open_tab, role }
 import ./helpers { drawn, measure, open_house, open_street, plain_house, widths }
 import ./rules/street { Street }
@@ -75,6 +76,17 @@ test "another tab's change is shown, and can't be undone from here" {
   other.resize(1280, 830)
   other.press_in("Right wall of house 1", "right")
   expect measure(tab) == "9.30 m" and tab.is_disabled("Undo")
+}
+
+test "a tab that slept through another's work doesn't save its old street over that" {
+  tab = open_house(770)
+  newer = Street { houses: [plain_house(5, 900), plain_house(6, 1200)] }
+  tab.hide()
+  tab.store(:local, "street", json.encode(newer), is_heard: false)
+  tab.show()
+  tab.click("Light: Night")
+  tab.reload()
+  expect widths(tab) == "900 1200"
 }
 
 test "editing goes on when the browser can't save" {
