@@ -89,6 +89,39 @@ test "a tab that slept through another's work doesn't save its old street over t
   expect widths(tab) == "900 1200"
 }
 
+test "no control saves over a street that its tab hasn't shown, and that street then appears" {
+  tab = open_street(Street { houses: [plain_house(1, 770), plain_house(2, 500)] })
+  for _ in 0..2 { tab.press_in("Right wall of house 2", "right") }
+  tab.click("Undo")
+  newer = json.encode(Street { houses: [plain_house(2, 900)] })
+  tab.store(:local, "street", newer, is_heard: false)
+  match each(
+    "Undo",
+    "Redo",
+    "New street",
+    "Duplicate",
+    "Remove",
+    "Rhythm: Close",
+    "Width",
+    "Street length",
+    "Right wall of house 2",
+    "Export",
+  ) {
+    "Export" => {
+      tab.click("Export")
+      tab.type("Your wall's width in cm", "100")
+      tab.click("Stretch the street to fit")
+      tab.click("Close")
+    }
+    control if control is "Width" | "Street length" | "Right wall of house 2" =>
+      tab.press_in(control, "right")
+    control => tab.click(control)
+  }
+
+  expect tab.stored(:local, "street") == newer
+  expect widths(tab) == "900" and tab.is_disabled("Undo") and tab.is_disabled("Redo")
+}
+
 test "editing goes on when the browser can't save" {
   tab = open_house(770)
   tab.set_storage_full(true)
