@@ -80,16 +80,26 @@ pub fn preview_length(length: Int) {
   @unstretched = before
 }
 
-// Keeps the draft, if there is one.
-pub fn settle() {
-  changed = replace(edit @draft, none) else return
-  if changed == @saved { return }
-  @history.record(@saved)
-  @slot.set(changed)
+// A tab that the browser has frozen doesn't hear of another's work. If it finds some, that's shown
+// in place of this change, which was made to an older street, and the result is false.
+fn save(version: Street) -> Bool {
+  shown = copy @saved
+  @slot.read_again()
+  if @saved != shown { return false }
+  @slot.set(version)
+  true
 }
 
-pub fn change(make_change: fn(edit Street)) {
-  settle()
+// Keeps the draft, if there is one. Returns false if another tab's work took its place.
+pub fn settle() -> ignorable Bool {
+  changed = replace(edit @draft, none) else return true
+  if changed == @saved { return true }
+  @history.record(@saved)
+  save(changed)
+}
+
+pub fn change(make_change: fn(edit Street)) -> ignorable Bool {
+  if not settle() { return false }
   preview(make_change)
   settle()
 }
@@ -125,5 +135,5 @@ pub fn step_forward() {
 
 fn restore(version: Street) {
   @unstretched = none
-  @slot.set(version)
+  _ = save(version)
 }

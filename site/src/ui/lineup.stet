@@ -17,7 +17,7 @@ fn go_to(id: Int) {
 
 fn add(house: House) {
   at = editor.position
-  editor.change(street => _ = street.add_after(at, house))
+  if not editor.change(street => _ = street.add_after(at, house)) { return }
   go_to(editor.street.houses[at + 1].id)
 }
 
