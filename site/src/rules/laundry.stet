@@ -35,7 +35,8 @@ fn link_houses(edit air: Airspace, left: Plot, right: Plot, neighborliness: Int)
     cell = ours.cells[ours.cells.size - 1]
     is_at_end = cell.bay == left.facade.bays.all.size - 1
     if not is_at_end or not ours.luck.about("link").happens(neighborliness * 3 / 2) { continue }
-    theirs = facing.min_by(other => (other.wall().bottom - cell.wall.bottom).abs()) else return
+    theirs = facing.min_by(other => (other.wall().bottom - cell.wall.bottom).abs())
+      else panic("every house has an apartment at its left end")
     from = Point { x: left.perch_of(cell).right, y: cell.wall.bottom + 88 }
     to = Point { x: right.perch_of(theirs.cells[0]).left, y: theirs.wall().bottom + 88 }
     users = washer(left, ours) + washer(right, theirs)
@@ -78,8 +79,11 @@ fn hang_along_wall(
     if try_line(edit air, route) { return }
   }
 
-  cell = household.cells.first_where(each => each.balcony is not none) else return
-  _ = air.place(Fixture { thing: :airing(household.luck), box: plot.perch_of(cell) })
+  cell = household.cells.first_where(each => each.balcony is not none)
+    else panic("there's always a route for a line under a window")
+  if not air.place(Fixture { thing: :airing(household.luck), box: plot.perch_of(cell) }) {
+    panic("no rope crosses a balcony before the baskets are lowered")
+  }
 }
 
 // A level line passes under a window and its flowers, but has to stop short of a balcony.
