@@ -91,6 +91,12 @@ fn Plot.cornice(self) -> Fixture {
 }
 
 fn Plot.balconies(self) -> List<Fixture> {
+  claim every cell in @facade.cells {
+    if cell.balcony is not none {
+      any fixture in result { @is_balcony_of(fixture, cell) }
+    }
+  }
+
   var found = List<Fixture>()
   for cell in @facade.cells {
     box = cell.balcony else continue

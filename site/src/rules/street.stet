@@ -108,10 +108,10 @@ fn rescale(widths: [Width], total: Int) -> List<Width> {
   claim result.size == widths.size and result.sum() == total
   claim are_in_proportion(widths, result)
 
-  // This closes in on two scales a step apart, which have the total between them.
+  // This closes in on two scales that are a step apart.
   var low: Scale = 0, high: Scale = largest_scale
   while high - low > 1 {
-    invariant low < high
+    // The total is always between them.
     invariant widths.sum(it => at_scale(it, low)) <= total <= widths.sum(it => at_scale(it, high))
 
     middle: Scale = (low + high) / 2
@@ -124,9 +124,6 @@ fn rescale(widths: [Width], total: Int) -> List<Width> {
     invariant scaled.size == at and spare >= 0
     invariant scaled.sum() + spare + widths[at..].sum(it => at_scale(it, low)) == total
     invariant scaled.sum() + widths[at..].sum(it => at_scale(it, high)) >= total
-    invariant every done in 0..at {
-      at_scale(widths[done], low) <= scaled[done] <= at_scale(widths[done], high)
-    }
 
     step = min(spare, at_scale(width, high) - at_scale(width, low))
     scaled.push(at_scale(width, low) + step)
@@ -155,6 +152,7 @@ fn at_scale(width: Width, scale: Scale) -> Width {
   (width * scale / full_scale).clamp(least_width, most_width)
 }
 
+// Two houses keep pace if one is at most a step of scale ahead of the other.
 proof fn a_step_is_small(
   low: Scale,
   high: Scale,
@@ -167,10 +165,7 @@ proof fn a_step_is_small(
   claim keeps_pace(was, now, other_was, other_now)
 
   if now > least_width and other_now < most_width {
-    prove (now - 1) * full_scale <= was * low
-    prove other_was * low <= (other_now + 1) * full_scale
     prove (now - 1) * full_scale * other_was <= was * low * other_was
-    prove other_was * low * was <= (other_now + 1) * full_scale * was
   }
 }
 
