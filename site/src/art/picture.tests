@@ -166,11 +166,16 @@ test "as drawn, each balcony has a door on its deck, and nothing is in any baske
   }
 }
 
-test "each wall, window and door is drawn just where the rules put it, and none is cut off" {
+test "each wall, cornice, window and door is drawn just where the rules put it, and none is cut off" {
   set_time_limit(300s)
   street = street_number(u32(each(0..street_count)))
   (tab, plots) = (open_street(street), Scene(street).plots)
   expect measured(tab, street, ".wall > :first-child") == plots.map(plot => plot.outline())
+  for at, cornice in measured(tab, street, ".cornice") {
+    wall = plots[at].outline()
+    expect cornice.bottom == wall.top - 84 and cornice.middle() == wall.middle()
+  }
+
   for (opening, selector) in [(Opening.window, ".window"), (Opening.door, ".balcony-door")] {
     frames = plots.flat_map(plot => {
       plot.facade.cells.filter(it => it.opening == opening).map(it => it.frame.moved(plot.left))

@@ -65,6 +65,10 @@ pub fn Basket.shaft(self) -> Box {
 // A basket may be put over the railing that's just under its holder's hand, so long as none of it
 // is past the end.
 pub fn Basket.is_blocked_by(self, fixture: Fixture) -> Bool {
+  // This is also a basket's excuse for staying indoors, so it mustn't be given too freely.
+  claim if result { @shaft().overlaps(fixture.box) }
+  claim if @hand.x == @hook.x and is_railing_at_hand(fixture, self) { not result }
+
   (shaft, box) = (@shaft(), fixture.box)
   is_put_over = fixture.thing is :balcony(_, _)
     and @hand.x == @hook.x
