@@ -90,6 +90,7 @@ test "a tab that slept through another's work doesn't save its old street over t
 }
 
 test "no control saves over a street that its tab hasn't shown, and that street then appears" {
+  set_time_limit(120s)
   tab = open_street(Street { houses: [plain_house(1, 770), plain_house(2, 500)] })
   for _ in 0..2 { tab.press_in("Right wall of house 2", "right") }
   tab.click("Undo")

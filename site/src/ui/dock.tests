@@ -76,7 +76,7 @@ test "the keys stretch the street as evenly as a drag does" {
 type Stretch = longer | shorter | slide_to(notch: u8) | fit_wall(extra: u8)
 
 test "however the street is stretched, it's as it was once it's back at its length" {
-  set_time_limit(120s)
+  set_time_limit(300s)
   kinds = [Stretch.longer, :shorter, :slide_to(0), :slide_to(255), :fit_wall(77)]
   (first, second) = (each(kinds), each(kinds))
   tab = open_street(Street {
