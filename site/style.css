@@ -107,6 +107,7 @@ dialog.export { width: min(1400px, 100vw - 32px); max-width: none; background: v
   .house-controls { padding-inline: 16px }
   .sliders { flex-grow: 1 }
   .studio > header { gap: 4px; padding-block: 8px }
+  .studio > header .actions { flex-wrap: wrap; justify-content: end }
   .house-bar { padding-top: 8px }
   .house-bar [role="tablist"] { flex-wrap: wrap; row-gap: 0 }
   .panel { --picture-width: 50px; --picture-height: 62px }

@@ -2,6 +2,7 @@
 import icons { Icon }
 import widgets/shortcuts { Command }
 import widgets/tooltips { Tooltips }
+import ./ui/designs { DesignButtons }
 import ./ui/dock { Dock }
 import ./ui/editor
 import ./ui/export { ExportDialog }
@@ -62,6 +63,7 @@ view Header() {
       >
         <Icon name={icons.redo_2}/>
       </button>
+      <DesignButtons/>
       <button data-tip="Replace the houses with new ones" on.click={editor.invent_street()}>
         <Icon name={icons.dices}/>"New street"
       </button>
