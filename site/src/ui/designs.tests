@@ -1,5 +1,5 @@
 import test_tabs { BrowserTab, open_tab }
-import ../helpers { measure }
+import ../helpers { measure, widths }
 import ../rules/design_file
 import ../rules/sample
 
@@ -25,4 +25,12 @@ test "the saved file has the street as it's shown, and saving isn't a step to un
   expect tab.stored(:local, "street") == stored and tab.is_enabled("Redo")
   for _ in 0..2 { tab.click("Undo") }
   expect measure(tab) == "13.60 m" and tab.is_disabled("Undo")
+}
+
+test "one click on New street doesn't destroy work that's in no file" {
+  tab = open_tab("/")
+  tab.type("Width", "2000")
+  tab.click("New street")
+  tab.reload()
+  expect widths(tab) == "820 2000 800 1260 1090 600 1180 860"
 }
