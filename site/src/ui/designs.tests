@@ -1,7 +1,9 @@
+import json
 import test_tabs { BrowserTab, open_tab }
-import ../helpers { measure, widths }
+import ../helpers { measure, plain_house, widths }
 import ../rules/design_file
 import ../rules/sample
+import ../rules/street { Street }
 
 with test_tabs
 
@@ -9,6 +11,19 @@ fn last_design(tab: BrowserTab) -> Text {
   file = tab.downloads().last() else panic("nothing was downloaded")
   expect file.name == "street-of-balconies.json"
   file.text()
+}
+
+fn is_asking(tab: BrowserTab) -> Bool { tab.is_visible("Replace this street?") }
+
+// The street that a reload would show.
+fn in_browser(tab: BrowserTab) -> Street {
+  json.decode<Street>(tab.stored(:local, "street") else return sample.street())
+}
+
+// All that a refusal or a Cancel has to leave alone.
+fn state_of(tab: BrowserTab) -> (Street, Text, Bool, Bool, Int) {
+  (can_undo, can_redo) = (tab.is_enabled("Undo"), tab.is_enabled("Redo"))
+  (in_browser(tab), widths(tab), can_undo, can_redo, tab.downloads().size)
 }
 
 test "the saved file has the street as it's shown, and saving isn't a step to undo" {
@@ -33,4 +48,75 @@ test "one click on New street doesn't destroy work that's in no file" {
   tab.click("New street")
   tab.reload()
   expect widths(tab) == "820 2000 800 1260 1090 600 1180 860"
+}
+
+type Answer = save_first | replace | cancel | escape
+
+type Step =
+  | set_light(is_night: Bool)
+  | widen
+  | undo
+  | redo
+  | save
+  | reload
+  | work_in_another_tab
+  | new_street(Answer)
+
+// Checks that the page is asking just if it should be, and answers. Returns whether to go ahead.
+fn answer_if_due(tab: BrowserTab, answer: Answer, before: Street, spare: Street?) -> Bool {
+  expect is_asking(tab) == (before != sample.street() and before != spare)
+  if not is_asking(tab) { return true }
+  expect in_browser(tab) == before
+  files = tab.downloads().size
+  match answer {
+    :save_first => tab.click("Save design and replace")
+    :replace => tab.click("Replace")
+    :cancel => tab.click("Cancel")
+    :escape => tab.press("escape")
+  }
+
+  expect not is_asking(tab)
+  expect tab.downloads().size == if answer == :save_first { files + 1 } else { files }
+  if answer == :save_first { expect design_file.parse(last_design(tab)) == before }
+  answer is :save_first | :replace
+}
+
+test "whatever came before, the page asks just when work would be lost, and does as it's told" (
+  steps: [Step; 12],
+) {
+  set_time_limit(300s)
+  tab = open_tab("/")
+
+  // The street that this tab most recently saved, opened or got from New street.
+  var spare: Street? = none
+  for step in steps[..] + [Step.new_street(:cancel)] {
+    (before, state) = (in_browser(tab), state_of(tab))
+    match step {
+      :set_light(is_night) => tab.click(if is_night { "Light: Night" } else { "Light: Morning" })
+      :widen => tab.press_in("Right wall of house 1", "right")
+      :undo => tab.press("ctrl+z")
+      :redo => tab.press("ctrl+shift+z")
+      :save => {
+        tab.click("Save design")
+        expect design_file.parse(last_design(tab)) == before
+        spare = before
+      }
+      :reload => {
+        tab.reload()
+        spare = none
+      }
+      :work_in_another_tab =>
+        tab.store(:local, "street", json.encode(Street { houses: [plain_house(1, 770)] }))
+      :new_street(answer) => {
+        tab.click("New street")
+        if answer_if_due(tab, answer, before, spare) {
+          after = in_browser(tab)
+          expect after != before and after == Street { ..before, houses: after.houses }
+          spare = after
+        } else {
+          expect state_of(tab) == state
+        }
+      }
+    }
+  }
 }
