@@ -99,6 +99,12 @@ dialog.export { width: min(1400px, 100vw - 32px); max-width: none; background: v
 .export footer { display: flex; flex-wrap: wrap; align-items: center; gap: 8px }
 .export footer p { margin-inline-end: auto }
 
+/* The question before a street is replaced */
+
+dialog.question { background: var(--paper) }
+.question h2 { margin-bottom: 8px }
+.question footer { display: flex; flex-wrap: wrap; gap: 8px; margin-top: 20px }
+
 @media (max-width: 760px) {
   h1 { font-size: 19px }
   .summary { order: 1; width: 100%; font-size: 12px }

@@ -2,7 +2,7 @@
 import icons { Icon }
 import widgets/shortcuts { Command }
 import widgets/tooltips { Tooltips }
-import ./ui/designs { DesignButtons }
+import ./ui/designs { DesignButtons, ReplaceQuestion }
 import ./ui/dock { Dock }
 import ./ui/editor
 import ./ui/export { ExportDialog }
@@ -36,6 +36,7 @@ view Page() {
     <Stage/>
     <Dock/>
     if @is_exporting { <ExportDialog on.close={@is_exporting = false}/> }
+    <ReplaceQuestion/>
     <Tooltips/>
   </main>
 }
@@ -64,9 +65,6 @@ view Header() {
         <Icon name={icons.redo_2}/>
       </button>
       <DesignButtons/>
-      <button data-tip="Replace the houses with new ones" on.click={editor.invent_street()}>
-        <Icon name={icons.dices}/>"New street"
-      </button>
       <button class="primary" on.click={@is_exporting = true}>
         <Icon name={icons.download}/>"Export"
       </button>

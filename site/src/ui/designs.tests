@@ -1,7 +1,8 @@
 import json
 import test_tabs { BrowserTab, open_tab }
-import ../helpers { measure, plain_house, widths }
+import ../helpers { measure, open_house, plain_house, widths }
 import ../rules/design_file
+import ../rules/luck { Luck }
 import ../rules/sample
 import ../rules/street { Street }
 
@@ -13,7 +14,7 @@ fn last_design(tab: BrowserTab) -> Text {
   file.text()
 }
 
-fn is_asking(tab: BrowserTab) -> Bool { tab.is_visible("Replace this street?") }
+fn shows_question(tab: BrowserTab) -> Bool { tab.is_visible("Replace this street?") }
 
 // The street that a reload would show.
 fn in_browser(tab: BrowserTab) -> Street {
@@ -50,22 +51,57 @@ test "one click on New street doesn't destroy work that's in no file" {
   expect widths(tab) == "820 2000 800 1260 1090 600 1180 860"
 }
 
+test "New street asks only about a street that has been worked on" {
+  tab = open_tab("/")
+  for _ in 0..2 {
+    before = widths(tab)
+    tab.click("New street")
+    expect not shows_question(tab) and widths(tab) != before
+  }
+
+  tab.type("Age", "90")
+  tab.focus("New street")
+  state = state_of(tab)
+  tab.click("New street")
+  expect shows_question(tab)
+  tab.click("Cancel")
+  expect state_of(tab) == state and tab.value("Age") == "90"
+  tab.click("Undo")
+  expect tab.value("Age") == "40"
+  tab.click("New street")
+  expect not shows_question(tab) and widths(tab) != state.1
+}
+
+test "a street that another tab changes during the question is the one that's saved" {
+  tab = open_house(770)
+  tab.click("New street")
+  other = open_tab("/")
+  other.click("Light: Night")
+  theirs = in_browser(other)
+  tab.click("Save design and replace")
+  expect theirs.light == :night and design_file.parse(last_design(tab)) == theirs
+  expect in_browser(tab).houses.size == 8 and in_browser(tab).light == :night
+}
+
+test "an answer doesn't replace a street that its tab slept through" {
+  tab = open_house(770)
+  tab.click("New street")
+  newer = Street { houses: [plain_house(2, 900)] }
+  tab.store(:local, "street", json.encode(newer), is_heard: false)
+  tab.click(each("Replace", "Save design and replace"))
+  expect in_browser(tab) == newer and widths(tab) == "900" and not shows_question(tab)
+  tab.click("New street")
+  expect shows_question(tab)
+}
+
 type Answer = save_first | replace | cancel | escape
 
-type Step =
-  | set_light(is_night: Bool)
-  | widen
-  | undo
-  | redo
-  | save
-  | reload
-  | work_in_another_tab
-  | new_street(Answer)
+type Step = set_light | widen | undo | redo | save | reload | work_in_another_tab | new_street
 
 // Checks that the page is asking just if it should be, and answers. Returns whether to go ahead.
-fn answer_if_due(tab: BrowserTab, answer: Answer, before: Street, spare: Street?) -> Bool {
-  expect is_asking(tab) == (before != sample.street() and before != spare)
-  if not is_asking(tab) { return true }
+fn answer_if_due(tab: BrowserTab, answer: Answer, before: Street, safe: Street?) -> Bool {
+  expect shows_question(tab) == (before != sample.street() and before != safe)
+  if not shows_question(tab) { return true }
   expect in_browser(tab) == before
   files = tab.downloads().size
   match answer {
@@ -75,44 +111,44 @@ fn answer_if_due(tab: BrowserTab, answer: Answer, before: Street, spare: Street?
     :escape => tab.press("escape")
   }
 
-  expect not is_asking(tab)
+  expect not shows_question(tab)
   expect tab.downloads().size == if answer == :save_first { files + 1 } else { files }
   if answer == :save_first { expect design_file.parse(last_design(tab)) == before }
   answer is :save_first | :replace
 }
 
-test "whatever came before, the page asks just when work would be lost, and does as it's told" (
-  steps: [Step; 12],
-) {
+test "whatever came before, the page asks just when work would be lost, and does as it's told" {
   set_time_limit(300s)
-  tab = open_tab("/")
+  (tab, walk) = (open_tab("/"), Luck { seed: u32(each(0..8)) })
 
   // The street that this tab most recently saved, opened or got from New street.
-  var spare: Street? = none
-  for step in steps[..] + [Step.new_street(:cancel)] {
-    (before, state) = (in_browser(tab), state_of(tab))
-    match step {
-      :set_light(is_night) => tab.click(if is_night { "Light: Night" } else { "Light: Morning" })
+  var safe: Street? = none
+  for turn in 0..40 {
+    (luck, before) = (walk.at(turn), in_browser(tab))
+    answer = luck.about("answer").pick(Answer.all)
+    match luck.pick(Step.all[..] + [Step.new_street]) {
+      :set_light => tab.click(luck.about("light").pick(["Light: Night", "Light: Morning"]))
       :widen => tab.press_in("Right wall of house 1", "right")
       :undo => tab.press("ctrl+z")
       :redo => tab.press("ctrl+shift+z")
       :save => {
         tab.click("Save design")
         expect design_file.parse(last_design(tab)) == before
-        spare = before
+        safe = before
       }
       :reload => {
         tab.reload()
-        spare = none
+        safe = none
       }
       :work_in_another_tab =>
         tab.store(:local, "street", json.encode(Street { houses: [plain_house(1, 770)] }))
-      :new_street(answer) => {
+      :new_street => {
+        state = state_of(tab)
         tab.click("New street")
-        if answer_if_due(tab, answer, before, spare) {
+        if answer_if_due(tab, answer, before, safe) {
           after = in_browser(tab)
           expect after != before and after == Street { ..before, houses: after.houses }
-          spare = after
+          safe = after
         } else {
           expect state_of(tab) == state
         }

@@ -80,12 +80,17 @@ pub fn preview_length(length: Int) {
   @unstretched = before
 }
 
-// A tab that the browser has frozen doesn't hear of another's work. If it finds some, that's shown
-// in place of this change, which was made to an older street, and the result is false.
-fn save(version: Street) -> Bool {
+// A tab that the browser has frozen doesn't hear of another's work. If this finds some, that's
+// shown from now on, and the result is false.
+pub fn check_is_current() -> Bool {
   shown = copy @saved
   @slot.read_again()
-  if @saved != shown { return false }
+  @saved == shown
+}
+
+// A change that was made to an older street is dropped, and the result is false.
+fn save(version: Street) -> Bool {
+  if not check_is_current() { return false }
   @slot.set(version)
   true
 }
@@ -113,12 +118,6 @@ pub fn preview_house(id: Int, make_change: fn(edit House)) {
 pub fn change_house(make_change: fn(edit House)) {
   at = @position
   change(changed => make_change(edit changed.houses[at]))
-}
-
-// Replaces the houses, and keeps the dials and the light.
-pub fn invent_street() {
-  houses = Street.invent(fresh_luck(), 8).houses
-  change(changed => changed.houses = houses)
 }
 
 pub fn step_back() {

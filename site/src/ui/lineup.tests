@@ -45,6 +45,7 @@ test "dragging a chip moves its house" {
 test "a new street keeps the dials, and can be undone" {
   tab = open_house(770)
   tab.click("New street")
+  tab.click("Replace")
   expect drawn(tab, "houses > g") == 8 and tab.is_visible("Strangers")
   tab.click("Undo")
   expect widths(tab) == "770"
