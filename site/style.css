@@ -32,6 +32,9 @@ h1 { font-size: 22px; font-style: italic; letter-spacing: 0; color: var(--primar
 .summary { color: var(--muted-foreground); font-variant-numeric: tabular-nums }
 .actions { display: flex; align-items: center; gap: 6px; margin-inline-start: auto }
 
+.notice { display: flex; flex-wrap: wrap; align-items: center; gap: 6px 12px; margin: 0 16px 8px; padding-block: 6px }
+.notice p { flex: 1 1 220px }
+
 /* The dock */
 
 .dock { display: grid; flex: 1; grid-template-columns: 290px minmax(0, 1fr) }
@@ -103,17 +106,21 @@ dialog.export { width: min(1400px, 100vw - 32px); max-width: none; background: v
 
 dialog.question { background: var(--paper) }
 .question h2 { margin-bottom: 8px }
-.question footer { display: flex; flex-wrap: wrap; gap: 8px; margin-top: 20px }
+.question footer { margin-top: 20px }
 
 @media (max-width: 760px) {
-  h1 { font-size: 19px }
+  .studio h1 { flex: 1; font-size: 19px }
   .summary { order: 1; width: 100%; font-size: 12px }
   .dock { grid-template-columns: minmax(0, 1fr) }
   .street-controls { order: 1; border-top: 1px solid var(--rule); border-inline-end: 0 }
   .house-controls { padding-inline: 16px }
   .sliders { flex-grow: 1 }
   .studio > header { gap: 4px; padding-block: 8px }
-  .studio > header .actions { flex-wrap: wrap; justify-content: end }
+  .studio > header > .actions { display: contents }
+  .whole-design { flex: 1 0 100%; gap: 4px }
+  .whole-design button { flex: 1; flex-direction: column; gap: 2px; height: auto; padding: 5px 4px; font-size: 12px }
+  .lineup .actions { flex-wrap: wrap }
+  .question footer { display: grid; justify-content: stretch }
   .house-bar { padding-top: 8px }
   .house-bar [role="tablist"] { flex-wrap: wrap; row-gap: 0 }
   .panel { --picture-width: 50px; --picture-height: 62px }

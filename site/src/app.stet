@@ -2,7 +2,7 @@
 import icons { Icon }
 import widgets/shortcuts { Command }
 import widgets/tooltips { Tooltips }
-import ./ui/designs { DesignButtons, ReplaceQuestion }
+import ./ui/designs { DesignButtons, Refusal, ReplaceQuestion }
 import ./ui/dock { Dock }
 import ./ui/editor
 import ./ui/export { ExportDialog }
@@ -33,6 +33,7 @@ view Page() {
     on.keydown={if @listener.press(event, commands) is some(id) { run(id) }}
   >
     <Header/>
+    <Refusal/>
     <Stage/>
     <Dock/>
     if @is_exporting { <ExportDialog on.close={@is_exporting = false}/> }
@@ -64,10 +65,12 @@ view Header() {
       >
         <Icon name={icons.redo_2}/>
       </button>
-      <DesignButtons/>
-      <button class="primary" on.click={@is_exporting = true}>
-        <Icon name={icons.download}/>"Export"
-      </button>
+      <div class="actions whole-design">
+        <DesignButtons/>
+        <button class="primary" on.click={@is_exporting = true}>
+          <Icon name={icons.download}/>"Export"
+        </button>
+      </div>
     </div>
   </header>
 }

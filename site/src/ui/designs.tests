@@ -1,12 +1,15 @@
 import json
-import test_tabs { BrowserTab, open_tab }
-import ../helpers { measure, open_house, plain_house, widths }
+import test_tabs { BrowserTab, css, open_tab, role }
+import ../helpers { measure, open_house, open_street, plain_house, widths }
 import ../rules/design_file
+import ../rules/house { Apartment, Habits, House }
 import ../rules/luck { Luck }
 import ../rules/sample
 import ../rules/street { Street }
 
 with test_tabs
+
+const refusal = "That file isn't a street design, so nothing was changed."
 
 fn last_design(tab: BrowserTab) -> Text {
   file = tab.downloads().last() else panic("nothing was downloaded")
@@ -15,6 +18,23 @@ fn last_design(tab: BrowserTab) -> Text {
 }
 
 fn shows_question(tab: BrowserTab) -> Bool { tab.is_visible("Replace this street?") }
+
+fn choose_file(tab: BrowserTab, contents: [u8]) {
+  tab.add_file("street-of-balconies.json", "application/json", contents)
+  tab.type("Open design", "street-of-balconies.json")
+}
+
+fn exported(tab: BrowserTab) -> Text {
+  tab.click("Export")
+  tab.type("Height in cm", "60")
+  tab.click("Download SVG")
+  tab.click("Close")
+  svg = tab.downloads().last() else panic("nothing was downloaded")
+  expect svg.name == "street-of-balconies.svg"
+  svg.text()
+}
+
+fn street_length(tab: BrowserTab) -> Text? { tab.attribute("Street length", "aria-valuetext") }
 
 // The street that a reload would show.
 fn in_browser(tab: BrowserTab) -> Street {
@@ -94,9 +114,199 @@ test "an answer doesn't replace a street that its tab slept through" {
   expect shows_question(tab)
 }
 
+test "an opened design has its own light and drawing, and is one step to undo" {
+  set_time_limit(120s)
+  tab = open_tab("/")
+  tab.type("Width", "2000")
+  tab.click("Light: Night")
+  svg = exported(tab)
+  tab.click("Save design")
+  tab.click("New street")
+  expect not shows_question(tab)
+  design = last_design(tab)
+  tab.click("Light: Noon")
+  tab.reload()
+  invented = widths(tab)
+  choose_file(tab, design)
+  expect shows_question(tab)
+  tab.click("Replace")
+  expect street_length(tab) == "96.90 m" and tab.is_checked("Light: Night")
+  expect exported(tab) == svg
+  tab.click("Undo")
+  expect widths(tab) == invented and tab.is_checked("Light: Noon") and tab.is_disabled("Undo")
+  tab.click("Redo")
+  tab.reload()
+  expect street_length(tab) == "96.90 m" and tab.is_checked("Light: Night")
+}
+
+test "a street that's saved as it's replaced can be opened twice running, and other tabs show it" {
+  set_time_limit(120s)
+  (other, tab) = (open_tab("/"), open_tab("/"))
+  tab.type("Width", "2000")
+  tab.click("New street")
+  tab.click("Save design and replace")
+  expect tab.downloads().size == 1 and street_length(tab) != "96.90 m"
+  choose_file(tab, last_design(tab))
+  expect not shows_question(tab) and street_length(tab) == "96.90 m"
+  expect street_length(other) == "96.90 m"
+  tab.press_in("Right wall of house 1", "right")
+  expect street_length(tab) != "96.90 m"
+  choose_file(tab, last_design(tab))
+  tab.click("Replace")
+  expect street_length(tab) == "96.90 m"
+}
+
+test "a design keeps the habits of an apartment that its house is too low to have" {
+  set_time_limit(120s)
+  habits = ["Shutters", "Plants", "Washing", "A basket"]
+  top_left = "Floor 3, no. 1: "
+  tab = open_tab("/")
+  tab.click("Households")
+  name = tab.texts(css("option")).first_where(it => it.starts_with(top_left))
+    else panic("house 2 has three upper floors")
+  tab.type("Apartment", name)
+  for habit in habits {
+    if tab.is_checked(habit) != (habit == "Washing") { tab.click(habit) }
+  }
+
+  expect in_browser(tab).houses[1].choices.size == 1
+  tab.click("Floors")
+  expect tab.value("Height") == "1830" and tab.has_text(css(".panel"), "3 upper floors")
+  tab.type("Height", "900")
+  tab.click("Save design")
+  elsewhere = open_tab("/", browser: "another computer")
+  choose_file(elsewhere, last_design(tab))
+  elsewhere.click("Floors")
+  expect elsewhere.value("Height") == "900"
+  elsewhere.type("Height", "1830")
+  elsewhere.click("Households")
+  elsewhere.type("Apartment", name)
+  expect habits.filter(habit => elsewhere.is_checked(habit)) == ["Washing"]
+}
+
+test "a file that isn't a design is refused before any question, and changes nothing" {
+  set_time_limit(120s)
+  tab = open_street(Street { houses: [plain_house(1, 770), plain_house(2, 500)], age: 40 })
+  for _ in 0..2 { tab.press_in("Right wall of house 2", "right") }
+  tab.click("Undo")
+  design = json.encode(in_browser(tab))
+  twenty = json.encode(Street.invent(Luck { seed: 1 }, 20))
+  texts: List<Text> = [
+    "",
+    exported(tab),
+    design.first_bytes(design.size / 2),
+    `{"houses":[]}`,
+    twenty.replace(`"houses":[`, `"houses":[{"id":21,"luck":{"seed":1}},`),
+    design.replace(`"width":770`, `"width":399`),
+    design.replace(`"age":40`, `"age":101`),
+    design.replace(`"id":2`, `"id":1`),
+    design.replace(`"width":770`, `"widht":770`),
+    design + design,
+    "[".repeat(100_000),
+  ]
+
+  state = state_of(tab)
+  for contents in texts.map(text => concat([text])) + [[0x89, 'P', 'N', 'G']] {
+    expect not tab.is_visible(refusal)
+    choose_file(tab, contents)
+    expect tab.texts(role(:alert)) == [refusal] and not shows_question(tab)
+    expect state_of(tab) == state
+    tab.click("OK")
+  }
+
+  tab.click("Redo")
+  expect widths(tab) == "770 660" and tab.is_disabled("Redo")
+  for _ in 0..2 { tab.click("Undo") }
+  expect widths(tab) == "770 500" and tab.is_disabled("Undo")
+}
+
+test "the largest street exports the same drawing on another computer" {
+  set_time_limit(300s)
+  var street = Street.invent(Luck { seed: 6 }, 20)
+  for edit house in street.houses {
+    (house.width, house.height, house.rhythm, house.stacking) = (3000, 2400, :close, :modest)
+    for index in 0..48 {
+      luck = house.luck.at(index)
+      house.choose_habits(
+        Apartment { level: index / 8, unit: index % 8 },
+        Habits {
+          shutters: luck.at(0).happens(50),
+          plants: luck.at(1).happens(50),
+          washing: luck.at(2).happens(50),
+          basket: luck.at(3).happens(50),
+        },
+      )
+    }
+  }
+
+  tab = open_street(street)
+  expect tab.has_text(css(".summary"), "20 houses · 960 households")
+  tab.click("Save design")
+  elsewhere = open_tab("/", browser: "another computer")
+  choose_file(elsewhere, last_design(tab))
+  expect in_browser(elsewhere) == street and exported(elsewhere) == exported(tab)
+}
+
+// The proof that a design reads back takes it on trust that the browser reads numbers exactly.
+test "a design with the largest numbers that it may have opens as it was, and can be added to" {
+  var house = House { ..plain_house(Int.max_value(), 770), luck: Luck { seed: 0xffffffff } }
+  house.choose_habits(Apartment { level: 1 << 56, unit: (1 << 56) - 1 }, Habits { basket: true })
+  street = Street { houses: [house, plain_house(-Int.max_value(), 400)] }
+  tab = open_tab("/")
+  choose_file(tab, design_file.write(street))
+  tab.click("Save design")
+  expect last_design(tab) == design_file.write(street)
+  tab.click("Duplicate")
+  expect widths(tab) == "770 770 400"
+}
+
+test "the keyboard can save, open and answer, and gets its place back" {
+  tab = open_house(770)
+  tab.press_in("Save design", "enter")
+  tab.press_in("Right wall of house 1", "right")
+  tab.focus("Save design")
+  tab.press("shift+tab")
+  expect tab.is_focused("Open design")
+  choose_file(tab, last_design(tab))
+  expect tab.is_focused("Save design and replace")
+  tab.press("ctrl+z")
+  tab.press("escape")
+  expect widths(tab) == "850" and tab.is_focused("Open design")
+  choose_file(tab, last_design(tab))
+  tab.press("tab")
+  tab.press("enter")
+  expect widths(tab) == "770" and tab.is_focused("Open design")
+}
+
+test "the buttons, the refusal and the question all fit a phone" {
+  set_time_limit(120s)
+  (tab, width) = (open_house(770), each(320, 390))
+  tab.resize(width, 700)
+  choose_file(tab, "")
+  expect tab.is_visible(refusal) and not tab.overflows_horizontally(css("html"))
+  tab.tap("New street")
+  for box in tab.bounding_boxes(css("header button, dialog button")) {
+    expect box.x >= 0.0 and box.x + box.width <= F64(width)
+  }
+
+  tab.tap("Save design and replace")
+  expect tab.downloads().size == 1 and not tab.is_visible(refusal)
+  expect tab.texts(css("header .primary")) == ["Export"]
+}
+
 type Answer = save_first | replace | cancel | escape
 
-type Step = set_light | widen | undo | redo | save | reload | work_in_another_tab | new_street
+type Step =
+  | set_light
+  | widen
+  | undo
+  | redo
+  | save
+  | reload
+  | work_in_another_tab
+  | new_street
+  | open
+  | open_junk
 
 // Checks that the page is asking just if it should be, and answers. Returns whether to go ahead.
 fn answer_if_due(tab: BrowserTab, answer: Answer, before: Street, safe: Street?) -> Bool {
@@ -126,7 +336,7 @@ test "whatever came before, the page asks just when work would be lost, and does
   for turn in 0..40 {
     (luck, before) = (walk.at(turn), in_browser(tab))
     answer = luck.about("answer").pick(Answer.all)
-    match luck.pick(Step.all[..] + [Step.new_street]) {
+    match luck.pick(Step.all[..] + [Step.new_street, :open]) {
       :set_light => tab.click(luck.about("light").pick(["Light: Night", "Light: Morning"]))
       :widen => tab.press_in("Right wall of house 1", "right")
       :undo => tab.press("ctrl+z")
@@ -142,6 +352,23 @@ test "whatever came before, the page asks just when work would be lost, and does
       }
       :work_in_another_tab =>
         tab.store(:local, "street", json.encode(Street { houses: [plain_house(1, 770)] }))
+      :open => {
+        saved = tab.downloads().filter_map(file => design_file.parse(file.text()))
+        design = luck.about("file").pick(saved + [Street { houses: [plain_house(3, 900)], age: 7 }])
+        state = state_of(tab)
+        choose_file(tab, design_file.write(design))
+        if answer_if_due(tab, answer, before, safe) {
+          expect in_browser(tab) == design
+          safe = design
+        } else {
+          expect state_of(tab) == state
+        }
+      }
+      :open_junk => {
+        state = state_of(tab)
+        choose_file(tab, "junk")
+        expect tab.is_visible(refusal) and not shows_question(tab) and state_of(tab) == state
+      }
       :new_street => {
         state = state_of(tab)
         tab.click("New street")
