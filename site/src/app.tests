@@ -1,5 +1,5 @@
 import json
-import test_tabs { css, open_tab, role }
+import test_tabs { BrowserTab, css, open_tab, role }
 import ./helpers { drawn, measure, open_house, open_street, plain_house, widths }
 import ./rules/street { Street }
 
@@ -136,6 +136,29 @@ test "a saved street that makes no sense gives way to the sample" {
   tab.store(:local, "street", `{"houses":[]}`)
   tab.reload()
   expect drawn(tab, "houses > g") == 8
+}
+
+const unread_notice = "Your saved street couldn't be read, so this is the opening one."
+
+fn download_unread(tab: BrowserTab) -> List<u8> {
+  tab.click("Download what was saved")
+  file = tab.downloads().last() else panic("nothing was downloaded")
+  expect file.name == "street-unread.txt"
+  file.body
+}
+
+test "the page says that it couldn't read the saved street, and keeps it while work goes on" {
+  tab = open_tab("/")
+  expect not tab.is_visible(unread_notice)
+  tab.store(:local, "street", `{"houses":[]}`)
+  tab.reload()
+  expect tab.is_visible(unread_notice) and drawn(tab, "houses > g") == 8
+  tab.click("Light: Night")
+  expect download_unread(tab) == `{"houses":[]}`.bytes and tab.is_visible(unread_notice)
+  tab.click("Dismiss")
+  expect not tab.is_visible(unread_notice)
+  tab.reload()
+  expect tab.is_checked("Light: Night") and not tab.is_visible(unread_notice)
 }
 
 test "the whole street can be brought into view, and back" {
