@@ -161,6 +161,31 @@ test "the page says that it couldn't read the saved street, and keeps it while w
   expect tab.is_checked("Light: Night") and not tab.is_visible(unread_notice)
 }
 
+type Arrival = before_loading | from_another_tab | while_asleep
+
+test "whatever is saved, and however it got there, it's either shown or offered unchanged" {
+  set_time_limit(120s)
+  design = json.encode(Street { houses: [plain_house(2, 900)] })
+  cases: List<(Text, Bool)> = [
+    (design, true),
+    (design.replace(`"age"`, `"weather":"rain","age"`), true),
+    (design.replace(`"morning"`, `"dusk"`), false),
+    (design.first_bytes(design.size - 1), false),
+    ("", false),
+    ("\u{feff} Café\r\n", false),
+  ]
+
+  (text, is_readable) = each(cases)
+  tab = if each(true, false) { open_tab("/") } else { open_house(770) }
+  arrival = each(Arrival.all)
+  tab.store(:local, "street", text, is_heard: arrival == :from_another_tab)
+  if arrival == :before_loading { tab.reload() }
+  for light in ["Light: Night", "Light: Noon"] { tab.click(light) }
+  expect drawn(tab, "houses > g") == if is_readable { 1 } else { 8 }
+  expect tab.is_visible(unread_notice) == not is_readable
+  if not is_readable { expect download_unread(tab) == text.bytes }
+}
+
 test "the whole street can be brought into view, and back" {
   tab = open_tab("/")
   expect tab.overflows_horizontally(css(".scroller"))
