@@ -7,6 +7,7 @@ import ./ui/dock { Dock }
 import ./ui/editor
 import ./ui/export { ExportDialog }
 import ./ui/stage { Stage }
+import ./ui/unread { UnreadNotice }
 import ./ui/words
 
 type Action = undo | redo
@@ -33,6 +34,7 @@ view Page() {
     on.keydown={if @listener.press(event, commands) is some(id) { run(id) }}
   >
     <Header/>
+    <UnreadNotice/>
     <Refusal/>
     <Stage/>
     <Dock/>

@@ -161,9 +161,32 @@ test "the page says that it couldn't read the saved street, and keeps it while w
   expect tab.is_checked("Light: Night") and not tab.is_visible(unread_notice)
 }
 
+test "the notice is gone after Dismiss or a reload, unless a reload finds the same text" {
+  tab = open_tab("/")
+  tab.store(:local, "street", "junk")
+  tab.reload()
+  tab.press_in("Dismiss", "enter")
+  tab.reload()
+  expect tab.is_visible(unread_notice)
+  is_dismissed = each(true, false)
+  if is_dismissed { tab.click("Dismiss") }
+  tab.click("New street")
+  expect tab.is_visible(unread_notice) == not is_dismissed
+  tab.reload()
+  expect not tab.is_visible(unread_notice)
+}
+
+test "the notice fits a phone" {
+  tab = open_tab("/")
+  tab.resize(320, 700)
+  tab.store(:local, "street", "junk")
+  tab.reload()
+  expect tab.is_visible(unread_notice) and not tab.overflows_horizontally(css("html"))
+}
+
 type Arrival = before_loading | from_another_tab | while_asleep
 
-test "whatever is saved, and however it got there, it's either shown or offered unchanged" {
+test "whatever is saved, and however it got there, no street vanishes without a word" {
   set_time_limit(120s)
   design = json.encode(Street { houses: [plain_house(2, 900)] })
   cases: List<(Text, Bool)> = [
@@ -177,13 +200,19 @@ test "whatever is saved, and however it got there, it's either shown or offered 
 
   (text, is_readable) = each(cases)
   tab = if each(true, false) { open_tab("/") } else { open_house(770) }
+  before = widths(tab)
   arrival = each(Arrival.all)
   tab.store(:local, "street", text, is_heard: arrival == :from_another_tab)
   if arrival == :before_loading { tab.reload() }
   for light in ["Light: Night", "Light: Noon"] { tab.click(light) }
-  expect drawn(tab, "houses > g") == if is_readable { 1 } else { 8 }
-  expect tab.is_visible(unread_notice) == not is_readable
-  if not is_readable { expect download_unread(tab) == text.bytes }
+  expect tab.is_visible(unread_notice) == (not is_readable and arrival == :before_loading)
+  if is_readable {
+    expect widths(tab) == "900"
+  } else if arrival == :before_loading {
+    expect drawn(tab, "houses > g") == 8 and download_unread(tab) == text.bytes
+  } else {
+    expect widths(tab) == before and tab.stored(:local, "street.unread") == text
+  }
 }
 
 test "the whole street can be brought into view, and back" {

@@ -19,7 +19,12 @@ pub table Panel | label: Str {
   households    | "Households"
 }
 
-live slot = storage.slot("street", sample.street(), on.outside_change: forget_history())
+const storage_key = "street"
+
+live slot = storage.slot(storage_key, sample.street(), on.outside_change: forget_history())
+
+// What was saved when the page loaded, if it couldn't be read. The next save takes its place.
+pub var unread: Text? = if @slot.is_unreadable { Storage.get(:local, storage_key) } else { none }
 
 var draft: Street? = none
 
@@ -54,6 +59,8 @@ pub fn select_apartment(apartment: Apartment) {
 }
 
 pub fn open(chosen: Panel) { @panel = chosen }
+
+pub fn dismiss_unread() { @unread = none }
 
 pub fn fresh_luck() -> Luck { Luck { seed: u32(Random.below(1 << 32)) } }
 
