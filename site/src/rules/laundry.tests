@@ -1,6 +1,6 @@
 import ./bays { Rhythm }
 import ./floors { Stacking }
-import ./geometry { Box }
+import ./geometry { Box, Point }
 import ./house { Apartment, Balconies, Habits, House }
 import ./scene { Scene }
 import ./street { Dial, Street }
@@ -22,6 +22,14 @@ test "friendly neighbors share one line across their alley" {
   air = air_of([washing_house(1, :nowhere), washing_house(2, :nowhere)], 100)
   expect ends(air) == [(452, 928)]
   expect air.lines[0].users.map(user => user.house) == [1, 2]
+}
+
+test "a line across an alley is tied just under the tops of two sills" {
+  houses: List<House> = [washing_house(1, :nowhere), washing_house(2, :nowhere)]
+  scene = Scene(Street { houses, neighborliness: 100 })
+  expect scene.air.lines.map(line => (line.from, line.to))
+    == [(Point { x: 452, y: 583 }, Point { x: 928, y: 583 })]
+  expect scene.plots.all(plot => plot.facade.cells.all(cell => cell.frame.bottom == 585))
 }
 
 test "unfriendly neighbors each hang a line under their own windows" {
