@@ -34,6 +34,11 @@ pub type Cell {
       and @frame.right - @frame.left >= 70
       and @frame.top - @frame.bottom >= 205
   }
+  // A sill and a railing are each at their own height above the floor.
+  claim match @balcony {
+    some(balcony) => @frame.bottom == @wall.bottom and balcony.top == @wall.bottom + railing_height
+    none => @frame.bottom == @wall.bottom + sill_height
+  }
   // No door opens onto thin air.
   claim if @opening == :door { @balcony is not none }
   // The opening is in the middle of its own bay, with wall on both sides and above it.
@@ -127,6 +132,15 @@ pub proof fn cells_fill_the_wall(facade: Facade, at: Size) {
 
   claim 40 <= cell.wall.left and cell.wall.right <= bays.width - 40
   claim 420 <= cell.wall.bottom and cell.wall.top <= facade.floors.height - 80
+}
+
+pub proof fn a_row_is_one_floor(facade: Facade, level: Size, row: [Cell]) {
+  spec count = facade.bays.all.size
+
+  require row.size <= count and level * count + row.size <= facade.cells.size
+  require row == facade.cells[level * count..level * count + row.size]
+
+  claim every cell in row { cell.level == level }
 }
 
 pub fn Facade.new(house: House) -> Facade {

@@ -1,5 +1,5 @@
 // Divides the upper floors into apartments, and moves a household into each.
-import ./facade { Cell, Facade }
+import ./facade { Cell, Facade, a_row_is_one_floor }
 import ./geometry { Box }
 import ./house { Apartment, Habits, House }
 import ./luck { Luck }
@@ -34,6 +34,10 @@ pub spec fn Household.has_habits_for(self, house: House) -> Bool {
     some(chosen) => @habits == chosen
     none => @habits.shutters or @habits.plants or @habits.washing
   }
+}
+
+pub spec fn Household.is_on_its_floor(self) -> Bool {
+  every cell in @cells { cell.level == @apartment.level }
 }
 
 pub fn Household.surname(self) -> Text { @luck.about("surname").pick(surnames) }
@@ -81,6 +85,7 @@ fn Household.new(
 pub fn move_in(house: House, facade: Facade, neighborliness: Int) -> List<Household> {
   claim result.flat_map(household => household.cells) == facade.cells
   claim every household in result { household.has_habits_for(house) }
+  claim every household in result { household.is_on_its_floor() }
   claim every later in 0..result.size {
     every earlier in 0..later { result[earlier].apartment != result[later].apartment }
   }
@@ -91,6 +96,7 @@ pub fn move_in(house: House, facade: Facade, neighborliness: Int) -> List<Househ
         + _rest.remaining().flat_map(it => it)
       == facade.cells
 
+    proof a_row_is_one_floor(facade, level, floor)
     spec below = households.flat_map(household => household.cells)
     for unit, cells in floor.chunks(bays_per_apartment) {
       invariant households.flat_map(household => household.cells)

@@ -8,16 +8,44 @@ import ./plots { Plot }
 
 const shortest_line = 100
 
+// Both of its ends are tied to a sill or a balcony, on one house or on two.
+pub spec fn is_tied(line: Line, plots: [Plot]) -> Bool {
+  any left in plots {
+    any right in plots { runs_between(line, left, right) }
+  }
+}
+
+spec fn runs_between(line: Line, left: Plot, right: Plot) -> Bool {
+  line.from.x < line.to.x and has_tie_at(left, line.from) and has_tie_at(right, line.to)
+}
+
+spec fn has_tie_at(plot: Plot, point: Point) -> Bool {
+  any cell in plot.facade.cells { is_on_an_end(cell, point.x - plot.left, point.y) }
+}
+
+// At the end of the cell's balcony or sill, between its underside and its top. A sill's depth
+// includes the room for a window box. This doesn't call `perch`, so that a slip there can't hide.
+spec fn is_on_an_end(cell: Cell, x: Int, y: Int) -> Bool {
+  match cell.balcony {
+    some(box) => (x == box.left or x == box.right) and box.bottom <= y <= box.top
+    none => (x == cell.frame.left - 17 or x == cell.frame.right + 17)
+      and cell.frame.bottom - 36 <= y <= cell.frame.bottom
+  }
+}
+
 // Lines between houses go up first, since they have the fewest routes to choose from.
 pub fn hang_out(edit air: Airspace, plots: [Plot], neighborliness: Int) {
   claim every prop in air.props { prop.thing is :airing(_) or (old air).props.has(prop) }
   claim every line in air.lines { line.from.x < line.to.x or (old air).lines.has(line) }
+  claim every line in air.lines { is_tied(line, plots) or (old air).lines.has(line) }
 
   for at in 1..plots.size {
     link_houses(edit air, plots[at - 1], plots[at], neighborliness)
   }
 
   for plot in plots {
+    invariant every prop in air.props { prop.thing is :airing(_) or (old air).props.has(prop) }
+
     for at, household in plot.households {
       address = plot.address_of(household)
       if not household.habits.washing or air.lines.any(line => line.users.has(address)) { continue }
@@ -30,6 +58,9 @@ pub fn hang_out(edit air: Airspace, plots: [Plot], neighborliness: Int) {
 // Each household at the end of a floor may throw a line to whoever lives most nearly opposite. If
 // neither of them has washing, a line over an alley carries flags.
 fn link_houses(edit air: Airspace, left: Plot, right: Plot, neighborliness: Int) {
+  claim air.props == (old air).props
+  claim every line in air.lines { runs_between(line, left, right) or (old air).lines.has(line) }
+
   facing = right.households.filter(household => household.apartment.unit == 0)
   for ours in left.households {
     cell = ours.cells[ours.cells.size - 1]
@@ -40,6 +71,7 @@ fn link_houses(edit air: Airspace, left: Plot, right: Plot, neighborliness: Int)
     from = Point { x: left.perch_of(cell).right, y: cell.wall.bottom + 88 }
     to = Point { x: right.perch_of(theirs.cells[0]).left, y: theirs.wall().bottom + 88 }
     users = washer(left, ours) + washer(right, theirs)
+    prove left.facade.cells.has(cell) and right.facade.cells.has(theirs.cells[0])
     if users.is_empty() and left.right() == right.left { continue }
     _ = try_line(edit air, Line { from, to, luck: ours.luck, users })
   }
@@ -64,6 +96,11 @@ fn hang_along_wall(
   next_door: read Household?,
   neighborliness: Int,
 ) {
+  proved require plot.households.has(household)
+  proved require if next_door is some(neighbor) { plot.households.has(neighbor) }
+  claim every prop in air.props { prop.thing is :airing(_) or (old air).props.has(prop) }
+  claim every line in air.lines { runs_between(line, plot, plot) or (old air).lines.has(line) }
+
   (first, last) = (household.cells[0], household.cells[household.cells.size - 1])
   (own, luck) = (washer(plot, household), household.luck)
   var routes = List<Line>()
@@ -74,7 +111,12 @@ fn hang_along_wall(
   }
 
   routes.push(under_sills(plot, first, last, own, luck))
-  for cell in household.cells { routes.push(under_sills(plot, cell, cell, own, luck)) }
+  for cell in household.cells {
+    invariant every route in routes { has_tie_at(plot, route.from) and has_tie_at(plot, route.to) }
+
+    routes.push(under_sills(plot, cell, cell, own, luck))
+  }
+
   for route in routes {
     if try_line(edit air, route) { return }
   }
@@ -88,6 +130,10 @@ fn hang_along_wall(
 
 // A level line passes under a window and its flowers, but has to stop short of a balcony.
 fn under_sills(plot: Plot, first: Cell, last: Cell, users: [Address], luck: Luck) -> Line {
+  proved require plot.facade.cells.has(first) and plot.facade.cells.has(last)
+  proved require first.level == last.level
+  claim has_tie_at(plot, result.from) and has_tie_at(plot, result.to)
+
   (start, end) = (plot.perch_of(first), plot.perch_of(last))
   y = first.wall.bottom + 54
   Line {

@@ -27,6 +27,7 @@ pub type Plot {
   // Windows and doors are drawn from the households, and each cell belongs to just one of those.
   claim @households.flat_map(household => household.cells) == @facade.cells
   claim every household in @households { household.has_habits_for(@house) }
+  claim every household in @households { household.is_on_its_floor() }
   claim every later in 0..@households.size {
     every earlier in 0..later {
       @households[earlier].apartment != @households[later].apartment

@@ -46,6 +46,8 @@ pub type Scene {
   }
   // A line's box would be inside out, and meet nothing, if its ties were the wrong way round.
   claim every line in @air.lines { line.from.x < line.to.x }
+  // Both ends of every line are tied to a sill or a balcony.
+  claim every line in @air.lines { laundry.is_tied(line, @plots) }
   // People are drawn from the airspace too, which has everyone who's looking out.
   claim residents.are_those_looking_out(@air.residents, @plots)
   // Each basket's rope is in the hand of someone from its own household, which has no other basket.
