@@ -202,3 +202,31 @@ test "nothing that's drawn flat on a house reaches past its walls" {
     .map(plot => Box { ..street.frame(), left: plot.left - 1, right: plot.right() + 1 })
   expect strays(houses, walls) == []
 }
+
+// Whether a peg is at the end of one of these, and between its underside and its top.
+fn is_on_an_end(x: Int, y: Int, perches: [Box]) -> Bool {
+  perches.any(
+    it => min((x - it.left).abs(), (x - it.right).abs()) <= 1 and it.bottom <= y <= it.top
+  )
+}
+
+test "as drawn, both pegs of each line are at the end of a sill or a balcony" {
+  set_time_limit(300s)
+  street = street_number(u32(each(0..street_count)))
+  tab = open_street(street)
+
+  // A sill has 36 cm for a window box, and a peg is drawn 5 cm under its tie.
+  sills =
+    measured(tab, street, ".window > :last-child").map(it => Box { ..it, bottom: it.top - 41 })
+  perches = sills + measured(tab, street, ".balcony")
+
+  // One path has both pegs, each 4 cm in radius. Either may be the higher.
+  pegs = measured(tab, street, ".lines > g > g > :last-child")
+  expect pegs.size == Scene(street).air.lines.size
+  expect pegs.filter(both => {
+    (low, high) = (both.bottom + 4, both.top - 4)
+    not [(low, high), (high, low)].any(((from, to)) => {
+      is_on_an_end(both.left, from, perches) and is_on_an_end(both.right, to, perches)
+    })
+  }) == []
+}
