@@ -100,6 +100,7 @@ test "no control saves over a street that its tab hasn't shown, and that street 
     "Undo",
     "Redo",
     "New street",
+    "Open design",
     "Duplicate",
     "Remove",
     "Rhythm: Close",
@@ -108,6 +109,11 @@ test "no control saves over a street that its tab hasn't shown, and that street 
     "Right wall of house 2",
     "Export",
   ) {
+    "Open design" => {
+      design = json.encode(Street { houses: [plain_house(3, 400)] })
+      tab.add_file("design.json", "application/json", design)
+      tab.type("Open design", "design.json")
+    }
     "Export" => {
       tab.click("Export")
       tab.type("Your wall's width in cm", "100")
