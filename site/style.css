@@ -96,9 +96,9 @@ dialog.export { width: min(1400px, 100vw - 32px); max-width: none; background: v
 .export h2 { margin-bottom: 12px }
 .export svg[role="img"] { display: block; max-width: 100%; max-height: 45dvh; margin: auto }
 .export .sizes { display: flex; flex-flow: row wrap; align-items: end; gap: 12px; margin: 16px 0 8px }
-.export .sizes button { align-self: end }
 .export .sizes label { width: 170px }
 .export [role="alert"] { min-height: 1.5em }
+.export .remedy { display: flex; flex-wrap: wrap; align-items: center; gap: 4px 12px; margin-bottom: 8px }
 .export footer { display: flex; flex-wrap: wrap; align-items: center; gap: 8px }
 .export footer p { margin-inline-end: auto }
 

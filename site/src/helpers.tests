@@ -50,3 +50,21 @@ pub fn widths(tab: BrowserTab) -> Text {
 }
 
 pub fn measure(tab: BrowserTab) -> Text { tab.texts(css(".measure")).join("") }
+
+pub fn choose_file(tab: BrowserTab, contents: [u8]) {
+  tab.add_file("street-of-balconies.json", "application/json", contents)
+  tab.type("Open design", "street-of-balconies.json")
+}
+
+pub fn street_length(tab: BrowserTab) -> Text? { tab.attribute("Street length", "aria-valuetext") }
+
+// The street that a reload would show.
+pub fn in_browser(tab: BrowserTab) -> Street {
+  json.decode<Street>(tab.stored(:local, "street") else return sample.street())
+}
+
+// Finishes an entry in one of Export's fields.
+pub fn enter(tab: BrowserTab, field: Str, text: Str) {
+  tab.type(field, text)
+  tab.press("enter")
+}

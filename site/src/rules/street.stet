@@ -1,5 +1,6 @@
 // The whole design: a row of houses, and the ways to change it.
 import json { Json }
+import ./banner { Sizes }
 import ./bays { Width, least_width, most_width }
 import ./geometry { Box }
 import ./house { House }
@@ -23,6 +24,7 @@ pub data Street {
   age: Dial = 0,
   neighborliness: Dial = 65,
   light: Light = :morning,
+  sizes: Sizes = Sizes {},
 } where 1 <= houses.size <= most_houses and has_distinct_ids(houses)
 
 pub Street is Json

@@ -47,7 +47,7 @@ fn offer(replacement: Replacement) {
 fn replace_street(replacement: Replacement) {
   @offered = none
   next = match replacement {
-    // A new street has other houses, and keeps the dials and the light.
+    // A new street has other houses, and keeps the dials, the light and the sizes.
     :invented => Street { ..editor.street, houses: Street.invent(editor.fresh_luck(), 8).houses }
     :opened(design) => design
   }

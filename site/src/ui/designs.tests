@@ -1,6 +1,6 @@
 import json
 import test_tabs { BrowserTab, css, open_tab, role }
-import ../helpers { measure, open_house, open_street, plain_house, widths }
+import ../helpers { choose_file, in_browser, measure, open_house, open_street, plain_house, street_length, widths }
 import ../rules/design_file
 import ../rules/house { Apartment, Habits, House }
 import ../rules/luck { Luck }
@@ -19,11 +19,6 @@ fn last_design(tab: BrowserTab) -> Text {
 
 fn shows_question(tab: BrowserTab) -> Bool { tab.is_visible("Replace this street?") }
 
-fn choose_file(tab: BrowserTab, contents: [u8]) {
-  tab.add_file("street-of-balconies.json", "application/json", contents)
-  tab.type("Open design", "street-of-balconies.json")
-}
-
 fn exported(tab: BrowserTab) -> Text {
   tab.click("Export")
   tab.type("Height in cm", "60")
@@ -32,13 +27,6 @@ fn exported(tab: BrowserTab) -> Text {
   svg = tab.downloads().last() else panic("nothing was downloaded")
   expect svg.name == "street-of-balconies.svg"
   svg.text()
-}
-
-fn street_length(tab: BrowserTab) -> Text? { tab.attribute("Street length", "aria-valuetext") }
-
-// The street that a reload would show.
-fn in_browser(tab: BrowserTab) -> Street {
-  json.decode<Street>(tab.stored(:local, "street") else return sample.street())
 }
 
 // All that a refusal or a Cancel has to leave alone.

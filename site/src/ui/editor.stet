@@ -4,6 +4,7 @@
 // step to undo.
 import storage
 import extra/undo
+import ../rules/banner { Sizes }
 import ../rules/house { Apartment, House }
 import ../rules/luck { Luck }
 import ../rules/sample
@@ -28,8 +29,8 @@ pub var unread: Text? = if @slot.is_unreadable { Storage.get(:local, storage_key
 
 var draft: Street? = none
 
-// The street from before a run of stretches, until it's changed in some other way.
-var unstretched: Street? = none
+// The houses from before a run of stretches, until the street is changed in some other way.
+var unstretched: List<House>? = none
 
 var history = undo.History<Street>.new(max_steps: 200)
 var selected_id = 2
@@ -80,8 +81,8 @@ pub fn preview(make_change: fn(edit Street)) {
 
 // Each stretch in a run starts from the same widths, or its rounding would add up.
 pub fn preview_length(length: Int) {
-  before = @unstretched else @street
-  var changed = copy before
+  before = @unstretched else @street.houses
+  var changed = Street { ..@street, houses: before }
   changed.stretch_to(length)
   @draft = changed
   @unstretched = before
@@ -113,6 +114,12 @@ pub fn settle() -> ignorable Bool {
 pub fn change(make_change: fn(edit Street)) -> ignorable Bool {
   if not settle() { return false }
   preview(make_change)
+  settle()
+}
+
+// This doesn't end a run of stretches, so that trying one wall after another keeps the proportions.
+pub fn set_sizes(sizes: Sizes) -> ignorable Bool {
+  @draft = Street { ..@street, sizes }
   settle()
 }
 

@@ -4,85 +4,73 @@ import extra/zoomable { Zoomable }
 import widgets/dialog { Dialog }
 import ../art/picture { Picture }
 import ../art/svg_file
-import ../rules/banner { Side, least_side, length_to_fill, most_side, printed_width }
+import ../rules/banner { length_to_fill, printed_width }
 import ../rules/street { Street }
 import ./editor
-
-var typed_height = "60"
-var typed_width = ""
-
-live height = parse_side(@typed_height)
-live wall_width = parse_side(@typed_width)
-
-fn parse_side(text: Str) -> Side? { Side.of(try text.trim().to_int()) }
-
-fn centimeters(millimeters: Int) -> Text { "{millimeters / 10}.{millimeters % 10}" }
+import ./size_fields { SizeFields }
+import ./words { centimeters }
 
 fn download() {
-  side = @height else return
-  width = centimeters(printed_width(editor.street, editor.street.length(), side))
-  svg = svg_file.write(editor.scene, "{width}cm", "{side}cm")
+  street = size_fields.street
+  width = centimeters(printed_width(street, street.length()))
+  svg = svg_file.write(editor.scene, "{width}cm", "{street.sizes.height}cm")
   Files.download(Files.from_bytes("street-of-balconies.svg", "image/svg+xml", svg))
 }
 
-// Why the houses can't be stretched to this length, if they can't.
-fn misfit(street: Street, length: Int, side: Side) -> Text? {
+// Why the houses can't be stretched to the wall, if they can't.
+fn why_not_stretch(street: Street) -> Text? {
+  length = length_to_fill(street, try street.sizes.wall)
   if length > street.longest() {
-    reach = centimeters(printed_width(street, street.longest(), side))
+    reach = centimeters(printed_width(street, street.longest()))
     return "These houses only stretch to {reach} cm. Add some, or make the banner taller."
   }
 
   if length < street.shortest() {
-    reach = centimeters(printed_width(street, street.shortest(), side))
+    reach = centimeters(printed_width(street, street.shortest()))
     return "These houses only shrink to {reach} cm. Remove some, or make the banner lower."
   }
 
   none
 }
 
-fn find_problem() -> Text? {
-  bad_size = "Each size has to be a whole number from {least_side} to {most_side}."
-  side = @height else return bad_size
-  if @typed_width.is_blank() { return none }
-  width = @wall_width else return bad_size
-  misfit(editor.street, length_to_fill(editor.street, width, side), side)
-}
-
-live problem = find_problem()
-
-fn fit() {
-  (some(width), some(side)) = (@wall_width, @height) else return
-  editor.preview_length(length_to_fill(editor.street, width, side))
+fn stretch() {
+  if not size_fields.finish() { return }
+  wall = editor.street.sizes.wall else return
+  editor.preview_length(length_to_fill(editor.street, wall))
   editor.settle()
 }
 
 pub view ExportDialog(on.close) {
-  street = editor.street
+  fn close() {
+    size_fields.leave()
+    on.close()
+  }
 
-  <Dialog class="export light" aria-label="Export the banner" on.close={on.close()}>
+  street = size_fields.street
+  has_height = size_fields.is_valid(:height)
+  has_wall = has_height and size_fields.is_valid(:wall) and street.sizes.wall is not none
+  stretch_refusal = if has_wall { why_not_stretch(street) } else { none }
+
+  <Dialog class="export light" aria-label="Export the banner" on.close={close()}>
     <h2>"Export the banner"</h2>
     <Zoomable label="The whole banner" most={16.0}>
       <Picture scene={editor.scene}/>
     </Zoomable>
-    <form class="sizes" on.submit={fit()}>
-      <label>"Height in cm" <input inputmode="numeric" value={edit @typed_height}/></label>
-      <label>
-        "Your wall's width in cm"
-        <input inputmode="numeric" placeholder="Optional" value={edit @typed_width}/>
-      </label>
-      <button disabled={@wall_width is none or @problem is not none}>
+    <SizeFields/>
+    <div class="remedy">
+      <button disabled={not has_wall or stretch_refusal is not none} on.click={stretch()}>
         "Stretch the street to fit"
       </button>
-    </form>
-    <p class="danger" role="alert">{@problem else ""}</p>
+      <p class="muted" role="status">{stretch_refusal else ""}</p>
+    </div>
     <footer>
       <p role="status">
-        if @height is some(side) {
-          "One continuous drawing, {centimeters(printed_width(street, street.length(), side))} cm wide and {side} cm high."
+        if has_height {
+          "One continuous drawing, {centimeters(printed_width(street, street.length()))} cm wide and {street.sizes.height} cm high."
         }
       </p>
-      <button on.click={on.close()}>"Close"</button>
-      <button class="primary" disabled={@height is none} on.click={download()}>
+      <button on.click={close()}>"Close"</button>
+      <button class="primary" disabled={not has_height} on.click={download()}>
         <Icon name={icons.download}/>"Download SVG"
       </button>
     </footer>

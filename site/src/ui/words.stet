@@ -11,6 +11,8 @@ pub fn meters(centimeters: Int) -> Text {
   "{centimeters / 100}.{(centimeters % 100).zero_pad(2)} m"
 }
 
+pub fn centimeters(millimeters: Int) -> Text { "{millimeters / 10}.{millimeters % 10}" }
+
 pub fn summary(scene: Scene) -> Text {
   [
     scene.plots.size.with_noun("house", "houses"),
