@@ -98,6 +98,7 @@ dialog.export { width: min(1400px, 100vw - 32px); max-width: none; background: v
 .export .sizes { display: flex; flex-flow: row wrap; align-items: end; gap: 12px; margin: 16px 0 8px }
 .export .sizes label { width: 170px }
 .export [role="alert"] { min-height: 1.5em }
+.export .fit { margin-bottom: 8px; font-weight: 600 }
 .export .remedy { display: flex; flex-wrap: wrap; align-items: center; gap: 4px 12px; margin-bottom: 8px }
 .export footer { display: flex; flex-wrap: wrap; align-items: center; gap: 8px }
 .export footer p { margin-inline-end: auto }

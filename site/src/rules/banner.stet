@@ -24,4 +24,24 @@ pub fn length_to_fill(street: Street, wall: Side) -> Int {
   rounded(wall * street.frame().height(), street.sizes.height) - 2 * verge
 }
 
+// The others hold by how many millimeters the print misses the wall.
+pub type Fit = fits | short(Int) | too_long(Int)
+
+// A centimeter of street may print as more than a millimeter, and then no length might give just
+// the wall's width. So the nearest length fits too.
+pub fn fit(street: Street, wall: Side) -> Fit {
+  spec printed = printed_width(street, street.length())
+  claim match result {
+    :fits => printed == 10 * wall or street.length() == length_to_fill(street, wall)
+    :short(by) => by > 0 and printed + by == 10 * wall
+    :too_long(by) => by > 0 and printed - by == 10 * wall
+  }
+
+  claim if street.length() == length_to_fill(street, wall) { result == :fits }
+
+  excess = printed_width(street, street.length()) - 10 * wall
+  if excess == 0 or street.length() == length_to_fill(street, wall) { return :fits }
+  if excess < 0 { :short(-excess) } else { :too_long(excess) }
+}
+
 fn rounded(amount: Int, divisor: Int) -> Int { (amount + divisor / 2) / divisor }

@@ -57,6 +57,7 @@ pub view ExportDialog(on.close) {
       <Picture scene={editor.scene}/>
     </Zoomable>
     <SizeFields/>
+    <p class="fit" role="status">{words.fit(street) else ""}</p>
     <div class="remedy">
       <button disabled={not has_wall or stretch_refusal is not none} on.click={stretch()}>
         "Stretch the street to fit"

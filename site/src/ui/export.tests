@@ -1,5 +1,5 @@
-import test_tabs { BrowserTab, css }
-import ../helpers { drawn, measure, open_house, open_street, three_baskets }
+import test_tabs { BrowserTab, css, open_tab }
+import ../helpers { drawn, measure, open_house, open_street, three_baskets, enter, street_length }
 
 with test_tabs
 
@@ -97,4 +97,61 @@ test "nothing is downloaded without a height" {
     expect tab.is_disabled("Download SVG")
       and tab.is_visible("Each size has to be a whole number from 5 to 5000.")
   }
+}
+
+const wall = "Your wall's width in cm"
+
+// What the stage says about the wall, and then what Export does.
+fn said_of_fit(tab: BrowserTab) -> List<Text> {
+  tab.texts(css(".fit")).filter(text => not text.is_empty())
+}
+
+fn open_for_wall(width: Str) -> BrowserTab {
+  tab = open_tab("/")
+  tab.click("Export")
+  enter(tab, wall, width)
+  tab
+}
+
+test "the stage and Export both say how the street fits the wall, and a misfit still exports" {
+  set_time_limit(120s)
+  tab = open_for_wall("")
+  expect said_of_fit(tab) == []
+  enter(tab, wall, "200")
+  expect said_of_fit(tab) == ["40.2 cm too long for your wall", "40.2 cm too long for your wall"]
+  enter(tab, wall, "600")
+  expect said_of_fit(tab) == ["359.8 cm short of your wall", "359.8 cm short of your wall"]
+  expect downloaded(tab).contains(`width="240.2cm" height="60cm"`)
+  tab.click("Close")
+  tab.click("Undo")
+  expect said_of_fit(tab) == ["40.2 cm too long for your wall"]
+  tab.click("Redo")
+  tab.reload()
+  expect said_of_fit(tab) == ["359.8 cm short of your wall"] and street_length(tab) == "90.50 m"
+}
+
+test "raising a roof leaves a stretched street short of the wall" {
+  set_time_limit(120s)
+  tab = open_for_wall("600")
+  tab.click("Stretch the street to fit")
+  expect said_of_fit(tab) == ["Fits your wall", "Fits your wall"]
+  tab.click("Close")
+  tab.click("Floors")
+  tab.type("Height", "2400")
+  expect said_of_fit(tab) == ["114.4 cm short of your wall"] and street_length(tab) == "235.60 m"
+  tab.click("Export")
+  expect tab.is_disabled("Stretch the street to fit")
+}
+
+test "the stage says how the street fits during a drag" {
+  tab = open_dialog()
+  enter(tab, wall, "50")
+  tab.click("Close")
+  expect said_of_fit(tab) == ["9.1 cm short of your wall"]
+  tab.point_at("Right wall of house 1", 10.0, 100.0)
+  tab.pointer_down()
+  tab.point_at("Right wall of house 1", 50.0, 100.0)
+  expect measure(tab) == "9.70 m" and said_of_fit(tab) == ["3.3 cm short of your wall"]
+  tab.press("escape")
+  expect said_of_fit(tab) == ["9.1 cm short of your wall"]
 }

@@ -17,20 +17,18 @@
 /* With a layer of its own, the picture isn't painted again when a handle lights up. */
 .sheet > :global(svg) { position: absolute; width: 100%; height: 100%; will-change: transform }
 
-.stage-tools, .key, .hint {
-  position: absolute;
-  z-index: 3;
-  border-radius: 10px;
-  background: var(--paper);
-  box-shadow: 0 1px 4px #0003;
-}
-
+.stage-tools, .notes { position: absolute; z-index: 3 }
+.stage-tools, .notes p { border-radius: 10px; background: var(--paper); box-shadow: 0 1px 4px #0003 }
 .stage-tools { top: 10px; right: 18px; display: flex; padding: 2px }
-.key { top: 54px; right: 18px; padding: 4px 10px; font-size: 12px }
-.hint { top: 10px; left: 16px; padding: 7px 12px; pointer-events: none }
+
+/* These lie over the picture, so that nothing moves when their words change during a drag. */
+.notes { top: 10px; left: 16px; display: grid; justify-items: start; gap: 6px; pointer-events: none }
+.notes p { padding: 7px 12px }
+.fit { font-weight: 600; font-variant-numeric: tabular-nums }
 .hint b { color: var(--primary-text) }
 
 @media (max-width: 760px) {
   .stage-tools { top: 6px; right: 6px; padding: 0; font-size: 12px }
-  .hint { inset: 42px 6px auto auto; padding: 2px 8px; font-size: 12px }
+  .notes { inset: 42px 6px auto auto; justify-items: end; gap: 4px; font-size: 12px }
+  .notes p { padding: 2px 8px }
 }

@@ -6,6 +6,7 @@ import ../art/routes
 import ./editor
 import ./handles { Apartments, Handles }
 import ./thumbnails { Thumbnail }
+import ./words
 import ./zoom { pixels }
 
 var shows_routes = false
@@ -39,12 +40,15 @@ pub view Stage() {
         </div>
       </div>
     </div>
-    if @shows_routes {
-      <p class="key">"Red is in the way. Green is a basket's clear drop."</p>
-    }
-    if not @shows_routes and not editor.can_undo and not editor.can_redo {
-      <p class="hint">"Click a house, and drag its " <b>"↔"</b> " to stretch it."</p>
-    }
+    <div class="notes">
+      if words.fit(editor.street) is some(fit) { <p class="fit" role="status">{fit}</p> }
+      if @shows_routes {
+        <p class="key">"Red is in the way. Green is a basket's clear drop."</p>
+      }
+      if not @shows_routes and not editor.can_undo and not editor.can_redo {
+        <p class="hint">"Click a house, and drag its " <b>"↔"</b> " to stretch it."</p>
+      }
+    </div>
     <Tools/>
   </section>
 }

@@ -1,10 +1,11 @@
 // How the page writes its figures.
+import ../rules/banner
 import ../rules/bays { Bays, most_width }
 import ../rules/facade { Facade }
 import ../rules/house { House }
 import ../rules/households { Household }
 import ../rules/scene { Scene }
-import ../rules/street { Dial }
+import ../rules/street { Dial, Street }
 
 // Written from whole centimeters, so that the figures on the page add up exactly.
 pub fn meters(centimeters: Int) -> Text {
@@ -12,6 +13,15 @@ pub fn meters(centimeters: Int) -> Text {
 }
 
 pub fn centimeters(millimeters: Int) -> Text { "{millimeters / 10}.{millimeters % 10}" }
+
+// Gives none if no wall is set.
+pub fn fit(street: Street) -> Text? {
+  match banner.fit(street, try street.sizes.wall) {
+    :fits => "Fits your wall"
+    :short(by) => "{centimeters(by)} cm short of your wall"
+    :too_long(by) => "{centimeters(by)} cm too long for your wall"
+  }
+}
 
 pub fn summary(scene: Scene) -> Text {
   [
