@@ -1,6 +1,6 @@
 // What the illustrator chooses about one house.
 import ./bays { BayLimit, Rhythm, Width }
-import ./floors { Height, Stacking }
+import ./floors { Height, Stacking, most_height }
 import ./geometry { Box }
 import ./luck { Luck }
 
@@ -148,13 +148,15 @@ pub fn House.has_balcony(self, level: Size, bay: Size, bay_count: Size) -> Bool 
 }
 
 // A house whose every choice is left to luck.
-pub fn House.invent(id: Int, luck: Luck) -> House {
+pub fn House.invent(id: Int, luck: Luck, tallest: Height = most_height) -> House {
+  require tallest >= 1200
+
   has_alley = luck.about("alley").happens(35)
   House {
     id,
     luck,
     width: 10 * luck.about("width").between(65, 140),
-    height: 10 * luck.about("height").between(120, 185),
+    height: 10 * luck.about("height").between(120, min(185, tallest / 10)),
     alley: if has_alley { 10 * luck.about("gap").between(25, 45) } else { 0 },
     rhythm: luck.about("rhythm").pick(Rhythm.all),
     stacking: luck.about("stacking").pick(Stacking.all),

@@ -2,6 +2,7 @@
 import json { Json }
 import ./banner { Sizes }
 import ./bays { Width, least_width, most_width }
+import ./floors { Height }
 import ./geometry { Box }
 import ./house { House }
 import ./luck { Luck }
@@ -57,10 +58,14 @@ pub fn Street.length(self) -> Int {
   @left_of(last) + @houses[last].width
 }
 
+// How high a house can be without making the picture any higher.
+pub fn Street.headroom(self) -> Height {
+  max(@houses.map(house => house.height).max() else panic("a street has a house"), 1480)
+}
+
 // The edges of the picture, which has a tree at each end, the road below and some sky above.
 pub fn Street.frame(self) -> Box {
-  tallest = @houses.map(house => Int(house.height)).max() else panic("a street has a house")
-  Box { left: -verge, bottom: -170, right: @length() + verge, top: max(tallest + 420, 1900) }
+  Box { left: -verge, bottom: -170, right: @length() + verge, top: @headroom() + 420 }
 }
 
 fn Street.alleys(self) -> Int { @length() - @houses.sum(house => house.width) }
