@@ -5,10 +5,12 @@ import widgets/dialog { Dialog }
 import ../art/picture { Picture }
 import ../art/svg_file
 import ../rules/banner { length_to_fill, printed_width }
-import ../rules/street { Street }
+import ../rules/bays { least_width, most_width }
+import ../rules/filling
+import ../rules/street { Street, most_houses }
 import ./editor
 import ./size_fields { SizeFields }
-import ./words { centimeters }
+import ./words { centimeters, meters }
 
 fn download() {
   street = size_fields.street
@@ -40,6 +42,48 @@ fn stretch() {
   editor.settle()
 }
 
+fn why_not_fill(street: Street) -> Text? {
+  wall = try street.sizes.wall
+  room = filling.room(street, wall)
+  match try filling.refusal(street, wall) {
+    :long_enough => "The street is already long enough."
+    :no_more_houses => "A street has at most {most_houses} houses, so no more can be added."
+    :too_little_room if room <= 0 => "Your last house's alley leaves no room for another house."
+    :too_little_room => "Only {meters(room)} is left, and a house needs {meters(least_width)}."
+    :too_much_room => {
+      spare = filling.spare_houses(street)
+      "There's {meters(room)} to fill, and {spare.with_noun("more house", "more houses")} can only cover {meters(spare * most_width)}. A street has at most {most_houses}."
+    }
+  }
+}
+
+fn fill() {
+  if not size_fields.finish() { return }
+  wall = editor.street.sizes.wall else return
+  if filling.refusal(editor.street, wall) is not none { return }
+  filled = filling.fill(editor.street, wall, editor.fresh_luck())
+  editor.change(street => street = copy filled)
+
+  // The button is now disabled, so it can't keep the focus.
+  Window.focus("export-fit")
+}
+
+// A way to make the street fit, with the reason beside it if it's refused.
+view Remedy(id: HtmlName, label: Str, has_wall: Bool, refusal: Text?, on.choose) {
+  <div class="remedy">
+    <button
+      disabled={not has_wall or refusal is not none}
+      aria-describedby={id}
+      on.click={on.choose()}
+    >
+      {label}
+    </button>
+    <p id={id} class="muted" role="status">
+      if has_wall { {refusal else ""} }
+    </p>
+  </div>
+}
+
 pub view ExportDialog(on.close) {
   fn close() {
     size_fields.leave()
@@ -49,7 +93,6 @@ pub view ExportDialog(on.close) {
   street = size_fields.street
   has_height = size_fields.is_valid(:height)
   has_wall = has_height and size_fields.is_valid(:wall) and street.sizes.wall is not none
-  stretch_refusal = if has_wall { why_not_stretch(street) } else { none }
 
   <Dialog class="export light" aria-label="Export the banner" on.close={close()}>
     <h2>"Export the banner"</h2>
@@ -57,13 +100,21 @@ pub view ExportDialog(on.close) {
       <Picture scene={editor.scene}/>
     </Zoomable>
     <SizeFields/>
-    <p class="fit" role="status">{words.fit(street) else ""}</p>
-    <div class="remedy">
-      <button disabled={not has_wall or stretch_refusal is not none} on.click={stretch()}>
-        "Stretch the street to fit"
-      </button>
-      <p class="muted" role="status">{stretch_refusal else ""}</p>
-    </div>
+    <p id="export-fit" class="fit" tabindex="-1" role="status">{words.fit(street) else ""}</p>
+    <Remedy
+      id="why-not-stretch"
+      label="Stretch the street to fit"
+      has_wall={has_wall}
+      refusal={why_not_stretch(street)}
+      on.choose={stretch()}
+    />
+    <Remedy
+      id="why-not-fill"
+      label="Fill with houses"
+      has_wall={has_wall}
+      refusal={why_not_fill(street)}
+      on.choose={fill()}
+    />
     <footer>
       <p role="status">
         if has_height {

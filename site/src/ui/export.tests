@@ -1,5 +1,12 @@
+import json
 import test_tabs { BrowserTab, css, open_tab }
-import ../helpers { drawn, measure, open_house, open_street, three_baskets, enter, street_length }
+import ../rules/house { House }
+import ../rules/luck { Luck }
+import ../rules/sample
+import ../helpers {
+  in_browser, plain_house, drawn, measure, open_house, open_street, three_baskets, enter,
+  street_length,
+}
 
 with test_tabs
 
@@ -116,9 +123,12 @@ fn open_for_wall(width: Str) -> BrowserTab {
 test "the stage and Export both say how the street fits the wall, and a misfit still exports" {
   set_time_limit(120s)
   tab = open_for_wall("")
-  expect said_of_fit(tab) == []
+  expect said_of_fit(tab) == [] and tab.is_disabled("Fill with houses")
   enter(tab, wall, "200")
   expect said_of_fit(tab) == ["40.2 cm too long for your wall", "40.2 cm too long for your wall"]
+  expect tab.is_disabled("Fill with houses")
+    and tab.is_visible("The street is already long enough.")
+  expect tab.is_enabled("Stretch the street to fit")
   enter(tab, wall, "600")
   expect said_of_fit(tab) == ["359.8 cm short of your wall", "359.8 cm short of your wall"]
   expect downloaded(tab).contains(`width="240.2cm" height="60cm"`)
@@ -130,7 +140,7 @@ test "the stage and Export both say how the street fits the wall, and a misfit s
   expect said_of_fit(tab) == ["359.8 cm short of your wall"] and street_length(tab) == "90.50 m"
 }
 
-test "raising a roof leaves a stretched street short of the wall" {
+test "raising a roof leaves a stretched street short of the wall, until it's filled" {
   set_time_limit(120s)
   tab = open_for_wall("600")
   tab.click("Stretch the street to fit")
@@ -141,6 +151,9 @@ test "raising a roof leaves a stretched street short of the wall" {
   expect said_of_fit(tab) == ["114.4 cm short of your wall"] and street_length(tab) == "235.60 m"
   tab.click("Export")
   expect tab.is_disabled("Stretch the street to fit")
+  tab.click("Fill with houses")
+  tab.click("Close")
+  expect said_of_fit(tab) == ["Fits your wall"] and street_length(tab) == "292.60 m"
 }
 
 test "the stage says how the street fits during a drag" {
@@ -154,4 +167,69 @@ test "the stage says how the street fits during a drag" {
   expect measure(tab) == "9.70 m" and said_of_fit(tab) == ["3.3 cm short of your wall"]
   tab.press("escape")
   expect said_of_fit(tab) == ["9.1 cm short of your wall"]
+}
+
+test "Fill with houses makes the street fit, as one step to undo after the entry's own" {
+  set_time_limit(120s)
+  tab = open_for_wall("")
+  tab.type(wall, "600")
+  tab.click("Fill with houses")
+  expect said_of_fit(tab) == ["Fits your wall", "Fits your wall"]
+  expect tab.is_disabled("Fill with houses") and downloaded(tab).contains(`width="600.0cm"`)
+  tab.click("Close")
+  houses = in_browser(tab).houses
+  expect street_length(tab) == "235.60 m" and houses[..8] == sample.street().houses
+  expect houses[8..].all(house => 650 <= house.width <= 1400 and house.height <= 1830)
+  tab.click("Undo")
+  expect in_browser(tab).houses == sample.street().houses and in_browser(tab).sizes.wall == 600
+}
+
+test "a wall that can't be filled says why, and one a centimeter from it can be" {
+  set_time_limit(120s)
+  (refused, reason, nearest, count, length) = each(
+    ("250", "Only 3.93 m is left, and a house needs 4.00 m.", "251", 9, "94.84 m"),
+    (
+      "1133",
+      "There's 360.08 m to fill, and 12 more houses can only cover 360.00 m. A street has at most 20.",
+      "1132",
+      20,
+      "450.17 m",
+    ),
+  )
+  tab = open_for_wall(refused)
+  expect tab.is_disabled("Fill with houses") and tab.is_visible(reason)
+  enter(tab, wall, nearest)
+  tab.press_in("Fill with houses", "enter")
+  expect drawn(tab, "houses > g") == count and tab.is_focused(css("dialog .fit"))
+  tab.press("escape")
+  expect street_length(tab) == length and said_of_fit(tab) == ["Fits your wall"]
+}
+
+test "a full street, or a last alley that reaches the wall's end, says so" {
+  (street, width, reason) = each(
+    (
+      Street { houses: List.filled_by(20, at => plain_house(at, 400)) },
+      "300",
+      "A street has at most 20 houses, so no more can be added.",
+    ),
+    (
+      Street { houses: [House { ..plain_house(1, 770), alley: 800 }] },
+      "60",
+      "Your last house's alley leaves no room for another house.",
+    ),
+  )
+  tab = open_street(street)
+  tab.click("Export")
+  enter(tab, wall, width)
+  expect tab.is_disabled("Fill with houses") and tab.is_visible(reason)
+  expect tab.is_enabled("Stretch the street to fit")
+}
+
+test "filling doesn't save over a street that its tab slept through" {
+  tab = open_dialog()
+  enter(tab, wall, "100")
+  newer = Street { houses: [plain_house(2, 900)] }
+  tab.store(:local, "street", json.encode(newer), is_heard: false)
+  tab.click("Fill with houses")
+  expect in_browser(tab) == newer and drawn(tab, "houses > g") == 1
 }
