@@ -18,6 +18,24 @@ pub const sign_font: Literal = "Georgia, 'Times New Roman', serif"
 
 pub fn Lettering.baseline(self) -> Int { @y - @size / 3 }
 
+// How far it may reach to each side of its point, whichever of the usual serifs it's set in.
+pub fn Lettering.reach(self) -> Int {
+  var width = 0
+  for letter in @text.chars { width += letter_width(letter) }
+  (width * @size).ceil_div(200)
+}
+
+// In hundredths of the size. These are DejaVu Serif Bold's, which is wider than Georgia and Times.
+table letter_width(letter: Char) -> Int {
+  'I'                      => 47
+  'F' or 'L' or 'S' or 'Y' => 73
+  'A' or 'E' or 'É' or 'T' => 78
+  'C'                      => 80
+  'H'                      => 95
+  'M' or 'W'               => 113
+  else                     => 88
+}
+
 // The name becomes the class of the figure's group, on the page and in an exported file.
 pub data Figure {
   name: Literal,

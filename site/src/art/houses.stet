@@ -5,7 +5,7 @@ import ../rules/ground { Frontage }
 import ../rules/house { House }
 import ../rules/households { Household }
 import ./doors
-import ./figure { Figure }
+import ./figure { Figure, Lettering }
 import ./homes
 import ./palette { Palette }
 import ./shops
@@ -37,6 +37,16 @@ pub fn draw(house: House, facade: Facade, households: [Household], age: Int) -> 
   }
 
   figures
+}
+
+// The lettering that's drawn on its shops, measured from the house's left wall.
+pub fn signs(house: House, facade: Facade) -> List<Lettering> {
+  palette = Palette.of(house.paint)
+  ground.divide(house, facade.bays).filter_map(frontage => {
+    figure = draw_frontage(frontage, house, palette)
+    lettering = try figure.lettering
+    Lettering { ..lettering, x: figure.x + lettering.x, y: figure.y + lettering.y }
+  })
 }
 
 fn draw_frontage(frontage: Frontage, house: House, palette: Palette) -> Figure {

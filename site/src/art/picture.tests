@@ -9,11 +9,14 @@ import ../rules/floors { least_height, most_height }
 import ../rules/geometry { Box }
 import ../rules/house { Apartment, Balconies, Cornice, Habits, Railing, Window }
 import ../rules/luck { Luck }
+import ../rules/panels { Subject }
 import ../rules/sample
 import ../rules/street { Street }
 import ./baskets
 import ./figure { Figure }
+import ./fixtures
 import ./people
+import ./subjects
 
 with test_tabs
 
@@ -229,4 +232,42 @@ test "as drawn, both pegs of each line are at the end of a sill or a balcony" {
       is_on_an_end(both.left, from, perches) and is_on_an_end(both.right, to, perches)
     })
   }) == []
+}
+
+// Where each figure of a kind is drawn. A dog's first mark is its leash, which may be cut.
+fn drawn_subjects(tab: BrowserTab, scene: Scene, subject: Subject) -> List<Box> {
+  (street, air) = (scene.street, scene.air)
+  match subject {
+    :person => {
+      props = air.props.flat_map(prop => fixtures.draw(prop, 0))
+      inked(tab, street, air.residents.map(people.resident))
+        + inked(tab, street, props.filter(figure => figure.name == "passerby"))
+    }
+    :dog if tab.count(css(".sheet .dog")) == 0 => []
+    :dog => measured(tab, street, ".dog > :not(:first-child)")
+    :basket => measured(tab, street, ".basket")
+    :lettering if tab.count(css(".sheet text")) == 0 => []
+    :lettering => measured(tab, street, "text")
+  }
+}
+
+test "seams keep clear of all of each person, dog, basket and sign, and of 20 cm more at most" {
+  set_time_limit(300s)
+  number = u32(each(0..street_count))
+  street = street_number(number)
+  (tab, scene) = (open_street(street), Scene(street))
+  for subject in Subject.all {
+    spans = subjects.find(scene).filter(span => span.subject == subject)
+    boxes = drawn_subjects(tab, scene, subject)
+
+    // Some streets have no dog or no shop, but this one has every kind.
+    if number == 2 { expect boxes.size > 0 }
+    expect boxes.filter(box => not spans.any(it => it.left <= box.left and box.right <= it.right))
+      == []
+    for span in spans {
+      for x in span.left..=span.right {
+        expect boxes.any(box => box.left - 20 <= x <= box.right + 20)
+      }
+    }
+  }
 }

@@ -1,0 +1,70 @@
+// Where the picture lies on the printed banner. The banner's width is rounded to a millimeter, so
+// the two aren't quite the same shape, and SVG centers the picture at the largest scale that fits.
+// On a low banner, that moves things by as much as a basket's width.
+import ./banner { printed_width }
+import ./geometry { Box }
+import ./street { Street }
+
+// The picture's `frame` is in the street's centimeters, and the rest is in millimeters.
+pub data Paper { frame: Box, width: Int, height: Int }
+  where frame.left < frame.right and frame.bottom < frame.top and width > 0 and height > 0
+
+pub fn Paper.new(street: Street) -> Paper {
+  Paper {
+    frame: street.frame(),
+    width: printed_width(street, street.length()),
+    height: 10 * street.sizes.height,
+  }
+}
+
+// So many millimeters of paper show so many centimeters of street.
+fn Paper.scale(self) -> (Int, Int) {
+  if @width * @frame.height() <= @height * @frame.width() {
+    (@width, @frame.width())
+  } else {
+    (@height, @frame.height())
+  }
+}
+
+// The millimeters from the banner's left edge that enclose a stretch of the street.
+pub fn Paper.enclose(self, left: Int, right: Int) -> (Int, Int) {
+  (printed, real) = @scale()
+  start = @width * real - (@frame.left + @frame.right) * printed
+  (
+    (start + 2 * left * printed).floor_div(2 * real),
+    (start + 2 * right * printed).ceil_div(2 * real),
+  )
+}
+
+// How many centimeters of street this many millimeters show.
+pub fn Paper.extent(self, millimeters: Int) -> F64 {
+  (printed, real) = @scale()
+  F64(millimeters * real) / F64(printed)
+}
+
+// The place in the street that's this many millimeters from the banner's left edge.
+pub fn Paper.x_at(self, place: Int) -> F64 {
+  (F64(@frame.left + @frame.right) + @extent(2 * place - @width)) / 2.0
+}
+
+test "a picture that's a little wide for its paper fills the width" {
+  paper = Paper {
+    frame: Box { left: -100, bottom: 0, right: 900, top: 490 },
+    width: 100,
+    height: 50,
+  }
+
+  expect paper.x_at(0) == -100.0 and paper.x_at(100) == 900.0 and paper.extent(50) == 500.0
+  expect paper.enclose(0, 200) == (10, 30) and paper.enclose(-1, 201) == (9, 31)
+}
+
+test "one that's a little narrow fills the height, and is centered" {
+  paper = Paper {
+    frame: Box { left: -100, bottom: 0, right: 892, top: 500 },
+    width: 100,
+    height: 50,
+  }
+
+  expect paper.x_at(0) == -104.0 and paper.x_at(100) == 896.0 and paper.extent(50) == 500.0
+  expect paper.enclose(-4, 196) == (10, 30) and paper.enclose(-5, 197) == (9, 31)
+}
