@@ -100,6 +100,10 @@ dialog.export { width: min(1400px, 100vw - 32px); max-width: none; background: v
 .export [role="alert"] { min-height: 1.5em }
 .export .fit { margin-bottom: 8px; font-weight: 600 }
 .export .remedy { display: flex; flex-wrap: wrap; align-items: center; gap: 4px 12px; margin-bottom: 8px }
+.export .panel-list { display: grid; grid-template-columns: repeat(auto-fill, minmax(min(280px, 100%), 1fr)); gap: 8px; margin: 12px 0 0; padding: 0; list-style: none }
+.export .panel-list li { display: flex; align-items: center; justify-content: space-between; gap: 8px; margin: 0; padding: 6px 10px; border: 1px solid var(--rule); border-radius: var(--radius) }
+.export .panel-list small { display: block }
+.export .panel-list button { flex: none }
 .export footer { display: flex; flex-wrap: wrap; align-items: center; gap: 8px }
 .export footer p { margin-inline-end: auto }
 

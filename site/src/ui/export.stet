@@ -7,15 +7,15 @@ import ../art/svg_file
 import ../rules/banner { length_to_fill, printed_width }
 import ../rules/bays { least_width, most_width }
 import ../rules/filling
+import ../rules/paper { Paper }
 import ../rules/street { Street, most_houses }
 import ./editor
+import ./panel_list { PanelList }
 import ./size_fields { SizeFields }
 import ./words { centimeters, meters }
 
 fn download() {
-  street = size_fields.street
-  width = centimeters(printed_width(street, street.length()))
-  svg = svg_file.write(editor.scene, "{width}cm", "{street.sizes.height}cm")
+  svg = svg_file.write(editor.scene, Paper(size_fields.street))
   Files.download(Files.from_bytes("street-of-balconies.svg", "image/svg+xml", svg))
 }
 
@@ -115,6 +115,7 @@ pub view ExportDialog(on.close) {
       refusal={why_not_fill(street)}
       on.choose={fill()}
     />
+    <PanelList/>
     <footer>
       <p role="status">
         if has_height {

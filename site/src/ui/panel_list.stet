@@ -1,0 +1,73 @@
+// The banner's panels in Export, each with its width and its download.
+import icons { Icon }
+import ../art/subjects
+import ../art/svg_file
+import ../rules/panels { Panel, Subject, most_panels }
+import ../rules/paper { Paper }
+import ./editor
+import ./size_fields
+import ./words { centimeters }
+
+live paper = Paper(size_fields.street)
+live found = subjects.find(editor.scene)
+
+// This is empty if no widest panel is given, and none if there would be too many.
+live all: List<Panel>? = if size_fields.street.sizes.widest_panel is some(widest) {
+  panels.divide(@paper.width, widest, subjects.printed(@found, @paper))
+} else {
+  []
+}
+
+fn download(panel: Panel, number: Int, count: Int) {
+  svg = svg_file.write_panel(editor.scene, @paper, panel)
+  name = "street-of-balconies-{number}-of-{count}.svg"
+  Files.download(Files.from_bytes(name, "image/svg+xml", svg))
+}
+
+fn in_words(cuts: [Subject]) -> Text {
+  labels = cuts.map(subject => subject.label)
+  last = labels.size - 1
+  if last == 0 { labels[0] } else { "{labels[..last].join(", ")} and {labels[last]}" }
+}
+
+expect in_words([Subject.dog]) == "a dog"
+
+expect in_words([Subject.person, :basket, :lettering])
+  == "a person, a basket and a sign's lettering"
+
+pub view PanelList() {
+  can_download = size_fields.is_valid(:height) and size_fields.is_valid(:widest_panel)
+
+  match @all {
+    none => <p class="danger" role="alert">
+      "That would take more than {most_panels} panels. Allow wider ones, or make the banner lower."
+    </p>
+    some(list) if list.is_empty() => {}
+    some(list) => <ol class="panel-list" aria-label="Panels">
+      for at, panel in list key at {
+        <li>
+          <div>
+            <b>"Panel {at + 1}: {centimeters(panel.width())} cm wide"</b>
+            if list.get(at + 1) is some(next) {
+              if panel.cuts.is_empty() {
+                <small class="muted">"Its seam is at {next.left / 10} cm."</small>
+              } else {
+                <small class="danger">
+                  "Its seam at {next.left / 10} cm cuts {in_words(panel.cuts)}."
+                </small>
+              }
+            }
+          </div>
+          <button
+            class="small"
+            aria-label="Download panel {at + 1} of {list.size}"
+            disabled={not can_download}
+            on.click={download(panel, at + 1, list.size)}
+          >
+            <Icon name={icons.download}/>"Download"
+          </button>
+        </li>
+      }
+    </ol>
+  }
+}

@@ -1,0 +1,137 @@
+import test_tabs { BrowserTab, TestFile, css, open_tab }
+import ../helpers { enter, open_street }
+import ../rules/sample
+import ../rules/street { Street }
+
+with test_tabs
+
+const too_many = "That would take more than 50 panels. Allow wider ones, or make the banner lower."
+
+fn open_export(street: Street, height: Str, widest: Str) -> BrowserTab {
+  tab = open_street(street)
+  tab.click("Export")
+  enter(tab, "Height in cm", height)
+  enter(tab, "Widest panel in cm", widest)
+  tab
+}
+
+fn listed(tab: BrowserTab) -> List<Text> { tab.texts(css(".panel-list :is(b, small)")) }
+
+fn downloaded(tab: BrowserTab, button: Str) -> TestFile {
+  tab.press_in(button, "enter")
+  tab.downloads().last() else panic("nothing was downloaded")
+}
+
+// The value of the first attribute that has this name.
+fn first(svg: Str, name: Str) -> Text {
+  (svg.cut_text(" {name}=\"").1 else panic("there's no {name}")).cut('"').0
+}
+
+fn number_in(svg: Str, name: Str) -> F64 {
+  first(svg, name).replace("cm", "").to_float() else panic("{name} isn't a number")
+}
+
+fn view_box(svg: Str) -> List<F64> {
+  first(svg, "viewBox").split(' ').list().map(it => it.to_float() else panic("not a number"))
+}
+
+// Where a panel's four edges are on the whole file's paper, in centimeters from its top left. SVG
+// centers a viewBox on its paper, at the largest scale that fits.
+fn place_on(whole: Str, panel: Str) -> List<Text> {
+  (width, height) = (number_in(whole, "width"), number_in(whole, "height"))
+  (outer, inner) = (view_box(whole), view_box(panel))
+  scale = min(width / outer[2], height / outer[3])
+  left = width / 2.0 + (inner[0] - outer[0] - outer[2] / 2.0) * scale
+  top = height / 2.0 + (inner[1] - outer[1] - outer[3] / 2.0) * scale
+  [left, left + inner[2] * scale, top, top + inner[3] * scale].map(it => it.abs().to_fixed(3))
+}
+
+// All that comes after the page's size and its clip.
+fn drawing(svg: Str) -> Text { svg.cut_text("</clipPath>").1 else panic("there's no clip") }
+
+test "a seam moves off people and baskets, and each panel's file is its part of the whole one" {
+  set_time_limit(120s)
+  tab = open_export(sample.street(), "80", "")
+  whole = downloaded(tab, "Download SVG").text()
+  expect listed(tab) == [] and first(whole, "width") == "320.3cm"
+  enter(tab, "Widest panel in cm", "130")
+  expect listed(tab) == [
+    "Panel 1: 123.0 cm wide",
+    "Its seam is at 121 cm.",
+    "Panel 2: 130.0 cm wide",
+    "Its seam is at 249 cm.",
+    "Panel 3: 71.3 cm wide",
+  ]
+
+  parts = [
+    ("123.0cm", "0.000", "123.000"), ("130.0cm", "121.000", "251.000"),
+    ("71.3cm", "249.000", "320.300"),
+  ]
+  for at, (width, left, right) in parts {
+    file = downloaded(tab, "Download panel {at + 1} of 3")
+    svg = file.text()
+    expect file.name == "street-of-balconies-{at + 1}-of-3.svg"
+    expect first(svg, "width") == width and first(svg, "height") == "80cm"
+    expect place_on(whole, svg) == [left, right, "0.000", "80.000"]
+    expect drawing(svg) == drawing(whole)
+  }
+
+  expect downloaded(tab, "Download SVG").text() == whole
+}
+
+test "the panels make up the whole file at any height, and their clips hide none of it" {
+  set_time_limit(120s)
+  height = each(9, 10, 11, 12)
+  tab = open_export(sample.street(), "{height}", "30")
+  whole = downloaded(tab, "Download SVG").text()
+  one = downloaded(tab, "Download panel 1 of 2").text()
+  two = downloaded(tab, "Download panel 2 of 2").text()
+  seam = listed(tab)[1].words().list().filter_map(word => word.to_int())[0]
+  expect place_on(whole, one) == ["0.000", "{seam + 2}.000", "0.000", "{height}.000"]
+  expect place_on(whole, two)[..2] == ["{seam}.000", first(whole, "width").replace("cm", "00")]
+  for svg in [one, two] {
+    (window, clip) = (view_box(svg), svg.cut_text("<clipPath").1 else panic("there's no clip"))
+    (x, width) = (number_in(clip, "x"), number_in(clip, "width"))
+    expect 0.0 <= max(window[0], -320.0) - x < 1.0
+    expect -0.001 <= x + width - min(window[0] + window[2], 9370.0) < 1.0
+  }
+}
+
+test "a banner that fits is one panel, the last is never a sliver, and too many are refused" {
+  set_time_limit(120s)
+  tab = open_export(sample.street(), "80", "321")
+  expect listed(tab) == ["Panel 1: 320.3 cm wide"]
+  enter(tab, "Widest panel in cm", "320")
+  expect listed(tab)
+    == ["Panel 1: 312.0 cm wide", "Its seam is at 310 cm.", "Panel 2: 10.3 cm wide"]
+  expect not tab.is_visible(too_many)
+  enter(tab, "Height in cm", "500")
+  enter(tab, "Widest panel in cm", "30")
+  expect listed(tab) == [] and tab.is_visible(too_many)
+  expect first(downloaded(tab, "Download SVG").text(), "width") == "2002.1cm"
+}
+
+test "a seam with nowhere to move stays, and the list says what it cuts" {
+  tab = open_export(Street { ..sample.street(), houses: sample.street().houses[..1] }, "700", "85")
+  expect tab.is_visible("One continuous drawing, 489.0 cm wide and 700 cm high.")
+  expect listed(tab) == [
+    "Panel 1: 85.0 cm wide",
+    "Its seam is at 83 cm.",
+    "Panel 2: 85.0 cm wide",
+    "Its seam at 166 cm cuts a person.",
+    "Panel 3: 85.0 cm wide",
+    "Its seam is at 249 cm.",
+    "Panel 4: 85.0 cm wide",
+    "Its seam at 332 cm cuts a person.",
+    "Panel 5: 85.0 cm wide",
+    "Its seam is at 415 cm.",
+    "Panel 6: 74.0 cm wide",
+  ]
+}
+
+test "no panel is downloaded while its height or its width is invalid" {
+  tab = open_export(Street { ..sample.street(), houses: sample.street().houses[..1] }, "60", "100")
+  expect tab.is_enabled("Download panel 1 of 1")
+  tab.type(each("Height in cm", "Widest panel in cm"), "4")
+  expect tab.is_disabled("Download panel 1 of 1")
+}
