@@ -92,20 +92,29 @@ h1 { font-size: 22px; font-style: italic; letter-spacing: 0; color: var(--primar
 
 /* The export dialog */
 
-dialog.export { width: min(1400px, 100vw - 32px); max-width: none; background: var(--paper) }
+/* It hangs from the top, so that the fields hold still while the list of panels grows. */
+dialog.export { width: min(1400px, 100vw - 32px); max-width: none; margin-top: 16px; padding-bottom: 0; scroll-padding-bottom: 80px; background: var(--paper) }
 .export h2 { margin-bottom: 12px }
 .export svg[role="img"] { display: block; max-width: 100%; max-height: 45dvh; margin: auto }
-.export .sizes { display: flex; flex-flow: row wrap; align-items: end; gap: 12px; margin: 16px 0 8px }
+.export .zoomable-buttons { position: static; justify-content: end; margin-top: 6px }
+.seam { stroke: white; stroke-linecap: butt }
+.seam path { vector-effect: non-scaling-stroke }
+.seam path + path { stroke: #2b1f1d }
+.seam.cutting path + path { stroke: #d01010 }
+.export .sizes { display: flex; flex-flow: row wrap; align-items: end; gap: 12px; margin: 0 }
 .export .sizes label { width: 170px }
 .export [role="alert"] { min-height: 1.5em }
-.export .fit { margin-bottom: 8px; font-weight: 600 }
+.export .fit { margin-block: 0 8px; font-weight: 600 }
 .export .remedy { display: flex; flex-wrap: wrap; align-items: center; gap: 4px 12px; margin-bottom: 8px }
 .export .panel-list { display: grid; grid-template-columns: repeat(auto-fill, minmax(min(280px, 100%), 1fr)); gap: 8px; margin: 12px 0 0; padding: 0; list-style: none }
 .export .panel-list li { display: flex; align-items: center; justify-content: space-between; gap: 8px; margin: 0; padding: 6px 10px; border: 1px solid var(--rule); border-radius: var(--radius) }
 .export .panel-list small { display: block }
 .export .panel-list button { flex: none }
-.export footer { display: flex; flex-wrap: wrap; align-items: center; gap: 8px }
+.export footer { position: sticky; bottom: 0; display: flex; flex-wrap: wrap; align-items: center; gap: 8px; margin: 12px 0 0; padding-block: 12px 20px; border-top: 1px solid var(--rule); background: var(--paper) }
 .export footer p { margin-inline-end: auto }
+
+/* On a phone, the footer would hide that there's a list to scroll to. */
+@media (max-width: 760px), (max-height: 560px) { .export footer { position: static } }
 
 /* The question before a street is replaced */
 

@@ -5,7 +5,8 @@ import ./figure { Figure, Lettering, sign_font }
 import ./layers { Part }
 import ./lighting { Sky }
 
-pub view Picture(scene: Scene) {
+// `children` are drawn over it, in the street's centimeters.
+pub view Picture(scene: Scene, children: view() = view() {}) {
   (frame, light) = (scene.street.frame(), scene.street.light)
   Sky { top, horizon, .. } = Sky.of(light)
 
@@ -27,6 +28,7 @@ pub view Picture(scene: Scene) {
           }
         </g>
       }
+      children()
     </g>
   </svg>
 }

@@ -32,7 +32,9 @@ pub fn printed(found: [Span], paper: Paper) -> List<Span> {
 }
 
 spec fn covers(spans: [Span], subject: Subject, box: Box) -> Bool {
-  any span in spans { span.subject == subject and span.left <= box.left and box.right <= span.right }
+  any span in spans {
+    span.subject == subject and span.left <= box.left and box.right <= span.right
+  }
 }
 
 fn across(subject: Subject, box: Box) -> Span { Span { subject, left: box.left, right: box.right } }

@@ -1,6 +1,8 @@
 import json
 import test_tabs { BrowserTab, css, open_tab, role }
-import ../helpers { choose_file, in_browser, measure, open_house, open_street, plain_house, street_length, widths }
+import ../helpers {
+  choose_file, in_browser, measure, open_house, open_street, plain_house, street_length, widths,
+}
 import ../rules/design_file
 import ../rules/house { Apartment, Habits, House }
 import ../rules/luck { Luck }

@@ -1,6 +1,6 @@
 // Shows the whole banner, fits it to a wall, and saves it as one SVG file.
 import icons { Icon }
-import extra/zoomable { Zoomable }
+import extra/zoomable { Zoom, Zoomable }
 import widgets/dialog { Dialog }
 import ../art/picture { Picture }
 import ../art/svg_file
@@ -10,7 +10,7 @@ import ../rules/filling
 import ../rules/paper { Paper }
 import ../rules/street { Street, most_houses }
 import ./editor
-import ./panel_list { PanelList }
+import ./panel_list { PanelList, SeamMarks }
 import ./size_fields { SizeFields }
 import ./words { centimeters, meters }
 
@@ -85,6 +85,8 @@ view Remedy(id: HtmlName, label: Str, has_wall: Bool, refusal: Text?, on.choose)
 }
 
 pub view ExportDialog(on.close) {
+  var zoom = Zoom()
+
   fn close() {
     size_fields.leave()
     on.close()
@@ -96,8 +98,8 @@ pub view ExportDialog(on.close) {
 
   <Dialog class="export light" aria-label="Export the banner" on.close={close()}>
     <h2>"Export the banner"</h2>
-    <Zoomable label="The whole banner" most={16.0}>
-      <Picture scene={editor.scene}/>
+    <Zoomable label="The whole banner" most={16.0} zoom={edit @zoom}>
+      <Picture scene={editor.scene}><SeamMarks zoom={@zoom.scale}/></Picture>
     </Zoomable>
     <SizeFields/>
     <p id="export-fit" class="fit" tabindex="-1" role="status">{words.fit(street) else ""}</p>

@@ -1,7 +1,6 @@
 import json
 import test_tabs { BrowserTab, css, open_tab }
 import ../rules/house { House }
-import ../rules/luck { Luck }
 import ../rules/sample
 import ../helpers {
   in_browser, plain_house, drawn, measure, open_house, open_street, three_baskets, enter,

@@ -1,4 +1,4 @@
-// The banner's panels in Export, each with its width and its download.
+// The banner's panels in Export: their seams on the preview, and a list with their downloads.
 import icons { Icon }
 import ../art/subjects
 import ../art/svg_file
@@ -34,6 +34,20 @@ expect in_words([Subject.dog]) == "a dog"
 
 expect in_words([Subject.person, :basket, :lettering])
   == "a person, a basket and a sign's lettering"
+
+// These go in the preview's picture. Their lines keep their width on the screen as it's zoomed.
+pub view SeamMarks(zoom: F64) {
+  list = @all else return
+  frame = @paper.frame
+
+  for at in 1..list.size key at {
+    path = "M{@paper.x_at(list[at].left)} {frame.bottom}V{frame.top}"
+    <g class="seam" class.cutting={not list[at - 1].cuts.is_empty()} stroke-width={2.0 / zoom}>
+      <path d={path}/>
+      <path d={path} stroke-dasharray={6.0 / zoom}/>
+    </g>
+  }
+}
 
 pub view PanelList() {
   can_download = size_fields.is_valid(:height) and size_fields.is_valid(:widest_panel)

@@ -135,3 +135,38 @@ test "no panel is downloaded while its height or its width is invalid" {
   tab.type(each("Height in cm", "Widest panel in cm"), "4")
   expect tab.is_disabled("Download panel 1 of 1")
 }
+
+test "the preview marks each seam where it is" {
+  set_time_limit(120s)
+  tab = open_export(sample.street(), "80", "130")
+  picture = tab.bounding_box(css("dialog svg[role=img]"))
+  marks = tab.bounding_boxes(css(".seam"))
+  places = marks.map(mark => (mark.x + mark.width / 2.0 - picture.x) / picture.width * 320.3)
+  expect places.map(place => place.to_fixed(1)) == ["121.0", "249.0"]
+  enter(tab, "Widest panel in cm", "")
+  expect tab.count(css(".seam")) == 0
+}
+
+test "the zoom buttons are clear of the picture, and all of Export can be reached on a phone" {
+  set_time_limit(120s)
+  tab = open_export(sample.street(), "80", "40")
+  (width, height) = each((320, 640), (1280, 830))
+  tab.resize(width, height)
+  enter(tab, "Your wall's width in cm", "5000")
+  picture = tab.bounding_box(css("dialog svg[role=img]"))
+  expect not tab.bounding_boxes(css("dialog button")).any(button => button.overlaps(picture))
+  expect not tab.overflows_horizontally(css("dialog"))
+  count = tab.count(css(".panel-list li"))
+  tab.focus("Widest panel in cm")
+  for number in 1..=count {
+    tab.press("tab")
+    button = "Download panel {number} of {count}"
+    expect tab.is_focused(button)
+    expect not tab.bounding_box(button).overlaps(tab.bounding_box(css("dialog footer")))
+  }
+
+  tab.tap("Download panel {count} of {count}")
+  expect tab.downloads().map(file => file.name) == ["street-of-balconies-{count}-of-{count}.svg"]
+  tab.tap("Close")
+  expect count >= 9 and tab.count(css("dialog")) == 0
+}

@@ -31,4 +31,7 @@
   .stage-tools { top: 6px; right: 6px; padding: 0; font-size: 12px }
   .notes { inset: 42px 6px auto auto; justify-items: end; gap: 4px; font-size: 12px }
   .notes p { padding: 2px 8px }
+
+  /* A second row would hide the roof's handle. */
+  .fit + .hint { display: none }
 }
