@@ -23,7 +23,11 @@ pub fn refusal(street: Street, wall: Side) -> Refusal? {
   claim (result is none) == could_fill(street, wall, 400, 3000)
 
   left_over = room(street, wall)
-  if least_width <= left_over <= spare_houses(street) * most_width { return none }
+  if least_width <= left_over <= spare_houses(street) * most_width {
+    prove covers(left_over.ceil_div(most_width), left_over, 400, 3000)
+    return none
+  }
+
   if fit(street, wall) is not :short(_) { return :long_enough }
   if street.is_full() { return :no_more_houses }
   if left_over < least_width { :too_little_room } else { :too_much_room }
@@ -33,8 +37,12 @@ pub fn refusal(street: Street, wall: Side) -> Refusal? {
 spec fn could_fill(street: Street, wall: Side, least: Int, most: Int) -> Bool {
   start = street.length() + street.houses[street.houses.size - 1].alley
   any count in 1..=20 - street.houses.size {
-    count * least <= length_to_fill(street, wall) - start <= count * most
+    covers(count, length_to_fill(street, wall) - start, least, most)
   }
+}
+
+spec fn covers(count: Int, length: Int, least: Int, most: Int) -> Bool {
+  count * least <= length <= count * most
 }
 
 pub fn fill(street: Street, wall: Side, luck: Luck) -> Street {
@@ -53,13 +61,28 @@ pub fn fill(street: Street, wall: Side, luck: Luck) -> Street {
     every house in result.houses[street.houses.size..] { 650 <= house.width <= 1400 }
   }
 
+  (mine, plan) =
+    (street.houses.size, lots(room(street, wall), spare_houses(street), luck.about("lots")))
   var filled = copy street
-  for at, lot in lots(room(street, wall), spare_houses(street), luck.about("lots")) {
+  for at, lot in plan {
+    invariant filled.houses.size == mine + at and filled.houses[..mine] == street.houses
+    invariant filled.left_of(mine + at)
+      == street.left_of(mine) + plan[..at].sum(it => it.width + it.alley)
+    invariant every new in mine..mine + at {
+      filled.houses[new].width == plan[new - mine].width
+        and filled.houses[new].alley == plan[new - mine].alley
+        and filled.houses[new].height <= street.headroom()
+        and filled.houses[new].paint != filled.houses[new - 1].paint
+    }
+
     last = filled.houses.size - 1
     house = House.invent(0, luck.at(at), tallest: street.headroom()).beside(filled.houses[last])
     _ = filled.add_after(last, House { ..house, width: lot.width, alley: lot.alley })
   }
 
+  // The scale is as it was, so the wall still calls for the same length.
+  prove filled.frame().height() == street.frame().height()
+  prove length_to_fill(filled, wall) == length_to_fill(street, wall)
   filled
 }
 
@@ -114,6 +137,9 @@ fn share(total: Int, count: Size, least: Width, most: Width, luck: Luck) -> List
 
   var widths = List<Width>(), rest = total
   for at in 0..count {
+    invariant widths.size == at and widths.sum() + rest == total
+    invariant (count - at) * least <= rest <= (count - at) * most
+
     others = count - at - 1
     (low, high) = (max(least, rest - others * most), min(most, rest - others * least))
     average = rest / (others + 1)

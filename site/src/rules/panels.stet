@@ -41,6 +41,9 @@ pub fn divide(width: Int, widest: PanelWidth, spans: [Span]) -> List<Panel>? {
 
   var panels = List<Panel>(), left = 0
   while width - left > 10 * widest {
+    // Each seam so far has come most of a panel's width, unless it's the last.
+    invariant left >= panels.size * 10 * (widest - widest / 4 - 2) or width - left <= 10 * widest
+
     if panels.size + 1 == most_panels { return none }
     furthest = min(left + 10 * widest - overlap, (width - least_rest) / 10 * 10)
     seam = clear_place(furthest, furthest - 10 * (widest / 4), spans) else furthest

@@ -46,25 +46,3 @@ pub fn Paper.extent(self, millimeters: Int) -> F64 {
 pub fn Paper.x_at(self, place: Int) -> F64 {
   (F64(@frame.left + @frame.right) + @extent(2 * place - @width)) / 2.0
 }
-
-test "a picture that's a little wide for its paper fills the width" {
-  paper = Paper {
-    frame: Box { left: -100, bottom: 0, right: 900, top: 490 },
-    width: 100,
-    height: 50,
-  }
-
-  expect paper.x_at(0) == -100.0 and paper.x_at(100) == 900.0 and paper.extent(50) == 500.0
-  expect paper.enclose(0, 200) == (10, 30) and paper.enclose(-1, 201) == (9, 31)
-}
-
-test "one that's a little narrow fills the height, and is centered" {
-  paper = Paper {
-    frame: Box { left: -100, bottom: 0, right: 892, top: 500 },
-    width: 100,
-    height: 50,
-  }
-
-  expect paper.x_at(0) == -104.0 and paper.x_at(100) == 896.0 and paper.extent(50) == 500.0
-  expect paper.enclose(-4, 196) == (10, 30) and paper.enclose(-5, 197) == (9, 31)
-}

@@ -76,6 +76,10 @@ pub fn Street.longest(self) -> Int { @alleys() + @houses.size * most_width }
 // Puts a house to the right of the one at `position`, under a new id, which is returned.
 pub fn Street.add_after(edit self, position: Size, house: House) -> Int {
   require position < @houses.size < most_houses
+  claim @houses
+    == (old @houses)[..position + 1]
+      + [House { ..house, id: result }]
+      + (old @houses)[position + 1..]
 
   var id = 1
   while @position_of(id) is not none { id += 1 }
