@@ -104,7 +104,7 @@ dialog.export { width: min(1400px, 100vw - 32px); max-width: none; margin-top: 1
 .export .sizes { display: flex; flex-flow: row wrap; align-items: end; gap: 12px; margin: 0 }
 .export .sizes label { width: 170px }
 .export [role="alert"] { min-height: 1.5em }
-.export .fit { margin-block: 0 8px; font-weight: 600 }
+.export .fit { min-height: 1lh; margin-block: 0 8px; font-weight: 600 }
 .export .remedy { display: flex; flex-wrap: wrap; align-items: center; gap: 4px 12px; margin-bottom: 8px }
 .export .panel-list { display: grid; grid-template-columns: repeat(auto-fill, minmax(min(280px, 100%), 1fr)); gap: 8px; margin: 12px 0 0; padding: 0; list-style: none }
 .export .panel-list li { display: flex; align-items: center; justify-content: space-between; gap: 8px; margin: 0; padding: 6px 10px; border: 1px solid var(--rule); border-radius: var(--radius) }

@@ -224,11 +224,11 @@ test "a full street, or a last alley that reaches the wall's end, says so" {
   expect tab.is_enabled("Stretch the street to fit")
 }
 
-test "filling doesn't save over a street that its tab slept through" {
+test "neither filling nor stretching saves over a street that its tab slept through" {
   tab = open_dialog()
   enter(tab, wall, "100")
   newer = Street { houses: [plain_house(2, 900)] }
   tab.store(:local, "street", json.encode(newer), is_heard: false)
-  tab.click("Fill with houses")
+  tab.click(each("Fill with houses", "Stretch the street to fit"))
   expect in_browser(tab) == newer and drawn(tab, "houses > g") == 1
 }
