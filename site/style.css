@@ -113,8 +113,12 @@ dialog.export { width: min(1400px, 100vw - 32px); max-width: none; margin-top: 1
 .export footer { position: sticky; bottom: 0; display: flex; flex-wrap: wrap; align-items: center; gap: 8px; margin: 12px 0 0; padding-block: 12px 20px; border-top: 1px solid var(--rule); background: var(--paper) }
 .export footer p { margin-inline-end: auto }
 
-/* On a phone, the footer would hide that there's a list to scroll to. */
-@media (max-width: 760px), (max-height: 560px) { .export footer { position: static } }
+/* On a phone, the footer is tighter, and its shadow shows that there's more to scroll to. */
+@media (max-width: 760px), (max-height: 560px) {
+  dialog.export { scroll-padding-bottom: 150px }
+  .export footer { padding-block: 8px 12px; box-shadow: 0 -10px 8px -8px #0003 }
+  .export footer p { font-size: 12px }
+}
 
 /* The question before a street is replaced */
 

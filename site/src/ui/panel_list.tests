@@ -1,4 +1,4 @@
-import test_tabs { BrowserTab, TestFile, css, open_tab }
+import test_tabs { BrowserTab, TestFile, css, open_tab, wait }
 import ../helpers { enter, open_street }
 import ../rules/sample
 import ../rules/street { Street }
@@ -169,4 +169,38 @@ test "the zoom buttons are clear of the picture, and all of Export can be reache
   expect tab.downloads().map(file => file.name) == ["street-of-balconies-{count}-of-{count}.svg"]
   tab.tap("Close")
   expect count >= 9 and tab.count(css("dialog")) == 0
+}
+
+// Whether all of a button is within the dialog, just as that's scrolled now.
+fn is_in_view(tab: BrowserTab, button: Str, screen_height: Int) -> Bool {
+  (box, dialog) = (tab.bounding_box(button), tab.bounding_box(css("dialog")))
+  dialog.y <= box.y and box.y + box.height <= min(dialog.y + dialog.height, F64(screen_height))
+}
+
+test "on a phone, Close and Download SVG stay in view while the panels scroll" {
+  set_time_limit(300s)
+  tab = open_export(sample.street(), "60", "130")
+  (width, height) = each((390, 800), (800, 390))
+  tab.resize(width, height)
+  enter(tab, "Your wall's width in cm", "600")
+  tab.press_in("Fill with houses", "enter")
+  tab.press("escape")
+  tab.press_in("Export", "enter")
+  expect is_in_view(tab, "Close", height) and is_in_view(tab, "Download SVG", height)
+
+  // There's more than fits: the last panel is behind the footer, or below it.
+  expect tab.bounding_box("Download panel 5 of 5").y > tab.bounding_box(css("dialog footer")).y
+  for number in 1..=5 {
+    button = "Download panel {number} of 5"
+    tab.focus(button)
+    expect [button, "Close", "Download SVG"].all(it => is_in_view(tab, it, height))
+    expect not tab.bounding_box(button).overlaps(tab.bounding_box(css("dialog footer")))
+
+    // Scrolling may bring it to where the last one was, and a quick tap there would count as
+    // double.
+    wait(1s)
+    tab.tap(button)
+    expect tab.downloads().map(file => file.name)[number - 1..]
+      == ["street-of-balconies-{number}-of-5.svg"]
+  }
 }
