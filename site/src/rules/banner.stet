@@ -11,8 +11,18 @@ pub const least_panel = 30
 
 pub type PanelWidth = Int where least_panel <= it <= most_side
 
-// What the street is to be printed for, in centimeters.
-pub data Sizes { height: Side = 60, wall: Side? = none, widest_panel: PanelWidth? = none }
+pub const most_bleed = 50
+
+// How many millimeters the picture runs on past each of the banner's edges, to be trimmed off.
+pub type Bleed = Int where 0 <= it <= most_bleed
+
+// What the street is to be printed for. All but the bleed are in centimeters.
+pub data Sizes {
+  height: Side = 60,
+  wall: Side? = none,
+  widest_panel: PanelWidth? = none,
+  bleed: Bleed? = none,
+}
 
 // How wide a street of this length prints, in millimeters.
 pub fn printed_width(street: Street, length: Int) -> Int {

@@ -157,7 +157,7 @@ test "the zoom buttons are clear of the picture, and all of Export can be reache
   expect not tab.bounding_boxes(css("dialog button")).any(button => button.overlaps(picture))
   expect not tab.overflows_horizontally(css("dialog"))
   count = tab.count(css(".panel-list li"))
-  tab.focus("Widest panel in cm")
+  tab.focus("Bleed in mm")
   for number in 1..=count {
     tab.press("tab")
     button = "Download panel {number} of {count}"

@@ -1,6 +1,8 @@
-// The three sizes in Export. An entry is tried out as it's typed, and only goes into the design
+// The four sizes in Export. An entry is tried out as it's typed, and only goes into the design
 // once it's finished, so that the 60 on the way to 600 isn't a step to undo.
-import ../rules/banner { PanelWidth, Side, Sizes, least_panel, least_side, most_side }
+import ../rules/banner {
+  Bleed, PanelWidth, Side, Sizes, least_panel, least_side, most_bleed, most_side,
+}
 import ../rules/street { Street }
 import ./editor
 
@@ -8,6 +10,7 @@ pub table Field | label: Str {
   height        | "Height in cm"
   wall          | "Your wall's width in cm"
   widest_panel  | "Widest panel in cm"
+  bleed         | "Bleed in mm"
 }
 
 // The entries that are unfinished or invalid. The other fields show the design's sizes.
@@ -21,6 +24,7 @@ fn Field.text_in(self, sizes: Sizes) -> Text {
     :height => "{sizes.height}"
     :wall => sizes.wall.map(it => "{it}") else ""
     :widest_panel => sizes.widest_panel.map(it => "{it}") else ""
+    :bleed => sizes.bleed.map(it => "{it}") else ""
   }
 }
 
@@ -33,6 +37,8 @@ fn Field.entered_in(self, sizes: Sizes, text: Str) -> Sizes? {
     :wall => Sizes { ..sizes, wall: try Side.of(try number) }
     :widest_panel if text.is_blank() => Sizes { ..sizes, widest_panel: none }
     :widest_panel => Sizes { ..sizes, widest_panel: try PanelWidth.of(try number) }
+    :bleed if text.is_blank() => Sizes { ..sizes, bleed: none }
+    :bleed => Sizes { ..sizes, bleed: try Bleed.of(try number) }
   }
 }
 
@@ -84,6 +90,9 @@ pub view SizeFields() {
     }
     if not is_valid(:widest_panel) {
       <p>"The widest panel has to be a whole number from {least_panel} to {most_side}."</p>
+    }
+    if not is_valid(:bleed) {
+      <p>"The bleed has to be a whole number from 0 to {most_bleed}."</p>
     }
   </div>
 }
