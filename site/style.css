@@ -112,6 +112,7 @@ dialog.export { width: min(1400px, 100vw - 32px); max-width: none; margin-top: 1
 .export .panel-list button { flex: none }
 .export footer { position: sticky; bottom: 0; display: flex; flex-wrap: wrap; align-items: center; gap: 8px; margin: 12px 0 0; padding-block: 12px 20px; border-top: 1px solid var(--rule); background: var(--paper) }
 .export footer p { margin-inline-end: auto }
+.export footer p span { display: block }
 
 /* On a phone, the footer is tighter, and its shadow shows that there's more to scroll to. */
 @media (max-width: 760px), (max-height: 560px) {

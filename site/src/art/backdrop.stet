@@ -1,5 +1,6 @@
 // What's behind and below the houses. It's drawn in tiles, so that it runs on for any length and
 // holds still while the street is stretched.
+import ../rules/geometry { Box }
 import ../rules/luck { Luck }
 import ../rules/street { Light }
 import ./color { Color, ink, lamplight, leaf, stone, white, wood }
@@ -11,6 +12,11 @@ pub const tile_width = 1800
 
 const curb = -72
 const cobbles = Color(0x8f8a8c)
+
+// The first and the last of the tiles that it takes to cover a box.
+pub fn tiles_across(box: Box) -> (Int, Int) {
+  (box.left.floor_div(tile_width), box.right.floor_div(tile_width))
+}
 
 // The sky has colors of its own for each light, so these figures aren't to be tinted.
 pub fn sky(tile: Int, top: Int, light: Light) -> Figure {
@@ -136,10 +142,21 @@ pub fn pavement(tile: Int, bottom: Int) -> Figure {
     2.0,
   )
   art.line(levels([0, curb + 16, curb], 0, tile_width), ink, 1.8)
-  for row, y in spread(bottom, curb, 26) {
-    stones = repeat(spread(0, tile_width, 60), x => "M{x - 30 + row % 2 * 20} {y}h34")
-    art.line(stones, cobbles.lighter(16), 17.0)
-  }
-
+  for row, y in spread(bottom, curb, 26) { add_cobbles(edit art, row, y) }
   art
+}
+
+// More cobbles, below a pavement that ends at `top`. A deeper pavement would move its own rows.
+pub fn road(tile: Int, top: Int, bottom: Int) -> Figure {
+  var art = Figure("road", tile * tile_width, 0)
+
+  // It reaches up under the pavement, or a hairline would show between them.
+  art.wash(rect(0, bottom, tile_width + 10, curb - bottom), cobbles)
+  for row in 1..=(top - bottom).ceil_div(24) { add_cobbles(edit art, row, top + 12 - 24 * row) }
+  art
+}
+
+fn add_cobbles(edit art: Figure, row: Int, y: Int) {
+  stones = repeat(spread(0, tile_width, 60), x => "M{x - 30 + row % 2 * 20} {y}h34")
+  art.line(stones, cobbles.lighter(16), 17.0)
 }

@@ -7,7 +7,7 @@ import ../rules/plots { Plot }
 import ../rules/residents { Resident }
 import ../rules/scene { Scene }
 import ../rules/street { Light }
-import ./backdrop { tile_width }
+import ./backdrop
 import ./baskets
 import ./figure { Figure }
 import ./fixtures
@@ -19,6 +19,7 @@ import ./washing
 // A part holds all that its figures depend on, so the page only draws it again if it has changed.
 pub type Part =
   | tile(index: Int, top: Int, bottom: Int)
+  | road(index: Int, top: Int, bottom: Int)
   | alley(width: Int)
   | tree
   | house(House, Facade, List<Household>, age: Int)
@@ -152,7 +153,8 @@ fn scenery(scene: Scene) -> List<Placed> {
 
   frame = scene.street.frame()
   var parts = List<Placed>()
-  for index in -1..=frame.right / tile_width {
+  (first, last) = backdrop.tiles_across(frame)
+  for index in first..=last {
     parts.push(Placed { part: :tile(index, frame.top, frame.bottom) })
   }
 
@@ -173,6 +175,7 @@ pub fn Part.figures(self, light: Light) -> List<Figure> {
 
   var near: List<Figure> = match self {
     :tile(index, _, bottom) => [backdrop.pavement(index, bottom)]
+    :road(index, top, bottom) => [backdrop.road(index, top, bottom)]
     :alley(width) => [backdrop.alley(width)]
     :tree => [backdrop.tree()]
     :house(house, facade, households, age) => houses.draw(house, facade, households, age)

@@ -6,53 +6,79 @@ import ../rules/panels { Panel }
 import ../rules/paper { Paper }
 import ../rules/scene { Scene }
 import ../rules/street { Light }
+import ./bleed
 import ./color { Color }
 import ./figure { Figure, Lettering, Mark, sign_font }
 import ./layers { Layer }
 import ./lighting { Sky }
 
-// The whole banner.
+// The whole banner, with its bleed.
 pub fn write(scene: Scene, paper: Paper) -> Text {
+  if paper.bleed > 0 {
+    return write_panel(scene, paper, Panel { left: -paper.bleed, right: paper.width + paper.bleed })
+  }
+
   frame = paper.frame
   view_box = "{frame.left} {-frame.top} {frame.width()} {frame.height()}"
-  document(scene, paper.width, paper.height, view_box, frame)
+  document(scene, paper, paper.width, view_box, frame)
 }
 
-// The same drawing at the same scale, seen through a narrower window.
+// The same drawing at the same scale, seen through another window.
 pub fn write_panel(scene: Scene, paper: Paper, panel: Panel) -> Text {
   (frame, left, right) = (paper.frame, paper.x_at(panel.left), paper.x_at(panel.right))
-  height = paper.extent(paper.height)
+  height = paper.extent(paper.file_height())
   top = (F64(frame.bottom + frame.top) + height) / 2.0
   view_box = [left, -top, right - left, height].map(it => it.to_fixed(4)).join(" ")
 
   // A drawing program would show the rest of the street beside the page, if it weren't clipped.
+  painted = paper.painted()
   clip = Box {
-    ..frame,
-    left: left.floor().to_int_clamped(frame.left, frame.right),
-    right: right.ceil().to_int_clamped(frame.left, frame.right),
+    ..painted,
+    left: left.floor().to_int_clamped(painted.left, painted.right),
+    right: right.ceil().to_int_clamped(painted.left, painted.right),
   }
 
-  document(scene, panel.width(), paper.height, view_box, clip)
+  document(scene, paper, panel.width(), view_box, clip)
 }
 
-// `width` and `height` are in millimeters, and the height is a whole number of centimeters.
-fn document(scene: Scene, width: Int, height: Int, view_box: Str, clip: Box) -> Text {
-  (frame, sky) = (scene.street.frame(), Sky.of(scene.street.light))
-  groups = layers.of(scene).map(each => layer_group(each, scene.street.light))
+// `width` is in millimeters.
+fn document(scene: Scene, paper: Paper, width: Int, view_box: Str, clip: Box) -> Text {
+  (frame, painted, light) = (paper.frame, paper.painted(), scene.street.light)
+  sky = Sky.of(light)
+  var groups = layers.of(scene).map(each => layer_group(each, light))
+  var height = "{paper.height / 10}"
+  if paper.bleed > 0 {
+    height = centimeters(paper.file_height())
+    groups.insert(0, layer_group(bleed.behind(frame, painted), light))
+    groups.push(clip_path("beyond", Box { ..painted, left: frame.right }))
+    beyond = layer_group(bleed.beyond(frame, painted), light)
+    groups.push("<g clip-path=\"url(#beyond)\">{beyond}</g>\n")
+  }
+
+  // The sky's colors end at the frame's top, however far it's painted above that.
+  sky_end = F64(frame.top) / F64(painted.top)
   svg: Html = """
-    <svg xmlns="http://www.w3.org/2000/svg" width="{width / 10}.{width % 10}cm" height="{height / 10}cm" viewBox="{view_box}">
-    <linearGradient id="sky" x2="0" y2="1">
+    <svg xmlns="http://www.w3.org/2000/svg" width="{centimeters(width)}cm" height="{height}cm" viewBox="{view_box}">
+    <linearGradient id="sky" x2="0" y2="{sky_end}">
     <stop offset="0.4" stop-color="{paint(sky.horizon)}"/><stop offset="1" stop-color="{paint(sky.top)}"/>
     </linearGradient>
-    <clipPath id="frame"><rect x="{clip.left}" y="{clip.bottom}" width="{clip.width()}" height="{clip.height()}"/></clipPath>
+    {clip_path("frame", clip)}
     <g transform="scale(1 -1)" clip-path="url(#frame)" stroke-linecap="round" stroke-linejoin="round">
-    <rect x="{frame.left}" width="{frame.width()}" height="{frame.top}" fill="url(#sky)"/>
+    <rect x="{painted.left}" width="{painted.width()}" height="{painted.top}" fill="url(#sky)"/>
     {groups}
     </g>
     </svg>
     """
 
   svg.xml()
+}
+
+fn centimeters(millimeters: Int) -> Text { "{millimeters / 10}.{millimeters % 10}" }
+
+fn clip_path(id: Literal, box: Box) -> Html {
+  """
+    <clipPath id="{id}"><rect x="{box.left}" y="{box.bottom}" width="{box.width()}" height="{box.height()}"/></clipPath>
+    """
 }
 
 fn paint(color: Color?) -> Text {

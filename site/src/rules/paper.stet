@@ -1,12 +1,13 @@
 // Where the picture lies on the printed banner. The banner's width is rounded to a millimeter, so
 // the two aren't quite the same shape, and SVG centers the picture at the largest scale that fits.
 // On a low banner, that moves things by as much as a basket's width.
-import ./banner { printed_width }
+import ./banner { Bleed, printed_width }
 import ./geometry { Box }
 import ./street { Street }
 
-// The picture's `frame` is in the street's centimeters, and the rest is in millimeters.
-pub data Paper { frame: Box, width: Int, height: Int }
+// The picture's `frame` is in the street's centimeters, and the rest is in millimeters. `width` and
+// `height` are the banner's, once its bleed is trimmed off.
+pub data Paper { frame: Box, width: Int, height: Int, bleed: Bleed = 0 }
   where frame.left < frame.right and frame.bottom < frame.top and width > 0 and height > 0
 
 pub fn Paper.new(street: Street) -> Paper {
@@ -14,8 +15,12 @@ pub fn Paper.new(street: Street) -> Paper {
     frame: street.frame(),
     width: printed_width(street, street.length()),
     height: 10 * street.sizes.height,
+    bleed: street.sizes.bleed else 0,
   }
 }
+
+pub fn Paper.file_width(self) -> Int { @width + 2 * @bleed }
+pub fn Paper.file_height(self) -> Int { @height + 2 * @bleed }
 
 // So many millimeters of paper show so many centimeters of street.
 fn Paper.scale(self) -> (Int, Int) {
@@ -23,6 +28,21 @@ fn Paper.scale(self) -> (Int, Int) {
     (@width, @frame.width())
   } else {
     (@height, @frame.height())
+  }
+}
+
+// The part of the street that's painted. With a bleed, that takes in the sliver which centering
+// leaves, or there would be a white line at the cut.
+pub fn Paper.painted(self) -> Box {
+  if @bleed == 0 { return @frame }
+  (printed, real) = @scale()
+  beside = (@file_width() * real - @frame.width() * printed).ceil_div(2 * printed)
+  above = (@file_height() * real - @frame.height() * printed).ceil_div(2 * printed)
+  Box {
+    left: @frame.left - beside,
+    bottom: @frame.bottom - above,
+    right: @frame.right + beside,
+    top: @frame.top + above,
   }
 }
 

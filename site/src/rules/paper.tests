@@ -31,3 +31,15 @@ test "a stretch is enclosed by the nearest millimeters that show all of it" (luc
   expect paper.x_at(from) <= F64(left) + 1e-9 < paper.x_at(from + 1)
   expect paper.x_at(to - 1) < F64(left + 40) - 1e-9 <= paper.x_at(to)
 }
+
+test "a bleed is painted on every side, past the sliver that centering leaves" {
+  paper = Paper {
+    frame: Box { left: -100, bottom: 0, right: 892, top: 500 },
+    width: 100,
+    height: 50,
+  }
+
+  expect paper.painted() == paper.frame
+  expect Paper { ..paper, bleed: 3 }.painted()
+    == Box { left: -134, bottom: -30, right: 926, top: 530 }
+}

@@ -94,6 +94,8 @@ pub view ExportDialog(on.close) {
 
   street = size_fields.street
   has_height = size_fields.is_valid(:height)
+  paper = Paper(street)
+  can_download = has_height and size_fields.is_valid(:bleed)
   has_wall = has_height and size_fields.is_valid(:wall) and street.sizes.wall is not none
 
   <Dialog class="export light" aria-label="Export the banner" on.close={close()}>
@@ -121,11 +123,18 @@ pub view ExportDialog(on.close) {
     <footer>
       <p role="status">
         if has_height {
-          "One continuous drawing, {centimeters(printed_width(street, street.length()))} cm wide and {street.sizes.height} cm high."
+          <span>
+            "One continuous drawing, {centimeters(paper.width)} cm wide and {street.sizes.height} cm high."
+          </span>
+          if paper.bleed > 0 {
+            <span>
+              "With {paper.bleed} mm of bleed, the file is {centimeters(paper.file_width())} by {centimeters(paper.file_height())} cm."
+            </span>
+          }
         }
       </p>
       <button on.click={close()}>"Close"</button>
-      <button class="primary" disabled={not has_height} on.click={download()}>
+      <button class="primary" disabled={not can_download} on.click={download()}>
         <Icon name={icons.download}/>"Download SVG"
       </button>
     </footer>

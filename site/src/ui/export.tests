@@ -1,4 +1,6 @@
+import codec
 import json
+import sha256
 import test_tabs { BrowserTab, css, open_tab }
 import ../rules/house { House }
 import ../rules/sample
@@ -231,4 +233,63 @@ test "neither filling nor stretching saves over a street that its tab slept thro
   tab.store(:local, "street", json.encode(newer), is_heard: false)
   tab.click(each("Fill with houses", "Stretch the street to fit"))
   expect in_browser(tab) == newer and drawn(tab, "houses > g") == 1
+}
+
+const bleed = "Bleed in mm"
+
+fn said_of_size(tab: BrowserTab) -> List<Text> { tab.texts(css("dialog footer span")) }
+
+test "a bleed makes the file larger, and with 0 or none it's as it was before there was one" {
+  set_time_limit(120s)
+  tab = open_for_wall("")
+  banner = "One continuous drawing, 240.2 cm wide and 60 cm high."
+  pictures = [css(".sheet > svg"), css("dialog svg[role=img]")]
+  (windows, paths) = (pictures.map(it => tab.attribute(it, "viewBox")), tab.count(css("path")))
+  tab.type(bleed, "30")
+  expect said_of_size(tab) == [banner, "With 30 mm of bleed, the file is 246.2 by 66.0 cm."]
+  expect downloaded(tab).contains(`width="246.2cm" height="66.0cm"`)
+  expect pictures.map(it => tab.attribute(it, "viewBox")) == windows
+  expect tab.count(css("path")) == paths
+  for entry in ["0", ""] {
+    enter(tab, bleed, entry)
+    expect said_of_size(tab) == [banner]
+
+    // This is from the last build without a bleed, so any change to the artwork will change it.
+    expect codec.hex(sha256.sha256(downloaded(tab)))
+      == "dc5efde4b4e728840e7ec1c9dfff010040e010bbe792d728e3b668331109b06a"
+  }
+}
+
+test "a bleed changes neither filling, stretching nor the fit" {
+  set_time_limit(120s)
+  tab = open_for_wall("600")
+  enter(tab, bleed, "3")
+  tab.click(each("Fill with houses", "Stretch the street to fit"))
+  expect said_of_fit(tab) == ["Fits your wall", "Fits your wall"]
+  expect downloaded(tab).contains(`width="600.6cm" height="60.6cm"`)
+  enter(tab, bleed, "50")
+  expect said_of_fit(tab) == ["Fits your wall", "Fits your wall"]
+  expect downloaded(tab).contains(`width="610.0cm" height="70.0cm"`)
+  tab.click("Close")
+  expect street_length(tab) == "235.60 m"
+}
+
+test "a bleed may be as wide as the banner is high" {
+  tab = open_for_wall("")
+  enter(tab, "Height in cm", "5")
+  enter(tab, bleed, "50")
+  expect said_of_size(tab) == [
+    "One continuous drawing, 20.0 cm wide and 5 cm high.",
+    "With 50 mm of bleed, the file is 30.0 by 15.0 cm.",
+  ]
+
+  expect downloaded(tab).contains(`width="30.0cm" height="15.0cm"`)
+}
+
+test "nothing is downloaded while the bleed is invalid" {
+  tab = open_dialog()
+  tab.type(bleed, "51")
+  expect tab.is_disabled("Download SVG")
+  tab.type(bleed, "5")
+  expect tab.is_enabled("Download SVG")
 }
