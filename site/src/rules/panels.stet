@@ -1,5 +1,6 @@
-// Divides the banner into panels for a printer. Places are in millimeters from its left edge.
-import ./banner { PanelWidth }
+// Divides the banner into panels for a printer. Places are in millimeters from its left edge,
+// where it's trimmed.
+import ./banner { Bleed, PanelWidth }
 
 pub const most_panels = 50
 
@@ -27,31 +28,37 @@ pub data Panel { left: Int, right: Int, cuts: List<Subject> = [] }
 
 pub fn Panel.width(self) -> Int { @right - @left }
 
-// Gives none if the banner would take too many.
-pub fn divide(width: Int, widest: PanelWidth, spans: [Span]) -> List<Panel>? {
+// The first and the last take in the bleed, which counts toward their widths, since it's printed
+// too. Gives none if the banner would take too many.
+pub fn divide(width: Int, widest: PanelWidth, spans: [Span], bleed: Bleed) -> List<Panel>? {
   require width > 0
   claim if result is some(panels) {
     panels.size <= 50
-      and make_up(panels, width, widest)
-      and every at in 1..panels.size { has_good_seam(panels[at - 1], width, widest, spans) }
+      and make_up(panels, width, widest, bleed)
+      and every at in 1..panels.size { has_good_seam(panels[at - 1], width, widest, spans, bleed) }
   }
 
   // Fifty panels are enough for this much, however far their seams have to move.
-  claim if width <= 49 * 10 * (widest - widest / 4 - 2) + 10 * widest { result is not none }
+  spec lead = (bleed + 9) / 10 * 10  // What the bleed costs the first seam, at a whole centimeter.
+  claim if lead + width + bleed <= 49 * 10 * (widest - widest / 4 - 2) + 10 * widest {
+    result is not none
+  }
 
-  var panels = List<Panel>(), left = 0
-  while width - left > 10 * widest {
+  var panels = List<Panel>(), left: Int = -bleed
+  right = width + bleed
+  while right - left > 10 * widest {
     // Each seam so far has come most of a panel's width, unless it's the last.
-    invariant left >= panels.size * 10 * (widest - widest / 4 - 2) or width - left <= 10 * widest
+    invariant lead + left >= panels.size * 10 * (widest - widest / 4 - 2)
+      or right - left <= 10 * widest
 
     if panels.size + 1 == most_panels { return none }
-    furthest = min(left + 10 * widest - overlap, (width - least_rest) / 10 * 10)
+    furthest = min(left + 10 * widest - overlap, width - least_rest) / 10 * 10
     seam = clear_place(furthest, furthest - 10 * (widest / 4), spans) else furthest
     panels.push(Panel { left, right: seam + overlap, cuts: cut_at(seam, spans) })
     left = seam
   }
 
-  panels.push(Panel { left, right: width })
+  panels.push(Panel { left, right })
   panels
 }
 
@@ -83,26 +90,28 @@ fn cut_at(place: Int, spans: [Span]) -> List<Subject> {
   )
 }
 
-// Laid together, the panels run from one edge to the other. Each runs 2 cm under the next, from a
-// seam at a whole centimeter, and none is too wide.
-spec fn make_up(panels: [Panel], width: Int, widest: Int) -> Bool {
+// Laid together, the panels run from one edge of the bleed to the other. Each runs 2 cm under the
+// next, from a seam at a whole centimeter of the banner, and none is too wide, even with its bleed.
+spec fn make_up(panels: [Panel], width: Int, widest: Int, bleed: Int) -> Bool {
   panels.size >= 1
-    and panels[0].left == 0
-    and panels[panels.size - 1].right == width
+    and panels[0].left == -bleed
+    and panels[panels.size - 1].right == width + bleed
     and panels[panels.size - 1].cuts.is_empty()
-    and (every at in 1..panels.size { panels[at - 1].right == panels[at].left + 20 })
-    and every panel in panels {
-      panel.left % 10 == 0 and 0 < panel.right - panel.left <= 10 * widest
-    }
+    and (every at in 1..panels.size {
+      panels[at - 1].right == panels[at].left + 20
+        and panels[at].left % 10 == 0
+        and 0 < panels[at].left < width
+    })
+    and every panel in panels { 0 < panel.right - panel.left <= 10 * widest }
 }
 
 // The seam is needed, and is as far right as it can be without cutting anything. It only cuts
 // something if it has nowhere to move, and then the panel says just what.
-spec fn has_good_seam(panel: Panel, width: Int, widest: Int, spans: [Span]) -> Bool {
+spec fn has_good_seam(panel: Panel, width: Int, widest: Int, spans: [Span], bleed: Int) -> Bool {
   seam = panel.right - 20
-  furthest = 10 * min(panel.left / 10 + widest - 2, width / 10 - 10)
+  furthest = 10 * min((panel.left + 10 * widest) / 10 - 2, width / 10 - 10)
   is_stuck = cuts_anything(seam, spans)
-  width - panel.left > 10 * widest
+  width + bleed - panel.left > 10 * widest
     and panel.left < seam <= furthest
     and 4 * (furthest - seam) <= 10 * widest
     and (not is_stuck or seam == furthest)

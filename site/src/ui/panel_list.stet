@@ -5,7 +5,7 @@ import ../art/svg_file
 import ../rules/panels { Panel, Subject, most_panels }
 import ../rules/paper { Paper }
 import ./editor
-import ./size_fields
+import ./size_fields { Field }
 import ./words { centimeters }
 
 live paper = Paper(size_fields.street)
@@ -13,7 +13,7 @@ live found = subjects.find(editor.scene)
 
 // This is empty if no widest panel is given, and none if there would be too many.
 live all: List<Panel>? = if size_fields.street.sizes.widest_panel is some(widest) {
-  panels.divide(@paper.width, widest, subjects.printed(@found, @paper))
+  panels.divide(@paper.width, widest, subjects.printed(@found, @paper), @paper.bleed)
 } else {
   []
 }
@@ -50,7 +50,7 @@ pub view SeamMarks(zoom: F64) {
 }
 
 pub view PanelList() {
-  can_download = size_fields.is_valid(:height) and size_fields.is_valid(:widest_panel)
+  can_download = [Field.height, :widest_panel, :bleed].all(field => size_fields.is_valid(field))
 
   match @all {
     none => <p class="danger" role="alert">

@@ -1,3 +1,5 @@
+import codec
+import sha256
 import test_tabs { BrowserTab, TestFile, css, open_tab, wait }
 import ../helpers { enter, open_street }
 import ../rules/sample
@@ -79,6 +81,56 @@ test "a seam moves off people and baskets, and each panel's file is its part of 
   expect downloaded(tab, "Download SVG").text() == whole
 }
 
+test "the panels have the bleed on the banner's outer edges, and their seams stay" {
+  set_time_limit(120s)
+  tab = open_export(sample.street(), "80", "130")
+  enter(tab, "Bleed in mm", "30")
+  expect listed(tab) == [
+    "Panel 1: 126.0 cm wide",
+    "Its seam is at 121 cm.",
+    "Panel 2: 130.0 cm wide",
+    "Its seam is at 249 cm.",
+    "Panel 3: 74.3 cm wide",
+  ]
+
+  // The whole file's paper begins 3 cm left of the banner.
+  whole = downloaded(tab, "Download SVG").text()
+  parts = [
+    ("126.0cm", "0.000", "126.000"), ("130.0cm", "124.000", "254.000"),
+    ("74.3cm", "252.000", "326.300"),
+  ]
+  for at, (width, left, right) in parts {
+    svg = downloaded(tab, "Download panel {at + 1} of 3").text()
+    expect first(svg, "width") == width and first(svg, "height") == "86.0cm"
+    expect place_on(whole, svg) == [left, right, "0.000", "86.000"]
+    expect drawing(svg) == drawing(whole)
+  }
+}
+
+test "a lone panel has the bleed all round, and is divided if that makes it too wide" {
+  set_time_limit(120s)
+  tab = open_export(sample.street(), "80", "400")
+  enter(tab, "Bleed in mm", "50")
+  expect listed(tab) == ["Panel 1: 330.3 cm wide"]
+  svg = downloaded(tab, "Download panel 1 of 1").text()
+  expect first(svg, "width") == "330.3cm" and first(svg, "height") == "90.0cm"
+  enter(tab, "Widest panel in cm", "330")
+  expect listed(tab)
+    == ["Panel 1: 317.0 cm wide", "Its seam is at 310 cm.", "Panel 2: 15.3 cm wide"]
+}
+
+// The sums are from the last build without a bleed, so any change to the artwork will change them.
+test "with a bleed of 0 or none, the panels' files are as they were before there was one" {
+  set_time_limit(120s)
+  tab = open_export(sample.street(), "60", "130")
+  enter(tab, "Bleed in mm", each("0", ""))
+  files = [1, 2].map(number => downloaded(tab, "Download panel {number} of 2").text())
+  expect files.map(svg => codec.hex(sha256.sha256(svg))) == [
+    "934254e602a00de2177e25c370c875107720220ec3ad0a10c1243e8329ebc7c8",
+    "528bc4cec0458d0a3c27547e6335fde1e0d4191793bb8e90e2bca98e2d7fc574",
+  ]
+}
+
 test "the panels make up the whole file at any height, and their clips hide none of it" {
   set_time_limit(120s)
   height = each(9, 10, 11, 12)
@@ -129,16 +181,18 @@ test "a seam with nowhere to move stays, and the list says what it cuts" {
   ]
 }
 
-test "no panel is downloaded while its height or its width is invalid" {
+test "no panel is downloaded while its height, its width or its bleed is invalid" {
   tab = open_export(Street { ..sample.street(), houses: sample.street().houses[..1] }, "60", "100")
   expect tab.is_enabled("Download panel 1 of 1")
-  tab.type(each("Height in cm", "Widest panel in cm"), "4")
+  (field, entry) = each(("Height in cm", "4"), ("Widest panel in cm", "4"), ("Bleed in mm", "51"))
+  tab.type(field, entry)
   expect tab.is_disabled("Download panel 1 of 1")
 }
 
 test "the preview marks each seam where it is" {
   set_time_limit(120s)
   tab = open_export(sample.street(), "80", "130")
+  enter(tab, "Bleed in mm", each("", "30"))
   picture = tab.bounding_box(css("dialog svg[role=img]"))
   marks = tab.bounding_boxes(css(".seam"))
   places = marks.map(mark => (mark.x + mark.width / 2.0 - picture.x) / picture.width * 320.3)
