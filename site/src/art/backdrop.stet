@@ -150,8 +150,8 @@ pub fn pavement(tile: Int, bottom: Int) -> Figure {
 pub fn road(tile: Int, top: Int, bottom: Int) -> Figure {
   var art = Figure("road", tile * tile_width, 0)
 
-  // It reaches up under the pavement, or a hairline would show between them.
-  art.wash(rect(0, bottom, tile_width + 10, curb - bottom), cobbles)
+  // It reaches up behind the pavement and the foot of the town, so no paper shows where they meet.
+  art.wash(rect(0, bottom, tile_width + 10, 20 - bottom), cobbles)
   for row in 1..=(top - bottom).ceil_div(24) { add_cobbles(edit art, row, top + 12 - 24 * row) }
   art
 }
