@@ -15,6 +15,8 @@ const cobbles = Color(0x8f8a8c)
 
 // The first and the last of the tiles that it takes to cover a box.
 pub fn tiles_across(box: Box) -> (Int, Int) {
+  claim result.0 * tile_width <= box.left and box.right < (result.1 + 1) * tile_width
+
   (box.left.floor_div(tile_width), box.right.floor_div(tile_width))
 }
 

@@ -6,6 +6,8 @@ import ./layers { Layer, Placed }
 
 // The road below the frame, and the tiles on its left. These are drawn first.
 pub fn behind(frame: Box, painted: Box) -> Layer {
+  claim every placed in result.parts { placed.part is :road(_, _, _) | :tile(_, _, _) }
+
   (first, last) = tiles_across(painted)
   var parts = List<Placed>()
   for index in first..=last {
@@ -22,6 +24,8 @@ pub fn behind(frame: Box, painted: Box) -> Layer {
 // The tiles on the frame's right. A tile's eaves and cobbles reach over the one before it, so these
 // have to be clipped to keep them off the banner.
 pub fn beyond(frame: Box, painted: Box) -> Layer {
+  claim every placed in result.parts { placed.part is :tile(_, _, _) }
+
   var parts = List<Placed>()
   for index in tiles_across(frame).1 + 1..=tiles_across(painted).1 {
     // Each is drawn as the tile after it, since the clip could cut tile 1's moon in two.

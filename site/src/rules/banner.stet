@@ -54,4 +54,14 @@ pub fn fit(street: Street, wall: Side) -> Fit {
   if excess < 0 { :short(-excess) } else { :too_long(excess) }
 }
 
+// The bleed is cut off, so it changes neither the banner's size nor its fit to a wall, nor the
+// length that stretching and filling aim for.
+pub proof fn bleed_is_trimmed_off(street: Street, bleed: Bleed?, length: Int, wall: Side) {
+  spec bled = Street { ..street, sizes: Sizes { ..street.sizes, bleed } }
+  claim bled.frame() == street.frame()
+  claim printed_width(bled, length) == printed_width(street, length)
+  claim length_to_fill(bled, wall) == length_to_fill(street, wall)
+  claim fit(bled, wall) == fit(street, wall)
+}
+
 fn rounded(amount: Int, divisor: Int) -> Int { (amount + divisor / 2) / divisor }

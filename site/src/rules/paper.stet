@@ -34,6 +34,8 @@ fn Paper.scale(self) -> (Int, Int) {
 // The part of the street that's painted. With a bleed, that takes in the sliver which centering
 // leaves, or there would be a white line at the cut.
 pub fn Paper.painted(self) -> Box {
+  claim if @bleed == 0 { result == @frame } else { @is_filled_by(result) }
+
   if @bleed == 0 { return @frame }
   (printed, real) = @scale()
   beside = (@file_width() * real - @frame.width() * printed).ceil_div(2 * printed)
@@ -44,6 +46,17 @@ pub fn Paper.painted(self) -> Box {
     right: @frame.right + beside,
     top: @frame.top + above,
   }
+}
+
+// Whether a box that's centered on the frame reaches the file's four edges, at the banner's scale.
+// That's the smaller of two, so the box has to be large enough at each.
+spec fn Paper.is_filled_by(self, box: Box) -> Bool {
+  (across, up) = (@width + 2 * @bleed, @height + 2 * @bleed)
+  box.left + box.right == @frame.left + @frame.right
+    and box.bottom + box.top == @frame.bottom + @frame.top
+    and [(@width, @frame.width()), (@height, @frame.height())].all(((printed, real)) => {
+      box.width() * printed >= across * real and box.height() * printed >= up * real
+    })
 }
 
 // The millimeters from the banner's left edge that enclose a stretch of the street.
