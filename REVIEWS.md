@@ -51,3 +51,67 @@ I drove the built page in Chromium, with its mouse and key events.
 - Odd entries for the bleed, and designs with a byte order mark, doubled, nested, without sizes, with
   a bad bleed, or of 30 MB of noise. Also full storage, unreadable text from another tab, a frozen tab,
   a double click on *Save design and replace* and then Undo, and Export on four small screens.
+
+## 2027-01-09, a second look, at 8a68d58
+
+The first review was mostly of Export and its files, so this one is of the editor: the dock, the
+handles, Undo and touch. I drove the built page in Chromium, where the phone and its touches were
+emulated. The code hasn't changed since the first review, and I didn't try its bugs again.
+
+### Bugs
+
+None of these is grave, and none makes a file differ from the picture.
+
+**1. After another slider has been used, one Undo takes back only a part of a slider's drag.**
+
+- *Input:* On the opening street, in a window of 1440 by 900, drag *Age*. Then press on the track of
+  *Street length*, 100 pixels right of its thumb, drag on to 220.00 m and let go. Click Undo.
+- *Right answer:* 90.50 m. A slider's drag is one step to undo, as editor.stet and dock.tests say,
+  and as it is if *Age* wasn't touched first or the drag begins on the thumb.
+- *What it did:* 176.60 m, which is where the button went down, and it takes a second Undo to get
+  back. *Width*, *Most bays*, *Age* and *Neighborliness* do the same. A street that had been filled
+  to a wall of 600 was "11.4 cm too long" after such a drag of *Width* and an Undo.
+
+**2. If a touch on a slider is interrupted, its change is shown but isn't saved.** This is minor.
+
+- *Input:* At 390 by 800, slide house 2's *Width* from 13.60 to 25.20 m with a finger, and cancel the
+  touch, as a phone may for a call. Wait, open Export, and reload.
+- *Right answer:* The width that the page was showing, whichever that is. README.md says that the
+  street is saved as you go.
+- *What it did:* It went on showing 25.20 m, and was 13.60 m after the reload.
+
+**3. On a phone held sideways, the stage's buttons cover the last houses' roof handles.** This is minor.
+
+- *Input:* At 800 by 390, select house 8 of the opening street, and drag its roof down.
+- *Right answer:* The house gets lower, since README.md says that a roof can be dragged.
+- *What it did:* Nothing. The handle is hidden behind the zoom buttons, as are those of houses 6 and
+  7, and the stage has nowhere to scroll. The *Height* slider is the way round it.
+
+### For the owner to decide
+
+- **A held arrow key can use up all of Undo in seconds.** Undo keeps 200 steps, which neither the
+  page nor README.md says, and each repeat of a key is one. I replaced an unsaved street, and held
+  Right on *Street length* for 6 s, which added 21 m. Undo could no longer reach the old street, though
+  the question had said that Undo "can bring it back, until you reload". A removed house is lost the
+  same way, and one change in another tab empties Undo too. Should a held key be one step, and should
+  the question promise less?
+- **On a phone, a swipe to scroll changes the street if it begins on a slider.** At 390 by 800, with
+  the page at its foot, a swipe straight down from the track of *Street length* scrolled the page and
+  also took the street from 90.50 to 212.10 m. That was saved, with the picture and Undo both off
+  the screen. A plain slider does the same in this Chromium, but here six of them span the page.
+- **A design with a field missing opens without a word.** With house 1's `"width":820` cut out, it
+  opens with that house 10 m wide. README.md only says that sizes may be missing. Should it be refused?
+
+### Tried, with nothing found
+
+- 53 random walks of 50 clicks and drags on the dock, the chips, the handles and the apartments.
+  After each step the sliders, choices, ruler and household's panel agreed with the saved street.
+  After each walk the picture was the same as a freshly loaded one, and had the exported file's paths.
+  In the 22 walks that avoided bug 1, all 686 Undos gave the right street, and Redo led back again.
+- Ctrl+Z from a slider, a choice, a switch, a list and a button that had just gone or been disabled,
+  and with Caps Lock or a Russian keyboard. Reordering by drag, by keys and by two clicks.
+- Double clicks on Export, Close, New street, Replace and Cancel at three sizes of screen, selecting
+  a field's text out past Export's edge, and a dark system theme.
+- Blocked storage, which the page reports. Going Back to the page after another tab's change. Designs
+  with a field twice or a huge negative id.
+- Pictures of houses 4 m wide, and 30 m wide with one bay, with both dials at 100.
