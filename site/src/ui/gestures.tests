@@ -1,0 +1,141 @@
+// What has to hold of every slider and handle: a gesture is one step to undo, and once it's over,
+// the street that's shown is the one that's saved.
+import test_tabs { BrowserTab, css }
+import ../helpers { in_browser, open_street, plain_house }
+import ../rules/house { House }
+import ../rules/street { Street }
+
+with test_tabs
+
+table Knob       | label: Str              | is_slider: Bool {
+  length         | "Street length"         | true
+  age            | "Age"                   | true
+  neighborliness | "Neighborliness"        | true
+  width          | "Width"                 | true
+  most_bays      | "Most bays"             | true
+  alley          | "Alley on the right"    | true
+  height         | "Height"                | true
+  wall           | "Right wall of house 1" | false
+  roof           | "Roof of house 1"       | false
+}
+
+fn Knob.saved_in(self, street: Street) -> Int {
+  house = street.houses[0]
+  match self {
+    :length => street.length()
+    :age => street.age
+    :neighborliness => street.neighborliness
+    :width | :wall => house.width
+    :most_bays => house.bay_limit
+    :alley => house.alley
+    :height | :roof => house.height
+  }
+}
+
+fn Knob.shown_in(self, tab: BrowserTab) -> Int? {
+  match self {
+    :age | :neighborliness | :most_bays => tab.value(@label).to_int()
+    :wall | :roof => (try tab.attribute(@label, "aria-valuenow")).to_int()
+
+    // These sliders' thumbs only stop at every 10 cm, and their readings are exact.
+    :length | :width | :alley | :height => {
+      reading = try tab.attribute(@label, "aria-valuetext")
+      reading.replace("None", "0").replace(" m", "").replace(".", "").to_int()
+    }
+  }
+}
+
+// A point of the window, on a slider's track or beside a handle. A later notch is further along.
+fn Knob.point(self, tab: BrowserTab, notch: Int) -> (F64, F64) {
+  box = tab.bounding_box(@label)
+  (x, y, far) = (box.x + box.width / 2.0, box.y + box.height / 2.0, F64(notch))
+  match self {
+    :wall => (x + 10.0 * far, y)
+    :roof => (x, y - 10.0 * far)
+    else => (box.x + box.width * (0.3 + 0.1 * far), y)
+  }
+}
+
+// A slider is pressed on its track, at the first of these notches, and a handle where it is.
+fn Knob.path(self, tab: BrowserTab, first: Int) -> List<(F64, F64)> {
+  [0, 1, 2].map(it => @point(tab, if @is_slider { first + it } else { it }))
+}
+
+const page = css("body")
+
+fn drag(tab: BrowserTab, knob: Knob, from: Int = 0) {
+  for at, (x, y) in knob.path(tab, from) {
+    tab.point_at(page, x, y)
+    if at == 0 { tab.pointer_down() }
+  }
+
+  tab.pointer_up()
+}
+
+fn two_houses() -> Street {
+  Street {
+    houses: [House { ..plain_house(2, 700), bay_limit: 2 }, plain_house(3, 400)],
+    neighborliness: 0,
+  }
+}
+
+// Opens the panel that has this knob, and gives all of the knobs that are then on the page.
+fn bring_up(tab: BrowserTab, knob: Knob) -> List<Knob> {
+  if knob == :height { tab.click("Floors") }
+  knobs = Knob.all.filter(it => tab.count(css("[aria-label='{it.label}']")) == 1)
+  expect knobs.count(it => it.is_slider) == tab.count(css("input[type=range]"))
+  knobs
+}
+
+// Gives the street, which has to be both shown and saved.
+fn at_rest(tab: BrowserTab, knobs: [Knob]) -> Street {
+  street = in_browser(tab)
+  for knob in knobs {
+    expect (knob, knob.shown_in(tab)) == (knob, some(knob.saved_in(street)))
+  }
+
+  street
+}
+
+// Undo has to give just these streets, from the last to the first.
+fn undo_through(tab: BrowserTab, earlier: [Street]) {
+  for street in earlier.reversed() {
+    expect in_browser(tab) != street
+    tab.press("ctrl+z")
+    expect in_browser(tab) == street
+  }
+
+  expect tab.is_disabled("Undo")
+}
+
+test "any drag is one step, whichever was dragged before it" {
+  set_time_limit(300s)
+  (tab, second) = (open_street(two_houses()), each(Knob.all))
+  for first in bring_up(tab, second) {
+    drag(tab, first)
+    between = at_rest(tab, [first])
+    drag(tab, second, from: 3)
+    _ = at_rest(tab, [first, second])
+    undo_through(tab, [two_houses(), between])
+  }
+}
+
+test "a drag is one step, whatever is done in the middle of it" {
+  set_time_limit(300s)
+  (tab, knob) = (open_street(two_houses()), each(Knob.all))
+  knobs = bring_up(tab, knob)
+  for is_light_changed in [false, true] {
+    for at, (x, y) in knob.path(tab, 0) {
+      tab.point_at(page, x, y)
+      if at == 0 { tab.pointer_down() }
+      if at == 1 and is_light_changed { tab.press_in("Light: Night", "space") }
+      if at == 1 { tab.press("tab") }
+    }
+
+    tab.pointer_up()
+    _ = at_rest(tab, knobs)
+    var earlier: List<Street> = [two_houses()]
+    if is_light_changed { earlier.push(Street { ..two_houses(), light: :night }) }
+    undo_through(tab, earlier)
+  }
+}
