@@ -1,16 +1,18 @@
 // The two kinds of control that the dock is made of.
-import ./editor
+import ./editor { Control }
+import ./grip { grip }
 
-// `on.slide` should only preview its change, which is kept when the slider is let go.
 pub view Slider(
+  control: Control,
   label: Str,
   reading: Str,
   amount: Int,
   least: Int,
   most: Int,
   step: Int = 1,
-  on.slide: Int,
 ) {
+  live hold = grip(control)
+
   <label class="slider">
     <span>{label}</span>
     <span class="reading">{reading}</span>
@@ -22,9 +24,10 @@ pub view Slider(
       max={most}
       step={step}
       value={amount}
-      on.input={on.slide(value)}
-      on.change={editor.settle()}
-      on.blur={editor.settle()}
+      on.input={@hold.move_to(value)}
+      on.pointerdown={@hold.pointer_down(event)}
+      on.pointerup={@hold.pointer_up(event)}
+      on.lostpointercapture={@hold.pointer_up(event)}
     />
   </label>
 }

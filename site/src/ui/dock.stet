@@ -47,29 +47,29 @@ view StreetControls() {
 
   <section class="street-controls" aria-label="Whole street">
     <Slider
+      control={:length}
       label="Street length"
       reading={meters(street.length())}
       amount={street.length()}
       least={street.shortest()}
       most={street.longest()}
       step={10}
-      on.slide={editor.preview_length(value)}
     />
     <Slider
+      control={:age}
       label="Age"
       reading={words.age(street.age)}
       amount={street.age}
       least={0}
       most={100}
-      on.slide={editor.preview(it => it.age = value)}
     />
     <Slider
+      control={:neighborliness}
       label="Neighborliness"
       reading={words.neighborliness(street.neighborliness)}
       amount={street.neighborliness}
       least={0}
       most={100}
-      on.slide={editor.preview(it => it.neighborliness = value)}
     />
     <Picker
       legend="Light"

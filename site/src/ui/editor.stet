@@ -1,7 +1,7 @@
 // The street that's being edited, with its history and the selection. It's saved in the browser.
 //
-// A drag or a slider shows a draft, which is saved when it's let go. So the whole gesture is one
-// step to undo.
+// A slider or a handle that's held shows a draft, which is saved when it's let go. Each has a draft
+// of its own, so the whole gesture is one step to undo, whatever else happens meanwhile.
 import storage
 import extra/undo
 import ../rules/banner { Sizes }
@@ -20,6 +20,18 @@ pub table Panel | label: Str {
   households    | "Households"
 }
 
+// A slider or a handle, with the id of its house if it has one.
+pub type Control =
+  | length
+  | age
+  | neighborliness
+  | width(Int)
+  | height(Int)
+  | most_bays(Int)
+  | alley(Int)
+  | wall(Int)
+  | roof(Int)
+
 const storage_key = "street"
 
 live slot = storage.slot(storage_key, sample.street(), on.outside_change: forget_history())
@@ -27,7 +39,8 @@ live slot = storage.slot(storage_key, sample.street(), on.outside_change: forget
 // What was saved when the page loaded, if it couldn't be read. The next save takes its place.
 pub var unread: Text? = if @slot.is_unreadable { Storage.get(:local, storage_key) } else { none }
 
-var draft: Street? = none
+// Where each control that's held has been moved to.
+var drafts = Map<Control, Int>()
 
 // The houses from before a run of stretches, until the street is changed in some other way.
 var unstretched: List<House>? = none
@@ -38,7 +51,7 @@ var selected_apartment = Apartment { level: 0, unit: 0 }
 pub var panel = Panel.bays
 
 pub live saved = @slot.value
-pub live street = @draft else @saved
+pub live street = with_drafts()
 pub live scene = Scene(@street)
 pub live frame = @street.frame()
 pub live can_undo = @history.can_undo()
@@ -67,26 +80,42 @@ pub fn fresh_luck() -> Luck { Luck { seed: u32(Random.below(1 << 32)) } }
 
 // Undoing past another tab's work would erase it.
 fn forget_history() {
-  @draft = none
+  @drafts.clear()
   @unstretched = none
   @history.clear()
 }
 
-pub fn preview(make_change: fn(edit Street)) {
-  var changed = copy @street
-  make_change(edit changed)
-  @draft = changed
-  @unstretched = none
+// A house may have been removed while its control was held.
+fn edit_house(edit design: Street, id: Int, make_change: fn(edit House)) {
+  at = design.position_of(id) else return
+  make_change(edit design.houses[at])
+}
+
+fn Control.apply(self, edit design: Street, amount: Int) {
+  match self {
+    :length => stretch(edit design, amount)
+    :age => design.age = amount
+    :neighborliness => design.neighborliness = amount
+    :width(id) | :wall(id) => edit_house(edit design, id, it => it.width = amount)
+    :height(id) | :roof(id) => edit_house(edit design, id, it => it.height = amount)
+    :most_bays(id) => edit_house(edit design, id, it => it.bay_limit = amount)
+    :alley(id) => edit_house(edit design, id, it => it.alley = amount)
+  }
 }
 
 // Each stretch in a run starts from the same widths, or its rounding would add up.
-pub fn preview_length(length: Int) {
-  before = @unstretched else @street.houses
-  var changed = Street { ..@street, houses: before }
-  changed.stretch_to(length)
-  @draft = changed
-  @unstretched = before
+fn stretch(edit design: Street, length: Int) {
+  if @unstretched is some(houses) { design.houses = houses }
+  design.stretch_to(length)
 }
+
+fn with_drafts() -> Street {
+  var design = copy @saved
+  for control, amount in @drafts { control.apply(edit design, amount) }
+  design
+}
+
+pub fn preview(control: Control, amount: Int) { @drafts[control] = amount }
 
 // A tab that the browser has frozen doesn't hear of another's work. If this finds some, that's
 // shown from now on, and the result is false.
@@ -103,30 +132,33 @@ fn save(version: Street) -> Bool {
   true
 }
 
-// Keeps the draft, if there is one. Returns false if another tab's work took its place.
-pub fn settle() -> ignorable Bool {
-  changed = replace(edit @draft, none) else return true
+// Makes this a step to undo. Returns false if another tab's work took its place.
+fn keep(changed: Street) -> Bool {
   if changed == @saved { return true }
   @history.record(@saved)
   save(changed)
 }
 
 pub fn change(make_change: fn(edit Street)) -> ignorable Bool {
-  if not settle() { return false }
-  preview(make_change)
-  settle()
+  var changed = copy @saved
+  make_change(edit changed)
+  @unstretched = none
+  keep(changed)
 }
 
 // This doesn't end a run of stretches, so that trying one wall after another keeps the proportions.
-pub fn set_sizes(sizes: Sizes) -> ignorable Bool {
-  @draft = Street { ..@street, sizes }
-  settle()
+pub fn set_sizes(sizes: Sizes) -> ignorable Bool { keep(Street { ..@saved, sizes }) }
+
+// Keeps this control's draft, if it has one.
+pub fn settle(control: Control) {
+  amount = @drafts.swap_remove(control) else return
+  before = @unstretched else @saved.houses
+  is_kept = change(design => control.apply(edit design, amount))
+  if is_kept and control == :length { @unstretched = before }
 }
 
-// A gesture names its house, since another may be selected before it's over.
-pub fn preview_house(id: Int, make_change: fn(edit House)) {
-  at = @street.position_of(id) else return
-  preview(changed => make_change(edit changed.houses[at]))
+fn settle_all() {
+  for control in @drafts.keys() { settle(control) }
 }
 
 pub fn change_house(make_change: fn(edit House)) {
@@ -135,13 +167,13 @@ pub fn change_house(make_change: fn(edit House)) {
 }
 
 pub fn step_back() {
-  settle()
+  settle_all()
   var earlier = copy @saved
   if @history.undo(edit earlier) { restore(earlier) }
 }
 
 pub fn step_forward() {
-  settle()
+  settle_all()
   var later = copy @saved
   if @history.redo(edit later) { restore(later) }
 }

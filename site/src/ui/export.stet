@@ -38,8 +38,8 @@ fn why_not_stretch(street: Street) -> Text? {
 fn stretch() {
   if not size_fields.finish() { return }
   wall = editor.street.sizes.wall else return
-  editor.preview_length(length_to_fill(editor.street, wall))
-  editor.settle()
+  editor.preview(:length, length_to_fill(editor.street, wall))
+  editor.settle(:length)
 }
 
 fn why_not_fill(street: Street) -> Text? {

@@ -3,7 +3,8 @@ import extra/panes/divider { Divider }
 import ../rules/bays { least_width, most_width }
 import ../rules/floors { least_height, most_height }
 import ../rules/geometry { Box }
-import ./editor
+import ./editor { Control }
+import ./grip { grip }
 import ./words { meters }
 import ./zoom { pixels }
 
@@ -26,25 +27,35 @@ view Over(box: Box, children: view(), ...div) {
   </div>
 }
 
+view Handle(control: Control, label: Str, size: Int, least: Int, most: Int, on.grab) {
+  live hold = grip(control)
+  live is_roof = control is :roof(_)
+  var grabbed = size
+
+  fn move(distance: Int) {
+    growth = if @is_roof { -dragged(distance) } else { dragged(distance) }
+    @hold.move_to((@grabbed + growth).clamp(least, most))
+  }
+
+  <Divider
+    class={if @is_roof { "handle roof" } else { "handle side" }}
+    label={label}
+    is_stacked={@is_roof}
+    size={size}
+    least={least}
+    most={most}
+    on.grab={
+      @grabbed = size
+      on.grab()
+    }
+    on.move={move(value)}
+    on.pointerdown={@hold.pointer_down(event)}
+    on.pointerup={@hold.pointer_up(event)}
+    on.lostpointercapture={@hold.pointer_up(event)}
+  />
+}
+
 pub view Handles(id: Int, number: Int, box: Box) {
-  var grabbed = box
-
-  fn grab() {
-    editor.settle()
-    editor.select(id)
-    @grabbed = box
-  }
-
-  fn widen(distance: Int) {
-    width = (@grabbed.width() + dragged(distance)).clamp(least_width, most_width)
-    editor.preview_house(id, house => house.width = width)
-  }
-
-  fn raise(distance: Int) {
-    height = (@grabbed.height() - dragged(distance)).clamp(least_height, most_height)
-    editor.preview_house(id, house => house.height = height)
-  }
-
   is_selected = editor.house.id == id
 
   <Over box={box} class.selected={is_selected}>
@@ -54,27 +65,21 @@ pub view Handles(id: Int, number: Int, box: Box) {
       aria-pressed={is_selected}
       on.click={editor.select(id)}
     ></button>
-    <Divider
-      class="handle side"
+    <Handle
+      control={:wall(id)}
       label="Right wall of house {number}"
       size={box.width()}
       least={least_width}
       most={most_width}
-      on.grab={grab()}
-      on.move={widen(value)}
-      on.release={editor.settle()}
+      on.grab={editor.select(id)}
     />
     if is_selected {
-      <Divider
-        class="handle roof"
+      <Handle
+        control={:roof(id)}
         label="Roof of house {number}"
-        is_stacked={true}
         size={box.height()}
         least={least_height}
         most={most_height}
-        on.grab={grab()}
-        on.move={raise(value)}
-        on.release={editor.settle()}
       />
       <div id="selected-house" class="measure" style.bottom="{pixels(editor.frame.bottom) + 4.0}px">
         <span>{meters(box.width())}</span>

@@ -12,31 +12,31 @@ pub view BaysPanel() {
 
   <div class="sliders">
     <Slider
+      control={:width(house.id)}
       label="Width"
       reading={meters(house.width)}
       amount={house.width}
       least={least_width}
       most={most_width}
       step={10}
-      on.slide={editor.preview_house(house.id, it => it.width = value)}
     />
     <Slider
+      control={:most_bays(house.id)}
       label="Most bays"
       reading="{house.bay_limit}"
       amount={house.bay_limit}
       least={1}
       most={most_bays}
-      on.slide={editor.preview_house(house.id, it => it.bay_limit = value)}
     />
     if editor.position + 1 < editor.street.houses.size {
       <Slider
+        control={:alley(house.id)}
         label="Alley on the right"
         reading={if house.alley == 0 { "None" } else { meters(house.alley) }}
         amount={house.alley}
         least={0}
         most={widest_alley}
         step={10}
-        on.slide={editor.preview_house(house.id, it => it.alley = value)}
       />
     }
   </div>
@@ -79,13 +79,13 @@ pub view FloorsPanel() {
 
   <div class="sliders">
     <Slider
+      control={:height(house.id)}
       label="Height"
       reading={meters(house.height)}
       amount={house.height}
       least={least_height}
       most={most_height}
       step={10}
-      on.slide={editor.preview_house(house.id, it => it.height = value)}
     />
     <p class="muted" id="floor-count">{words.floors(editor.plot.facade)}</p>
   </div>
