@@ -1,5 +1,5 @@
-import test_tabs { open_tab }
-import ../helpers { in_browser, street_length }
+import test_tabs { BrowserTab, css, open_blank_tab, open_tab }
+import ../helpers { in_browser, measure, street_length }
 import ../rules/sample
 import ../rules/street { Street }
 
@@ -21,4 +21,65 @@ test "a drag from a slider's track is one step, after another slider was used" {
   expect street_length(tab) == "90.50 m" and in_browser(tab) == Street { ..sample.street(), age }
   tab.click("Undo")
   expect in_browser(tab) == sample.street() and tab.is_disabled("Undo")
+}
+
+// Opens the opening street on a phone, at the foot of the page.
+fn open_on_phone() -> BrowserTab {
+  tab = open_blank_tab()
+  tab.add_touch_screen()
+  tab.resize(390, 800)
+  tab.visit("/")
+  tab.scroll_by("Age", 0.0, 2000.0)
+  tab
+}
+
+test "a swipe from a slider scrolls the page and changes nothing, and a tap there is one step" {
+  set_time_limit(120s)
+  tab = open_on_phone()
+  top = tab.bounding_box(css("h1")).y
+  tab.finger_down("Street length", 320.0, 8.0)
+  tab.finger_move("Street length", 320.0, 158.0)
+  tab.finger_up()
+  expect tab.bounding_box(css("h1")).y > top + 100.0
+  expect street_length(tab) == "90.50 m" and tab.value("Street length") == "9050"
+  expect tab.is_disabled("Undo")
+  tab.reload()
+  expect street_length(tab) == "90.50 m"
+  for is_undone in [true, false] {
+    tab.finger_down("Street length", 320.0, 8.0)
+    tab.finger_up()
+    expect in_browser(tab).length() > 22000
+    if is_undone {
+      tab.click("Undo")
+      expect street_length(tab) == "90.50 m" and tab.is_disabled("Undo")
+    }
+  }
+
+  tapped = street_length(tab)
+  tab.reload()
+  expect street_length(tab) == tapped
+}
+
+fn slide_width(tab: BrowserTab) {
+  tab.finger_down("Width", 135.0, 8.0)
+  tab.finger_move("Width", 285.0, 8.0)
+  expect (tab.value("Width").to_int() else 0) > 2400
+}
+
+test "a slide goes back if its touch is cancelled, and is one step if the finger lifts" {
+  set_time_limit(120s)
+  tab = open_on_phone()
+  slide_width(tab)
+  tab.cancel_touch()
+  expect measure(tab) == "13.60 m" and tab.value("Width") == "1360" and tab.is_disabled("Undo")
+  if each(true, false) { tab.reload() }
+  expect measure(tab) == "13.60 m"
+  slide_width(tab)
+  tab.finger_up()
+  slid = measure(tab)
+  tab.click("Undo")
+  expect measure(tab) == "13.60 m" and tab.is_disabled("Undo")
+  tab.click("Redo")
+  tab.reload()
+  expect measure(tab) == slid and slid != "13.60 m"
 }
