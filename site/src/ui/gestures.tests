@@ -1,6 +1,7 @@
 // What has to hold of every slider and handle: a gesture is one step to undo, and once it's over,
 // the street that's shown is the one that's saved.
-import test_tabs { BrowserTab, css }
+import json
+import test_tabs { BrowserTab, css, open_blank_tab }
 import ../helpers { in_browser, open_street, plain_house }
 import ../rules/house { House }
 import ../rules/street { Street }
@@ -138,4 +139,88 @@ test "a drag is one step, whatever is done in the middle of it" {
     if is_light_changed { earlier.push(Street { ..two_houses(), light: :night }) }
     undo_through(tab, earlier)
   }
+}
+
+fn open_on_phone() -> BrowserTab {
+  tab = open_blank_tab()
+  tab.add_touch_screen()
+  tab.resize(390, 800)
+  tab.store(:local, "street", json.encode(two_houses()))
+  tab.visit("/")
+  tab
+}
+
+fn scrolled(tab: BrowserTab) -> F64 { -tab.bounding_box(page).y }
+
+// Puts a finger on a knob, and moves it by this much.
+fn touch(tab: BrowserTab, knob: Knob, across: F64, down: F64, finger: Int = 1) {
+  box = tab.bounding_box(knob.label)
+  (x, y) = (box.width / 2.0, box.height / 2.0)
+  tab.finger_down(knob.label, x.round(), y.round(), finger: finger)
+  tab.finger_move(knob.label, x.round() + across, y.round() + down, finger: finger)
+}
+
+// At 45 degrees, Chromium scrolls the page and goes on moving the slider too.
+test "no swipe that scrolls the page changes the street, whatever its slant" {
+  set_time_limit(300s)
+  (tab, slider) = (open_on_phone(), each(Knob.all.filter(it => it.is_slider)))
+  knobs = bring_up(tab, slider)
+  tab.scroll_by(slider.label, 0.0, 2000.0)
+  for (across, down) in [(0.0, 96.0), (48.0, -96.0), (96.0, 96.0), (-96.0, -96.0)] {
+    before = scrolled(tab)
+    touch(tab, slider, across, down)
+    expect scrolled(tab) != before and at_rest(tab, [slider]) == two_houses()
+    tab.finger_up()
+    expect at_rest(tab, knobs) == two_houses() and tab.is_disabled("Undo")
+  }
+
+  // A screen reader can still set it, with no touch or key.
+  tab.type(slider.label, tab.attribute(slider.label, "max") else "")
+  _ = at_rest(tab, knobs)
+  undo_through(tab, [two_houses()])
+}
+
+test "any touch is one step if the finger lifts, and none if it's interrupted" {
+  set_time_limit(300s)
+  (tab, knob) = (open_on_phone(), each(Knob.all))
+  knobs = bring_up(tab, knob)
+  for is_interrupted in [true, false, true] {
+    if knob == :roof { touch(tab, knob, 0.0, -30.0) } else { touch(tab, knob, 60.0, 0.0) }
+    expect knob.shown_in(tab) != knob.saved_in(two_houses())
+    if is_interrupted { tab.cancel_touch() } else { tab.finger_up() }
+    _ = at_rest(tab, knobs)
+    undo_through(tab, if is_interrupted { [] } else { [two_houses()] })
+    expect in_browser(tab) == two_houses()
+  }
+}
+
+test "of two fingers, one that's interrupted leaves no trace in the other's step" {
+  set_time_limit(300s)
+  tab = open_street(two_houses())
+  (first, second) = each((Knob.age, Knob.width), (:age, :wall), (:wall, :age), (:length, :wall))
+  for is_first_lifted in [false, true] {
+    touch(tab, first, 40.0, 0.0)
+    alone = first.shown_in(tab)
+    touch(tab, second, 40.0, 0.0, finger: 2)
+    if is_first_lifted { tab.finger_up() }
+    tab.cancel_touch()
+    _ = at_rest(tab, [first, second])
+    if is_first_lifted {
+      expect first.shown_in(tab) == alone
+      if first != :length { expect second.shown_in(tab) == second.saved_in(two_houses()) }
+    }
+
+    undo_through(tab, if is_first_lifted { [two_houses()] } else { [] })
+  }
+}
+
+test "a slide is kept if its slider goes, or becomes another house's, before the finger lifts" {
+  set_time_limit(120s)
+  tab = open_street(two_houses())
+  touch(tab, :width, 40.0, 0.0)
+  width = Knob.width.shown_in(tab)
+  tab.press_in(each("Floors", "Go to house 2"), "enter")
+  tab.finger_up()
+  expect at_rest(tab, [Knob.wall]).houses.map(it => some(Int(it.width))) == [width, some(400)]
+  undo_through(tab, [two_houses()])
 }
