@@ -1,4 +1,5 @@
 // The two kinds of control that the dock is made of.
+import browser
 import ./editor { Control }
 import ./grip { grip }
 
@@ -12,6 +13,10 @@ pub view Slider(
   step: Int = 1,
 ) {
   live hold = grip(control)
+  var is_touched = false
+
+  // A finger that the browser has taken for scrolling may still move the thumb.
+  live is_scrolling = @is_touched and not @hold.is_dragged
 
   <label class="slider">
     <span>{label}</span>
@@ -24,9 +29,14 @@ pub view Slider(
       max={most}
       step={step}
       value={amount}
-      on.input={@hold.move_to(value)}
+      on.input={if not @is_scrolling { @hold.move_to(value) }}
+      // A listener that isn't passive would let the slider take a slanting swipe from the page.
+      on.mount={element.on_touchstart(_ => @is_touched = true, passive: true)}
+      on.touchend={@is_touched = false}
+      on.touchcancel={@is_touched = false}
       on.pointerdown={@hold.pointer_down(event)}
       on.pointerup={@hold.pointer_up(event)}
+      on.pointercancel={@hold.pointer_cancel()}
       on.lostpointercapture={@hold.pointer_up(event)}
     />
   </label>

@@ -117,6 +117,8 @@ fn with_drafts() -> Street {
 
 pub fn preview(control: Control, amount: Int) { @drafts[control] = amount }
 
+pub fn discard(control: Control) { _ = @drafts.swap_remove(control) }
+
 // A tab that the browser has frozen doesn't hear of another's work. If this finds some, that's
 // shown from now on, and the result is false.
 pub fn check_is_current() -> Bool {

@@ -174,6 +174,13 @@ test "no swipe that scrolls the page changes the street, whatever its slant" {
     expect at_rest(tab, knobs) == two_houses() and tab.is_disabled("Undo")
   }
 
+  // Nor does a second finger that lands on the slider while the page is moving.
+  tab.finger_down(css(".street-controls legend"), 5.0, 5.0)
+  tab.finger_move(css(".street-controls legend"), 5.0, 53.0)
+  touch(tab, slider, 32.0, 0.0, finger: 2)
+  for finger in [2, 1] { tab.finger_up(finger: finger) }
+  expect at_rest(tab, knobs) == two_houses() and tab.is_disabled("Undo")
+
   // A screen reader can still set it, with no touch or key.
   tab.type(slider.label, tab.attribute(slider.label, "max") else "")
   _ = at_rest(tab, knobs)

@@ -26,6 +26,12 @@ pub helper grip(control: Control) {
     if not @is_dragged { editor.settle(control) }
   }
 
+  // The browser has taken the touch, to scroll the page or for a call.
+  pub fn pointer_cancel() {
+    @pointers.clear()
+    editor.discard(control)
+  }
+
   // A button that's let go in another window isn't reported until the mouse comes back.
   task settle_if_window_is_left {
     run while @is_dragged and @is_mouse

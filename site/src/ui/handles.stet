@@ -51,6 +51,7 @@ view Handle(control: Control, label: Str, size: Int, least: Int, most: Int, on.g
     on.move={move(value)}
     on.pointerdown={@hold.pointer_down(event)}
     on.pointerup={@hold.pointer_up(event)}
+    on.pointercancel={@hold.pointer_cancel()}
     on.lostpointercapture={@hold.pointer_up(event)}
   />
 }
