@@ -1,5 +1,5 @@
 import test_tabs { BrowserTab, css, open_blank_tab, open_tab }
-import ../helpers { in_browser, measure, street_length }
+import ../helpers { hold_key, in_browser, measure, street_length }
 import ../rules/sample
 import ../rules/street { Street }
 
@@ -82,4 +82,43 @@ test "a slide goes back if its touch is cancelled, and is one step if the finger
   tab.click("Redo")
   tab.reload()
   expect measure(tab) == slid and slid != "13.60 m"
+}
+
+test "a held key is one step, so Undo still reaches a street that was replaced" {
+  set_time_limit(300s)
+  tab = open_tab("/")
+  tab.click("Add a house")
+  nine_houses = in_browser(tab)
+  tab.click("New street")
+  question = tab.texts(css(".question p"))
+  tab.click("Replace")
+  arrived = in_browser(tab)
+  hold_key(tab, "Street length", "right", 210)
+  tab.key_up("right")
+  expect in_browser(tab).length() == arrived.length() + 2100
+  tab.click("Undo")
+  expect in_browser(tab) == arrived
+  tab.click("Undo")
+  expect in_browser(tab) == nine_houses
+  expect question == [
+    "If it isn't saved to a file, only Undo can bring it back. Undo keeps your last 200 steps, and a reload or another tab's change empties it.",
+  ]
+}
+
+test "a key that's held on a wall is one step" {
+  tab = open_tab("/")
+  tab.resize(1280, 830)
+  hold_key(tab, "Right wall of house 2", "right", 10)
+  tab.key_up("right")
+  expect in_browser(tab).houses[1].width == 2160
+  tab.click("Undo")
+  expect measure(tab) == "13.60 m" and tab.is_disabled("Undo")
+}
+
+test "separate presses are separate steps" {
+  tab = open_tab("/")
+  for _ in 0..3 { tab.press_in("Street length", "right") }
+  expect street_length(tab) == "90.80 m"
+  tab.click("Undo")
+  expect street_length(tab) == "90.70 m"
 }
