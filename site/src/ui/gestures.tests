@@ -2,7 +2,7 @@
 // the street that's shown is the one that's saved.
 import json
 import test_tabs { BrowserTab, css, open_blank_tab }
-import ../helpers { in_browser, open_street, plain_house }
+import ../helpers { hold_key, in_browser, open_street, plain_house }
 import ../rules/house { House }
 import ../rules/street { Street }
 
@@ -230,4 +230,64 @@ test "a slide is kept if its slider goes, or becomes another house's, before the
   tab.finger_up()
   expect at_rest(tab, [Knob.wall]).houses.map(it => some(Int(it.width))) == [width, some(400)]
   undo_through(tab, [two_houses()])
+}
+
+// The keys that make a knob's amount greater and less.
+fn Knob.keys(self) -> (Text, Text) {
+  if self == :roof { ("up", "down") } else { ("right", "left") }
+}
+
+type Ending = let_go | focus_leaves | other_key_takes_over | command_hides_release | drag_begins
+
+test "any held key is one step, which is saved however it ends" {
+  set_time_limit(300s)
+  (tab, knob) = (open_street(two_houses()), each(Knob.all))
+  (knobs, (more, less)) = (bring_up(tab, knob), knob.keys())
+  for ending in Ending.all {
+    hold_key(tab, knob.label, more, 2)
+    tab.press("shift")
+    for _ in 0..2 { tab.key_repeat(more) }
+    reached = knob.shown_in(tab)
+    match ending {
+      :let_go => tab.key_up(more)
+      :focus_leaves => tab.focus("Export")
+      :other_key_takes_over => {
+        tab.key_down(less)
+        tab.key_up(more)
+        tab.key_repeat(less)
+        tab.key_up(less)
+      }
+
+      // A Mac doesn't report a key that's let go while ⌘ is down.
+      :command_hides_release => tab.press("meta")
+      :drag_begins => drag(tab, if knob == :age { :length } else { :age })
+    }
+
+    _ = at_rest(tab, knobs)
+    if ending is :other_key_takes_over | :drag_begins { tab.press("ctrl+z") }
+    if ending is not :let_go | :other_key_takes_over { tab.key_up(more) }
+    expect knob.saved_in(in_browser(tab)) == reached
+    undo_through(tab, [two_houses()])
+  }
+}
+
+test "each press of a key on any knob is a step of its own" {
+  set_time_limit(120s)
+  (tab, knob) = (open_street(two_houses()), each(Knob.all))
+  knobs = bring_up(tab, knob)
+  var earlier: List<Street> = []
+  for _ in 0..3 {
+    earlier.push(at_rest(tab, knobs))
+    tab.press_in(knob.label, knob.keys().0)
+  }
+
+  undo_through(tab, earlier)
+}
+
+test "Undo keeps the 200 steps that the question promises" {
+  set_time_limit(300s)
+  tab = open_street(Street { houses: [plain_house(1, 400)] })
+  for _ in 0..201 { tab.press_in("Width", "right") }
+  for _ in 0..200 { tab.press("ctrl+z") }
+  expect in_browser(tab).length() == 410 and tab.is_disabled("Undo")
 }
