@@ -34,6 +34,9 @@ pub view Slider(
       on.mount={element.on_touchstart(_ => @is_touched = true, passive: true)}
       on.touchend={@is_touched = false}
       on.touchcancel={@is_touched = false}
+      on.keydown={@hold.key_down(event.key, event.code)}
+      on.keyup={@hold.key_up(event)}
+      on.blur={@hold.let_go_of_key()}
       on.pointerdown={@hold.pointer_down(event)}
       on.pointerup={@hold.pointer_up(event)}
       on.pointercancel={@hold.pointer_cancel()}

@@ -88,7 +88,8 @@ pub view ReplaceQuestion() {
     >
       <h2>"Replace this street?"</h2>
       <p class="muted">
-        "If it isn't saved to a file, only Undo can bring it back, until you reload."
+        "If it isn't saved to a file, only Undo can bring it back. "
+        "Undo keeps your last {editor.most_steps} steps, and a reload or another tab's change empties it."
       </p>
       <footer>
         <button

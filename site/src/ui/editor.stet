@@ -32,6 +32,7 @@ pub type Control =
   | wall(Int)
   | roof(Int)
 
+pub const most_steps = 200
 const storage_key = "street"
 
 live slot = storage.slot(storage_key, sample.street(), on.outside_change: forget_history())
@@ -45,7 +46,7 @@ var drafts = Map<Control, Int>()
 // The houses from before a run of stretches, until the street is changed in some other way.
 var unstretched: List<House>? = none
 
-var history = undo.History<Street>.new(max_steps: 200)
+var history = undo.History<Street>.new(max_steps: most_steps)
 var selected_id = 2
 var selected_apartment = Apartment { level: 0, unit: 0 }
 pub var panel = Panel.bays

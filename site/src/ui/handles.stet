@@ -1,4 +1,5 @@
 // What lies over the picture: buttons to select things, and handles to stretch them.
+import browser
 import extra/panes/divider { Divider }
 import ../rules/bays { least_width, most_width }
 import ../rules/floors { least_height, most_height }
@@ -49,6 +50,10 @@ view Handle(control: Control, label: Str, size: Int, least: Int, most: Int, on.g
       on.grab()
     }
     on.move={move(value)}
+    // A plain handler would only hear a key after the divider had moved.
+    on.mount={element.on_keydown(it => @hold.key_down(it.key, it.code), capture: true)}
+    on.keyup={@hold.key_up(event)}
+    on.blur={@hold.let_go_of_key()}
     on.pointerdown={@hold.pointer_down(event)}
     on.pointerup={@hold.pointer_up(event)}
     on.pointercancel={@hold.pointer_cancel()}
