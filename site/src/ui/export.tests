@@ -1,7 +1,7 @@
 import codec
 import json
 import sha256
-import test_tabs { BrowserTab, css, open_tab }
+import test_tabs { BrowserTab, css, open_tab, wait }
 import ../rules/house { House }
 import ../rules/sample
 import ../helpers {
@@ -292,4 +292,58 @@ test "nothing is downloaded while the bleed is invalid" {
   expect tab.is_disabled("Download SVG")
   tab.type(bleed, "5")
   expect tab.is_enabled("Download SVG")
+}
+
+test "Ctrl+Z takes back a fill and no size, and Ctrl+Shift+Z brings back the same houses" {
+  set_time_limit(120s)
+  tab = open_for_wall("600")
+  enter(tab, bleed, "20")
+  tab.click("Fill with houses")
+  filled = in_browser(tab)
+  expect filled.length() == 23560
+  tab.press("ctrl+z")
+  expect drawn(tab, "houses > g") == 8 and tab.value(wall) == "600" and tab.value(bleed) == "20"
+  expect tab.texts(css("dialog .fit")) == ["359.8 cm short of your wall"]
+  expect downloaded(tab).contains(`width="244.2cm" height="64.0cm"`)
+  tab.press("ctrl+shift+z")
+  expect in_browser(tab) == filled and downloaded(tab).contains(`width="604.0cm" height="64.0cm"`)
+}
+
+test "Undo and Redo go on working in Export when they disable the button that has the focus" {
+  set_time_limit(120s)
+  tab = open_for_wall("300")
+
+  // Measuring moves the test to Chromium, which takes the focus from a disabled button.
+  expect not tab.overflows_horizontally(css("dialog"))
+  tab.click("Stretch the street to fit")
+  expect in_browser(tab).length() == 11460
+  for (keys, length, width) in [
+    ("ctrl+z", 9050, "300"),
+    ("ctrl+z", 9050, ""),
+    ("ctrl+z", 9050, ""),
+    ("ctrl+shift+z", 9050, "300"),
+    ("ctrl+shift+z", 11460, "300"),
+  ] {
+    tab.press(keys)
+    wait(100ms)
+    expect in_browser(tab).length() == length and tab.value(wall) == width
+  }
+}
+
+test "Ctrl+Z in an unfinished or invalid entry only puts back the design's size" {
+  set_time_limit(120s)
+  tab = open_for_wall("600")
+  enter(tab, bleed, "20")
+  tab.type(bleed, each("35", "99"))
+  tab.press("ctrl+z")
+  expect tab.value(bleed) == "20" and tab.value(wall) == "600"
+  expect tab.count(css("[aria-invalid=true]")) == 0 and tab.is_enabled("Download SVG")
+  tab.press("ctrl+z")
+  expect tab.value(bleed) == "" and tab.value(wall) == "600"
+  tab.press("ctrl+shift+z")
+  expect tab.value(bleed) == "20"
+  tab.click("Close")
+  tab.reload()
+  tab.click("Export")
+  expect tab.value(wall) == "600" and tab.value(bleed) == "20"
 }
