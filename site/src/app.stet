@@ -1,38 +1,19 @@
 // The page: a bar along the top, the street, and a dock of controls below it.
 import icons { Icon }
-import widgets/shortcuts { Command }
 import widgets/tooltips { Tooltips }
 import ./ui/designs { DesignButtons, Refusal, ReplaceQuestion }
 import ./ui/dock { Dock }
 import ./ui/editor
 import ./ui/export { ExportDialog }
 import ./ui/stage { Stage }
+import ./ui/undo_keys { run }
 import ./ui/unread { UnreadNotice }
 import ./ui/words
 
-type Action = undo | redo
-
-const commands: List<Command<Action>> = [
-  Command { id: Action.undo, label: "Undo", keys: "mod+z" },
-  Command { id: Action.redo, label: "Redo", keys: "mod+shift+z" },
-]
-
 var is_exporting = false
 
-fn run(action: Action) {
-  match action {
-    :undo => editor.step_back()
-    :redo => editor.step_forward()
-  }
-}
-
 view Page() {
-  var listener = shortcuts.Listener()
-
-  <main
-    class="studio light"
-    on.keydown={if @listener.press(event, commands) is some(id) { run(id) }}
-  >
+  <main class="studio light" on.keydown={if undo_keys.action_for(event) is some(action) { run(action) }}>
     <Header/>
     <UnreadNotice/>
     <Refusal/>

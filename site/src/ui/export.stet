@@ -98,7 +98,12 @@ pub view ExportDialog(on.close) {
   can_download = has_height and size_fields.is_valid(:bleed)
   has_wall = has_height and size_fields.is_valid(:wall) and street.sizes.wall is not none
 
-  <Dialog class="export light" aria-label="Export the banner" on.close={close()}>
+  <Dialog
+    class="export light"
+    aria-label="Export the banner"
+    on.close={close()}
+    on.keydown={size_fields.undo_or_redo(event)}
+  >
     <h2>"Export the banner"</h2>
     <Zoomable label="The whole banner" most={16.0} zoom={edit @zoom}>
       <Picture scene={editor.scene}><SeamMarks zoom={@zoom.scale}/></Picture>

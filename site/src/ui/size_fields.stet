@@ -5,6 +5,7 @@ import ../rules/banner {
 }
 import ../rules/street { Street }
 import ./editor
+import ./undo_keys
 
 pub table Field | label: Str {
   height        | "Height in cm"
@@ -67,6 +68,22 @@ pub fn leave() {
   @typed.clear()
 }
 
+// In a field whose entry is unfinished or invalid, Undo only drops that entry. Otherwise the
+// entries stay, but for any that would hide a size that the step has changed.
+pub fn undo_or_redo(event: KeyEvent, focused: Field? = none) {
+  action = undo_keys.action_for(event) else return
+  event.stop_propagation()
+  if action == :undo and focused is some(field) and @typed.has(field) {
+    _ = @typed.swap_remove(field)
+    return
+  }
+
+  before = copy editor.street.sizes
+  undo_keys.run(action)
+  after = editor.street.sizes
+  @typed.retain((field, _) => field.text_in(before) == field.text_in(after))
+}
+
 pub view SizeFields() {
   <div class="sizes">
     for field in Field.all {
@@ -78,6 +95,7 @@ pub view SizeFields() {
           aria-invalid={not is_valid(field)}
           value={@typed.get(field) else field.text_in(editor.street.sizes)}
           on.input={@typed[field] = value}
+          on.keydown={undo_or_redo(event, focused: field)}
           on.keydown.enter={finish()}
           on.blur={finish()}
         />
