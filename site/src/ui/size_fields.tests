@@ -238,3 +238,18 @@ test "an invalid entry outlasts Undo and Redo elsewhere, unless they change its 
   tab.press("ctrl+shift+z")
   expect in_browser(tab) == designs[7] and entries(tab) == ["wide", "100", "40", "20"]
 }
+
+test "Undo and Redo work in Export while nothing has the focus" {
+  set_time_limit(120s)
+  tab = open_house(770)
+  designs = work_in_export(tab)
+  expect not tab.overflows_horizontally(css("dialog"))
+
+  // This is how a test takes the focus away, as putting away a tablet's keyboard does.
+  tab.paste(css("dialog h2"), "")
+  expect tab.count(css(":focus")) == 0
+  for (keys, at) in [("ctrl+z", 6), ("ctrl+z", 5), ("ctrl+shift+z", 6)] {
+    tab.press(keys)
+    expect_design(tab, designs[at])
+  }
+}
