@@ -1,4 +1,5 @@
 // Shows the whole banner, fits it to a wall, and saves it as one SVG file.
+import browser
 import icons { Icon }
 import extra/zoomable { Zoom, Zoomable }
 import widgets/dialog { Dialog }
@@ -12,6 +13,7 @@ import ../rules/street { Street, most_houses }
 import ./editor
 import ./panel_list { PanelList, SeamMarks }
 import ./size_fields { SizeFields }
+import ./undo_keys
 import ./words { centimeters, meters }
 
 fn download() {
@@ -87,6 +89,15 @@ view Remedy(id: HtmlName, label: Str, has_wall: Bool, refusal: Text?, on.choose)
 pub view ExportDialog(on.close) {
   var zoom = Zoom()
 
+  // With nothing focused, a key wouldn't reach a handler on the dialog.
+  task hear_undo_keys {
+    window.on_keydown(
+      key => if undo_keys.take_action(key) is some(action) { size_fields.undo_or_redo(action) },
+      capture: true,
+    )
+    await until false
+  }
+
   fn close() {
     size_fields.leave()
     on.close()
@@ -98,12 +109,7 @@ pub view ExportDialog(on.close) {
   can_download = has_height and size_fields.is_valid(:bleed)
   has_wall = has_height and size_fields.is_valid(:wall) and street.sizes.wall is not none
 
-  <Dialog
-    class="export light"
-    aria-label="Export the banner"
-    on.close={close()}
-    on.keydown={size_fields.undo_or_redo(event)}
-  >
+  <Dialog class="export light" aria-label="Export the banner" on.close={close()}>
     <h2>"Export the banner"</h2>
     <Zoomable label="The whole banner" most={16.0} zoom={edit @zoom}>
       <Picture scene={editor.scene}><SeamMarks zoom={@zoom.scale}/></Picture>

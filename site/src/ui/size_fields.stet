@@ -5,7 +5,7 @@ import ../rules/banner {
 }
 import ../rules/street { Street }
 import ./editor
-import ./undo_keys
+import ./undo_keys { Action }
 
 pub table Field | label: Str {
   height        | "Height in cm"
@@ -16,6 +16,8 @@ pub table Field | label: Str {
 
 // The entries that are unfinished or invalid. The other fields show the design's sizes.
 var typed = Map<Field, Text>()
+
+var focused: Field? = none
 
 // The street as it will be once the entries are finished.
 pub live street = Street { ..editor.street, sizes: tried_sizes() }
@@ -66,14 +68,13 @@ pub fn finish() -> ignorable Bool {
 pub fn leave() {
   finish()
   @typed.clear()
+  @focused = none
 }
 
 // In a field whose entry is unfinished or invalid, Undo only drops that entry. Otherwise the
 // entries stay, but for any that would hide a size that the step has changed.
-pub fn undo_or_redo(event: KeyEvent, focused: Field? = none) {
-  action = undo_keys.action_for(event) else return
-  event.stop_propagation()
-  if action == :undo and focused is some(field) and @typed.has(field) {
+pub fn undo_or_redo(action: Action) {
+  if action == :undo and @focused is some(field) and @typed.has(field) {
     _ = @typed.swap_remove(field)
     return
   }
@@ -95,9 +96,12 @@ pub view SizeFields() {
           aria-invalid={not is_valid(field)}
           value={@typed.get(field) else field.text_in(editor.street.sizes)}
           on.input={@typed[field] = value}
-          on.keydown={undo_or_redo(event, focused: field)}
           on.keydown.enter={finish()}
-          on.blur={finish()}
+          on.focus={@focused = field}
+          on.blur={
+            @focused = none
+            finish()
+          }
         />
       </label>
     }
