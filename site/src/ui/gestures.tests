@@ -291,3 +291,19 @@ test "Undo keeps the 200 steps that the question promises" {
   for _ in 0..200 { tab.press("ctrl+z") }
   expect in_browser(tab).length() == 410 and tab.is_disabled("Undo")
 }
+
+test "a drag that ends far from its knob is saved, and so are the keys after it" {
+  set_time_limit(120s)
+  (tab, knob) = (open_street(two_houses()), each(Knob.age, :wall, :roof))
+  (x, y) = knob.point(tab, 0)
+  tab.point_at(page, x, y)
+  tab.pointer_down()
+  tab.point_at(page, 1200.0, 20.0)
+  is_called_off = not knob.is_slider and each(false, true)
+  if is_called_off { tab.press("escape") }
+  tab.pointer_up()
+  between = at_rest(tab, [knob])
+  tab.press_in(knob.label, knob.keys().1)
+  _ = at_rest(tab, [knob])
+  undo_through(tab, if is_called_off { [two_houses()] } else { [two_houses(), between] })
+}
