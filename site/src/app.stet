@@ -13,7 +13,10 @@ import ./ui/words
 var is_exporting = false
 
 view Page() {
-  <main class="studio light" on.keydown={if undo_keys.action_for(event) is some(action) { run(action) }}>
+  <main
+    class="studio light"
+    on.keydown={if undo_keys.action_for(event) is some(action) { run(action) }}
+  >
     <Header/>
     <UnreadNotice/>
     <Refusal/>

@@ -4,7 +4,9 @@
 // and `change` comes at each repeat of a key.
 import ./editor { Control }
 
-const moving_keys = ["ArrowLeft", "ArrowRight", "ArrowUp", "ArrowDown", "PageUp", "PageDown", "Home", "End"]
+const moving_keys = [
+  "ArrowLeft", "ArrowRight", "ArrowUp", "ArrowDown", "PageUp", "PageDown", "Home", "End",
+]
 
 pub helper grip(control: Control) {
   var pointers = Set<Int>()

@@ -28,6 +28,7 @@ view Over(box: Box, children: view(), ...div) {
   </div>
 }
 
+// The divider's `on.release` comes at each repeat of a key, so the grip says when it's let go.
 view Handle(control: Control, label: Str, size: Int, least: Int, most: Int, on.grab) {
   live hold = grip(control)
   live is_roof = control is :roof(_)

@@ -18,7 +18,15 @@ pub fn action_for(event: KeyEvent) -> Action? { @listener.press(event, commands)
 pub fn take_action(event: KeyboardEvent) -> Action? {
   // A key comes twice if the button that had the focus has been disabled.
   if event.default_prevented or event.is_composing { return none }
-  action = try action_for(KeyEvent { key: event.key, code: event.code, ctrl: event.ctrl_key, meta: event.meta_key, shift: event.shift_key, alt: event.alt_key })
+  action = try action_for(KeyEvent {
+    key: event.key,
+    code: event.code,
+    ctrl: event.ctrl_key,
+    meta: event.meta_key,
+    shift: event.shift_key,
+    alt: event.alt_key,
+  })
+
   event.prevent_default()
   event.stop_propagation()
   action
