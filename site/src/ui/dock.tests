@@ -1,6 +1,6 @@
 import json
-import test_tabs { BrowserTab, css }
-import ../helpers { drawn, measure, open_house, open_street, plain_house, widths }
+import test_tabs { BrowserTab, css, open_tab }
+import ../helpers { drawn, enter, measure, open_house, open_street, plain_house, widths }
 import ../rules/house { House }
 import ../rules/street { Street }
 
@@ -116,6 +116,30 @@ test "a stretch starts from the street as it is after an edit, an undo or anothe
   tab.store(:local, "street", json.encode(Street { houses: [plain_house(5, 900)] }))
   tab.type("Street length", "1000")
   expect widths(tab) == "1000"
+}
+
+// Squeezes the opening street until every house is at its narrowest.
+fn open_squeezed() -> BrowserTab {
+  tab = open_tab("/")
+  tab.type("Street length", "4280")
+  expect widths(tab) == List.filled(8, "400").join(" ")
+  tab
+}
+
+test "entering a size doesn't end a run of stretches" {
+  tab = open_squeezed()
+  tab.click("Export")
+  enter(tab, "Bleed in mm", "20")
+  tab.click("Close")
+  tab.type("Street length", "9050")
+  expect widths(tab) == "820 1360 800 1260 1090 600 1180 860"
+}
+
+test "a change of light ends a run of stretches" {
+  tab = open_squeezed()
+  tab.click("Light: Night")
+  tab.type("Street length", "9080")
+  expect widths(tab) == List.filled(8, "1000").join(" ")
 }
 
 test "a slider's many moves are one step, which can be undone even while it's held" {

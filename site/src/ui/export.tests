@@ -294,6 +294,22 @@ test "nothing is downloaded while the bleed is invalid" {
   expect tab.is_enabled("Download SVG")
 }
 
+test "an invalid size disables just the buttons that depend on it" {
+  set_time_limit(120s)
+  tab = open_for_wall("600")
+  enter(tab, "Widest panel in cm", "130")
+  remedies = ["Stretch the street to fit", "Fill with houses"]
+  panels = ["Download panel 1 of 2", "Download panel 2 of 2"]
+  enter(tab, wall, "wide")
+  expect tab.is_enabled("Download SVG") and panels.all(it => tab.is_enabled(it))
+  expect remedies.all(it => tab.is_disabled(it))
+  enter(tab, wall, "600")
+  enter(tab, "Widest panel in cm", "29")
+  expect tab.is_enabled("Download SVG") and remedies.all(it => tab.is_enabled(it))
+  expect tab.texts(css(".panel-list b")) == ["Panel 1: 130.0 cm wide", "Panel 2: 112.2 cm wide"]
+  expect panels.all(it => tab.is_disabled(it))
+}
+
 test "Ctrl+Z takes back a fill and no size, and Ctrl+Shift+Z brings back the same houses" {
   set_time_limit(120s)
   tab = open_for_wall("600")

@@ -1,4 +1,4 @@
-import test_tabs { BrowserTab, css }
+import test_tabs { BrowserTab, css, open_tab }
 import ../helpers { drawn, open_street, plain_house, three_baskets }
 import ../rules/house { Apartment, Habits, House }
 import ../rules/street { Street }
@@ -57,6 +57,27 @@ test "a basket stays in for its neighbors and their poles, until one of them goe
   tab.click("A basket")
   tab.type("Apartment", "2")
   expect news(tab) == "It has a clear 12.10 m down to the sidewalk." and drawn(tab, "basket") == 2
+}
+
+fn meet(tab: BrowserTab, house: Int, apartment: Str) {
+  tab.click("Go to house {house}")
+  nameplate = tab.texts(css("option")).first_where(it => it.starts_with("{apartment}: "))
+  tab.type("Apartment", nameplate else panic("there's no such apartment"))
+}
+
+test "a basket that stays indoors names each kind of thing that it would hit" {
+  set_time_limit(120s)
+  (tab, basket_news) = (open_tab("/"), css(".habits p:last-child"))
+  tab.click("Households")
+  meet(tab, 2, "Floor 2, no. 3")
+  expect tab.texts(basket_news) == [
+    "It stays indoors, since it would hit a balcony or an awning or some plants or some washing.",
+  ]
+
+  meet(tab, 6, "Floor 2, no. 1")
+  tab.click("A basket")
+  expect tab.texts(basket_news)
+    == ["It stays indoors, since it would hit some plants or some washing or some flags."]
 }
 
 test "friendly neighbors take the washing across their alley" {

@@ -1,5 +1,7 @@
-import test_tabs { BrowserTab, css }
-import ../helpers { drawn, measure, open_house, open_street, plain_house, widths }
+import test_tabs { BrowserTab, css, open_tab }
+import ../helpers {
+  drawn, in_browser, measure, open_house, open_street, plain_house, street_length, widths,
+}
 import ../rules/street { Street }
 
 with test_tabs
@@ -20,6 +22,19 @@ test "a new house or a copy goes to the right of the selected one, and is select
   expect widths(tab) == "500 600 600 700" and measure(tab) == "5.00 m"
 }
 
+test "a copy has its house's width, alley, rules and parts, but no habits that were set by hand" {
+  set_time_limit(120s)
+  tab = open_tab("/")
+  tab.click("Households")
+  tab.click("Shutters")
+  original = in_browser(tab).houses[1]
+  tab.click("Duplicate")
+  expect street_length(tab) == "107.70 m" and tab.is_visible("House 3")
+  houses = in_browser(tab).houses
+  expect houses[1] == original and original.choices.size == 1
+  expect houses[2] == House { ..original, id: houses[2].id, luck: houses[2].luck, choices: [] }
+}
+
 test "removing a house selects its neighbor, and the last one stays" {
   tab = open_three_houses()
   tab.click("Go to house 3")
@@ -27,6 +42,17 @@ test "removing a house selects its neighbor, and the last one stays" {
   expect widths(tab) == "500 600" and measure(tab) == "6.00 m"
   tab.click("Remove")
   expect widths(tab) == "500" and tab.is_disabled("Remove")
+}
+
+test "the last house's alley isn't counted or offered, until a house is put after it" {
+  set_time_limit(120s)
+  tab = open_tab("/")
+  expect tab.is_visible("Alley on the right")
+  tab.click("Go to house 8")
+  for _ in 0..2 { tab.click("Remove") }
+  expect street_length(tab) == "65.90 m" and not tab.is_visible("Alley on the right")
+  tab.click("Duplicate")
+  expect street_length(tab) == "76.10 m"
 }
 
 test "a full street says so" {

@@ -131,6 +131,27 @@ test "with a bleed of 0 or none, the panels' files are as they were before there
   ]
 }
 
+// Any change to the artwork will change these sums.
+test "with a bleed, the whole file and the panels' files are just these bytes" {
+  set_time_limit(120s)
+  tab = open_tab("/")
+  tab.click("Light: Night")
+  tab.click("Export")
+  enter(tab, "Height in cm", "80")
+  enter(tab, "Widest panel in cm", "130")
+  enter(tab, "Bleed in mm", "30")
+  whole = downloaded(tab, "Download SVG").text()
+  parts = [1, 2, 3].map(number => downloaded(tab, "Download panel {number} of 3").text())
+  expect first(whole, "width") == "326.3cm" and first(whole, "height") == "86.0cm"
+  expect parts.map(svg => first(svg, "width")) == ["126.0cm", "130.0cm", "74.3cm"]
+  expect ([whole] + parts).map(svg => codec.hex(sha256.sha256(svg))) == [
+    "39be4d7a0b8280186bb465e69ad09bf0f956e9e5c54753e47a9273d156f04a11",
+    "fa8ce68fbe5537758049b11defdd02f9f787476ad6f80130c6426c31f51d5c08",
+    "72db4142005bc8bac087e3ce20ecade67a148f774461e2b9d27e54a3a2a26459",
+    "d9c620027b15f18160213463bd9956d646813e2bd504e2c5fc4b78a44c4b4d6e",
+  ]
+}
+
 test "the panels make up the whole file at any height, and their clips hide none of it" {
   set_time_limit(120s)
   height = each(9, 10, 11, 12)
