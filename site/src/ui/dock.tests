@@ -1,6 +1,8 @@
 import json
 import test_tabs { BrowserTab, css, open_tab }
-import ../helpers { drawn, enter, measure, open_house, open_street, plain_house, widths }
+import ../helpers {
+  drawn, enter, in_browser, measure, open_house, open_street, plain_house, street_length, widths,
+}
 import ../rules/house { House }
 import ../rules/street { Street }
 
@@ -140,6 +142,45 @@ test "a change of light ends a run of stretches" {
   tab.click("Light: Night")
   tab.type("Street length", "9080")
   expect widths(tab) == List.filled(8, "1000").join(" ")
+}
+
+type Idle = cancelled_touch | redo_with_no_step | drag_out_and_back
+
+test "a drag that changes nothing ends a run of stretches, but what never lands doesn't" {
+  set_time_limit(120s)
+  (tab, idle) = (open_squeezed(), each(Idle.all))
+  match idle {
+    :cancelled_touch => {
+      tab.finger_down("Right wall of house 2", 10.0, 100.0)
+      tab.finger_move("Right wall of house 2", 50.0, 100.0)
+      expect measure(tab) != "4.00 m"
+      tab.cancel_touch()
+    }
+    :redo_with_no_step => tab.press("ctrl+shift+z")
+    :drag_out_and_back => {
+      tab.point_at("Width", 100.0, 8.0)
+      tab.pointer_down()
+      tab.point_at("Width", -50.0, 8.0)
+      tab.pointer_up()
+    }
+  }
+
+  tab.type("Street length", "9080")
+  expect (widths(tab) == List.filled(8, "1000").join(" ")) == (idle == :drag_out_and_back)
+}
+
+test "stretching to a wall takes the place of a stretch that's still held" {
+  set_time_limit(120s)
+  tab = open_tab("/")
+  tab.point_at("Street length", 200.0, 8.0)
+  tab.pointer_down()
+  expect street_length(tab) != "90.50 m"
+  tab.press_in("Export", "enter")
+  enter(tab, "Your wall's width in cm", "300")
+  tab.press_in("Stretch the street to fit", "enter")
+  expect street_length(tab) == "114.60 m"
+  tab.pointer_up()
+  expect in_browser(tab).length() == 11460
 }
 
 test "a slider's many moves are one step, which can be undone even while it's held" {

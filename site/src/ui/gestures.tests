@@ -232,6 +232,34 @@ test "a slide is kept if its slider goes, or becomes another house's, before the
   undo_through(tab, [two_houses()])
 }
 
+test "a slider's gestures go to the house that's selected now" {
+  set_time_limit(120s)
+  tab = open_street(two_houses())
+  tab.click("Go to house 2")
+  drag(tab, :width)
+  dragged = in_browser(tab)
+  expect dragged.houses[0].width == 700 and dragged.houses[1].width > 1000
+  hold_key(tab, "Width", "right", 3)
+  tab.key_up("right")
+  pressed = in_browser(tab)
+  expect pressed.length() == dragged.length() + 30
+  touch(tab, :width, 60.0, 0.0)
+  tab.cancel_touch()
+  expect tab.value("Width") == "{pressed.houses[1].width}"
+  undo_through(tab, [two_houses(), dragged])
+}
+
+test "the keys move a handle under a finger whose drag was called off" {
+  set_time_limit(120s)
+  tab = open_street(two_houses())
+  touch(tab, :wall, 40.0, 0.0)
+  tab.press_in(Knob.wall.label, "escape")
+  tab.press("right")
+  tab.finger_up()
+  expect at_rest(tab, [Knob.wall]).houses[0].width == 780
+  undo_through(tab, [two_houses()])
+}
+
 // The keys that make a knob's amount greater and less.
 fn Knob.keys(self) -> (Text, Text) {
   if self == :roof { ("up", "down") } else { ("right", "left") }
