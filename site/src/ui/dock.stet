@@ -3,33 +3,34 @@
 import widgets/tabs
 import ../rules/street { Light }
 import ./controls { Picker, Slider }
-import ./editor { Panel }
+import ./editor
 import ./household_panel { HouseholdPanel }
 import ./layout_panels { BaysPanel, FloorsPanel }
 import ./lineup { Lineup }
 import ./part_panels { FinishPanel, PartsPanel, WindowsPanel }
+import ./selection { Panel }
 import ./thumbnails { SkySwatch }
 import ./words { meters }
 
 pub view Dock() {
   <div class="dock">
     <StreetControls/>
-    <section class="house-controls" aria-label="House {editor.position + 1}">
+    <section class="house-controls" aria-label="House {selection.position + 1}">
       <Lineup/>
       <div class="house-bar">
-        <h2>"House {editor.position + 1}"</h2>
+        <h2>"House {selection.position + 1}"</h2>
         <tabs.Tabs
           id="panels"
           aria-label="What to change"
           items={Panel.all}
-          selected={editor.panel}
-          on.select={editor.open(value)}
+          selected={selection.panel}
+          on.select={selection.open(value)}
         >
           view label(tab) { {tab.label} }
         </tabs.Tabs>
       </div>
-      <tabs.Panel id="panels" class="panel panel-{editor.panel.name}">
-        match editor.panel {
+      <tabs.Panel id="panels" class="panel panel-{selection.panel.name}">
+        match selection.panel {
           :bays => <BaysPanel/>
           :floors => <FloorsPanel/>
           :parts => <PartsPanel/>

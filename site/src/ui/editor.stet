@@ -1,24 +1,15 @@
-// The street that's being edited, with its history and the selection. It's saved in the browser.
+// The street that's being edited, with its history. It's saved in the browser.
 //
 // A slider or a handle that's held shows a draft, which is saved when it's let go. Each has a draft
 // of its own, so the whole gesture is one step to undo, whatever else happens meanwhile.
 import storage
 import extra/undo
 import ../rules/banner { Sizes }
-import ../rules/house { Apartment, House }
+import ../rules/house { House }
 import ../rules/luck { Luck }
 import ../rules/sample
 import ../rules/scene { Scene }
 import ../rules/street { Street }
-
-pub table Panel | label: Str {
-  bays          | "Bays"
-  floors        | "Floors"
-  parts         | "Doors & cornices"
-  windows       | "Windows"
-  finish        | "Shops & paint"
-  households    | "Households"
-}
 
 // A slider or a handle, with the id of its house if it has one.
 pub type Control =
@@ -47,9 +38,6 @@ var drafts = Map<Control, Int>()
 var unstretched: List<House>? = none
 
 var history = undo.History<Street>.new(max_steps: most_steps)
-var selected_id = 2
-var selected_apartment = Apartment { level: 0, unit: 0 }
-pub var panel = Panel.bays
 
 pub live saved = @slot.value
 pub live street = with_drafts()
@@ -57,23 +45,6 @@ pub live scene = Scene(@street)
 pub live frame = @street.frame()
 pub live can_undo = @history.can_undo()
 pub live can_redo = @history.can_redo()
-
-// If the selected house or apartment has gone, as after an undo, the first one stands in for it.
-pub live position = @street.position_of(@selected_id) else 0
-pub live house = @street.houses[@position]
-pub live plot = @scene.plots[@position]
-
-pub live household = @plot.households.first_where(each => each.apartment == @selected_apartment)
-  else @plot.households[0]
-
-pub fn select(id: Int) { @selected_id = id }
-
-pub fn select_apartment(apartment: Apartment) {
-  @selected_apartment = apartment
-  @panel = :households
-}
-
-pub fn open(chosen: Panel) { @panel = chosen }
 
 pub fn dismiss_unread() { @unread = none }
 
@@ -162,11 +133,6 @@ pub fn settle(control: Control) {
 
 fn settle_all() {
   for control in @drafts.keys() { settle(control) }
-}
-
-pub fn change_house(make_change: fn(edit House)) {
-  at = @position
-  change(changed => make_change(edit changed.houses[at]))
 }
 
 pub fn step_back() {

@@ -6,6 +6,7 @@ import ../rules/floors { least_height, most_height }
 import ../rules/geometry { Box }
 import ./editor { Control }
 import ./grip { grip }
+import ./selection
 import ./words { meters }
 import ./zoom { pixels }
 
@@ -63,14 +64,14 @@ view Handle(control: Control, label: Str, size: Int, least: Int, most: Int, on.g
 }
 
 pub view Handles(id: Int, number: Int, box: Box) {
-  is_selected = editor.house.id == id
+  is_selected = selection.house.id == id
 
   <Over box={box} class.selected={is_selected}>
     <button
       class="plain pick-house"
       aria-label="Select house {number}"
       aria-pressed={is_selected}
-      on.click={editor.select(id)}
+      on.click={selection.select_house(id)}
     ></button>
     <Handle
       control={:wall(id)}
@@ -78,7 +79,7 @@ pub view Handles(id: Int, number: Int, box: Box) {
       size={box.width()}
       least={least_width}
       most={most_width}
-      on.grab={editor.select(id)}
+      on.grab={selection.select_house(id)}
     />
     if is_selected {
       <Handle
@@ -97,16 +98,16 @@ pub view Handles(id: Int, number: Int, box: Box) {
 
 // These are for the pointer. The keyboard has the list in the household's panel.
 pub view Apartments() {
-  for at, household in editor.plot.households key at {
+  for at, household in selection.plot.households key at {
     <Over
-      box={household.wall().moved(editor.plot.left)}
+      box={household.wall().moved(selection.plot.left)}
       class="apartment"
       role="presentation"
       class.chosen={
-        editor.panel == :households and household.apartment == editor.household.apartment
+        selection.panel == :households and household.apartment == selection.household.apartment
       }
       data-tip={words.nameplate(household)}
-      on.click={editor.select_apartment(household.apartment)}
+      on.click={selection.select_apartment(household.apartment)}
     />
   }
 }

@@ -5,11 +5,12 @@ import ../rules/house { Habits }
 import ../rules/households { Household }
 import ../rules/plots { Plot }
 import ./editor
+import ./selection
 import ./words
 
 fn choose(habits: Habits?) {
-  apartment = editor.household.apartment
-  editor.change_house(house => house.choose_habits(apartment, habits))
+  apartment = selection.household.apartment
+  selection.change_house(house => house.choose_habits(apartment, habits))
 }
 
 fn washing_news(air: Airspace, plot: Plot, household: Household) -> Text {
@@ -37,7 +38,7 @@ fn basket_news(air: Airspace, plot: Plot, household: Household) -> Text {
 }
 
 pub view HouseholdPanel() {
-  (plot, household) = (editor.plot, editor.household)
+  (plot, household) = (selection.plot, selection.household)
   habits = household.habits
   at = plot.households.find_where(each => each.apartment == household.apartment) else 0
 
@@ -46,7 +47,7 @@ pub view HouseholdPanel() {
       "Apartment"
       <select
         value={at}
-        on.change={editor.select_apartment(editor.plot.households[value].apartment)}
+        on.change={selection.select_apartment(selection.plot.households[value].apartment)}
       >
         for index, each in plot.households key index {
           <option value={index}>{words.nameplate(each)}</option>

@@ -4,11 +4,12 @@ import ../rules/floors { Stacking, least_height, most_height }
 import ../rules/house { Balconies, House, widest_alley }
 import ./controls { Picker, Slider }
 import ./editor
+import ./selection
 import ./thumbnails { Diagram, model_house }
 import ./words { meters }
 
 pub view BaysPanel() {
-  house = editor.house
+  house = selection.house
 
   <div class="sliders">
     <Slider
@@ -28,7 +29,7 @@ pub view BaysPanel() {
       least={1}
       most={most_bays}
     />
-    if editor.position + 1 < editor.street.houses.size {
+    if selection.position + 1 < editor.street.houses.size {
       <Slider
         control={:alley(house.id)}
         label="Alley on the right"
@@ -47,7 +48,7 @@ pub view BaysPanel() {
       choices={Rhythm.all}
       chosen={house.rhythm}
       label={it => it.label}
-      on.pick={editor.change_house(it => it.rhythm = value)}
+      on.pick={selection.change_house(it => it.rhythm = value)}
     >
       view picture(rhythm) {
         <Diagram
@@ -56,7 +57,10 @@ pub view BaysPanel() {
         />
       }
     </Picker>
-    <Ruler split={editor.plot.facade.bays} advice={words.next_bay(house, editor.plot.facade.bays)}/>
+    <Ruler
+      split={selection.plot.facade.bays}
+      advice={words.next_bay(house, selection.plot.facade.bays)}
+    />
   </div>
 }
 
@@ -75,7 +79,7 @@ view Ruler(split: Bays, advice: Str) {
 }
 
 pub view FloorsPanel() {
-  house = editor.house
+  house = selection.house
 
   <div class="sliders">
     <Slider
@@ -87,7 +91,7 @@ pub view FloorsPanel() {
       most={most_height}
       step={10}
     />
-    <p class="muted" id="floor-count">{words.floors(editor.plot.facade)}</p>
+    <p class="muted" id="floor-count">{words.floors(selection.plot.facade)}</p>
   </div>
   <div class="pickers">
     <Picker
@@ -96,7 +100,7 @@ pub view FloorsPanel() {
       choices={Stacking.all}
       chosen={house.stacking}
       label={it => it.label}
-      on.pick={editor.change_house(it => it.stacking = value)}
+      on.pick={selection.change_house(it => it.stacking = value)}
     >
       view picture(stacking) {
         <Diagram
@@ -111,7 +115,7 @@ pub view FloorsPanel() {
       choices={Balconies.all}
       chosen={house.balconies}
       label={it => it.label}
-      on.pick={editor.change_house(it => it.balconies = value)}
+      on.pick={selection.change_house(it => it.balconies = value)}
     >
       view picture(balconies) {
         <Diagram house={House { ..model_house(house.paint), balconies }} shows_ground={false}/>

@@ -6,32 +6,33 @@ import ../art/palette { Palette }
 import ../rules/house { House }
 import ../rules/street { most_houses }
 import ./editor
+import ./selection
 import ./zoom
 
 fn number_of(id: Int) -> Int { (editor.street.position_of(id) else 0) + 1 }
 
 fn go_to(id: Int) {
-  editor.select(id)
+  selection.select_house(id)
   zoom.reveal_selection()
 }
 
 fn add(house: House) {
-  at = editor.position
+  at = selection.position
   if not editor.change(street => _ = street.add_after(at, house)) { return }
   go_to(editor.street.houses[at + 1].id)
 }
 
 fn add_new() {
-  add(House.invent(0, editor.fresh_luck()).beside(editor.house))
+  add(House.invent(0, editor.fresh_luck()).beside(selection.house))
 }
 
 // A copy has the same rules and parts, but different people live in it.
 fn duplicate() {
-  add(House { ..editor.house, luck: editor.fresh_luck(), choices: [] })
+  add(House { ..selection.house, luck: editor.fresh_luck(), choices: [] })
 }
 
 fn remove() {
-  at = editor.position
+  at = selection.position
   editor.change(street => _ = street.houses.remove(at))
   go_to(editor.street.houses[min(at, editor.street.houses.size - 1)].id)
 }
@@ -59,7 +60,7 @@ pub view Lineup() {
         <button
           class="plain chip-button"
           aria-label="Go to house {number_of(house.id)}"
-          aria-pressed={house.id == editor.house.id}
+          aria-pressed={house.id == selection.house.id}
           style.background-color="rgb({wall.red},{wall.green},{wall.blue})"
           on.click={go_to(house.id)}
         >

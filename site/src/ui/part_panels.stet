@@ -12,10 +12,10 @@ import ../rules/ground { Frontage }
 import ../rules/house { Cornice, Door, Ground, Paint, Railing, Trade, Window }
 import ../rules/luck { Luck }
 import ./controls { Picker }
-import ./editor
+import ./selection
 import ./thumbnails { Thumbnail }
 
-live palette = Palette.of(editor.house.paint)
+live palette = Palette.of(selection.house.paint)
 
 // A wall that reaches past every edge of a thumbnail, or up to this height.
 fn wall(colors: Palette, top: Int = 1000) -> Figure {
@@ -30,7 +30,7 @@ view Part(figure: Figure, box: Box) {
 }
 
 pub view PartsPanel() {
-  house = editor.house
+  house = selection.house
 
   <div class="pickers">
     <Picker
@@ -39,7 +39,7 @@ pub view PartsPanel() {
       choices={Door.all}
       chosen={house.door}
       label={it => it.label}
-      on.pick={editor.change_house(it => it.door = value)}
+      on.pick={selection.change_house(it => it.door = value)}
     >
       view picture(style) {
         <Part
@@ -54,7 +54,7 @@ pub view PartsPanel() {
       choices={Cornice.all}
       chosen={house.cornice}
       label={it => it.label}
-      on.pick={editor.change_house(it => it.cornice = value)}
+      on.pick={selection.change_house(it => it.cornice = value)}
     >
       view picture(style) {
         <Thumbnail
@@ -75,7 +75,7 @@ pub view PartsPanel() {
 }
 
 pub view WindowsPanel() {
-  house = editor.house
+  house = selection.house
 
   <div class="pickers">
     <Picker
@@ -84,7 +84,7 @@ pub view WindowsPanel() {
       choices={Window.all}
       chosen={house.window}
       label={it => it.label}
-      on.pick={editor.change_house(it => it.window = value)}
+      on.pick={selection.change_house(it => it.window = value)}
     >
       view picture(style) {
         frame = Box { left: 0, bottom: 0, right: 100, top: 150 }
@@ -100,7 +100,7 @@ pub view WindowsPanel() {
       choices={Railing.all}
       chosen={house.railing}
       label={it => it.label}
-      on.pick={editor.change_house(it => it.railing = value)}
+      on.pick={selection.change_house(it => it.railing = value)}
     >
       view picture(style) {
         box = Box { left: 0, bottom: 0, right: 164, top: 145 }
@@ -114,7 +114,7 @@ pub view WindowsPanel() {
 }
 
 pub view FinishPanel() {
-  house = editor.house
+  house = selection.house
 
   <div class="pickers">
     <Picker
@@ -123,7 +123,7 @@ pub view FinishPanel() {
       choices={Ground.all}
       chosen={house.ground}
       label={it => it.label}
-      on.pick={editor.change_house(it => it.ground = value)}
+      on.pick={selection.change_house(it => it.ground = value)}
     >
       view picture(ground) {
         <Part
@@ -135,7 +135,7 @@ pub view FinishPanel() {
     if house.ground != :homes {
       <label>
         "First shop"
-        <select value={house.trade} on.change={editor.change_house(it => it.trade = value)}>
+        <select value={house.trade} on.change={selection.change_house(it => it.trade = value)}>
           for trade in Trade.all { <option value={trade.name}>{trade.label}</option> }
         </select>
       </label>
@@ -146,7 +146,7 @@ pub view FinishPanel() {
       choices={Paint.all}
       chosen={house.paint}
       label={it => it.label}
-      on.pick={editor.change_house(it => it.paint = value)}
+      on.pick={selection.change_house(it => it.paint = value)}
     >
       view picture(paint) {
         <Thumbnail
