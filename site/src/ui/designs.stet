@@ -6,6 +6,7 @@ import ../rules/design_file
 import ../rules/sample
 import ../rules/street { Street }
 import ./editor
+import ./saving
 
 type Replacement = invented | opened(Street)
 
@@ -36,7 +37,7 @@ action open_design(file: File) {
 
 fn offer(replacement: Replacement) {
   @is_file_refused = false
-  if not editor.check_is_current() { return }
+  if not saving.check_is_current() { return }
   if editor.street == sample.street() or editor.street == @spare {
     replace_street(replacement)
   } else {

@@ -1,15 +1,14 @@
-// The street that's being edited, with its history. It's saved in the browser.
+// The street that's being edited, with its history.
 //
 // A slider or a handle that's held shows a draft, which is saved when it's let go. Each has a draft
 // of its own, so the whole gesture is one step to undo, whatever else happens meanwhile.
-import storage
 import extra/undo
 import ../rules/banner { Sizes }
 import ../rules/house { House }
 import ../rules/luck { Luck }
-import ../rules/sample
 import ../rules/scene { Scene }
 import ../rules/street { Street }
+import ./saving
 
 // A slider or a handle, with the id of its house if it has one.
 pub type Control =
@@ -24,12 +23,6 @@ pub type Control =
   | roof(Int)
 
 pub const most_steps = 200
-const storage_key = "street"
-
-live slot = storage.slot(storage_key, sample.street(), on.outside_change: forget_history())
-
-// What was saved when the page loaded, if it couldn't be read. The next save takes its place.
-pub var unread: Text? = if @slot.is_unreadable { Storage.get(:local, storage_key) } else { none }
 
 // Where each control that's held has been moved to.
 var drafts = Map<Control, Int>()
@@ -39,19 +32,16 @@ var unstretched: List<House>? = none
 
 var history = undo.History<Street>.new(max_steps: most_steps)
 
-pub live saved = @slot.value
 pub live street = with_drafts()
 pub live scene = Scene(@street)
 pub live frame = @street.frame()
 pub live can_undo = @history.can_undo()
 pub live can_redo = @history.can_redo()
 
-pub fn dismiss_unread() { @unread = none }
-
 pub fn fresh_luck() -> Luck { Luck { seed: u32(Random.below(1 << 32)) } }
 
 // Undoing past another tab's work would erase it.
-fn forget_history() {
+pub fn start_over() {
   @drafts.clear()
   @unstretched = none
   @history.clear()
@@ -82,7 +72,7 @@ fn stretch(edit design: Street, length: Int) {
 }
 
 fn with_drafts() -> Street {
-  var design = copy @saved
+  var design = copy saving.street
   for control, amount in @drafts { control.apply(edit design, amount) }
   design
 }
@@ -91,42 +81,27 @@ pub fn preview(control: Control, amount: Int) { @drafts[control] = amount }
 
 pub fn discard(control: Control) { _ = @drafts.swap_remove(control) }
 
-// A tab that the browser has frozen doesn't hear of another's work. If this finds some, that's
-// shown from now on, and the result is false.
-pub fn check_is_current() -> Bool {
-  shown = copy @saved
-  @slot.read_again()
-  @saved == shown
-}
-
-// A change that was made to an older street is dropped, and the result is false.
-fn save(version: Street) -> Bool {
-  if not check_is_current() { return false }
-  @slot.set(version)
-  true
-}
-
 // Makes this a step to undo. Returns false if another tab's work took its place.
 fn keep(changed: Street) -> Bool {
-  if changed == @saved { return true }
-  @history.record(@saved)
-  save(changed)
+  if changed == saving.street { return true }
+  @history.record(saving.street)
+  saving.save(changed)
 }
 
 pub fn change(make_change: fn(edit Street)) -> ignorable Bool {
-  var changed = copy @saved
+  var changed = copy saving.street
   make_change(edit changed)
   @unstretched = none
   keep(changed)
 }
 
 // This doesn't end a run of stretches, so that trying one wall after another keeps the proportions.
-pub fn set_sizes(sizes: Sizes) -> ignorable Bool { keep(Street { ..@saved, sizes }) }
+pub fn set_sizes(sizes: Sizes) -> ignorable Bool { keep(Street { ..saving.street, sizes }) }
 
 // Keeps this control's draft, if it has one.
 pub fn settle(control: Control) {
   amount = @drafts.swap_remove(control) else return
-  before = @unstretched else @saved.houses
+  before = @unstretched else saving.street.houses
   is_kept = change(design => control.apply(edit design, amount))
   if is_kept and control == :length { @unstretched = before }
 }
@@ -137,17 +112,17 @@ fn settle_all() {
 
 pub fn step_back() {
   settle_all()
-  var earlier = copy @saved
+  var earlier = copy saving.street
   if @history.undo(edit earlier) { restore(earlier) }
 }
 
 pub fn step_forward() {
   settle_all()
-  var later = copy @saved
+  var later = copy saving.street
   if @history.redo(edit later) { restore(later) }
 }
 
 fn restore(version: Street) {
   @unstretched = none
-  _ = save(version)
+  _ = saving.save(version)
 }

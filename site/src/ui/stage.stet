@@ -5,6 +5,7 @@ import ../art/picture { Picture }
 import ../art/routes
 import ./editor
 import ./handles { Apartments, Handles }
+import ./saving
 import ./thumbnails { Thumbnail }
 import ./words
 import ./zoom { pixels }
@@ -15,7 +16,7 @@ pub view Stage() {
   (frame, sky) = (editor.frame, Sky.of(editor.street.light).top)
 
   // The track doesn't shrink during a drag, or the stage could scroll out from under the pointer.
-  track = pixels(max(frame.width(), editor.saved.frame().width()))
+  track = pixels(max(frame.width(), saving.street.frame().width()))
 
   <section class="stage" aria-label="The street" style.height="{zoom.stage_height}px">
     <div class="scroller">

@@ -1,8 +1,8 @@
 // Says that the saved street couldn't be read, and offers what was saved.
-import ./editor
+import ./saving
 
 pub view UnreadNotice() {
-  if editor.unread is some(text) {
+  if saving.unread is some(text) {
     <div class="alert warning notice">
       <p role="alert">"Your saved street couldn't be read, so this is the opening one."</p>
       <button
@@ -11,7 +11,7 @@ pub view UnreadNotice() {
       >
         "Download what was saved"
       </button>
-      <button class="small ghost" on.click={editor.dismiss_unread()}>"Dismiss"</button>
+      <button class="small ghost" on.click={saving.dismiss_unread()}>"Dismiss"</button>
     </div>
   }
 }

@@ -1,6 +1,7 @@
 // How big the street is on the screen.
 import viewport
 import ./editor
+import ./saving
 
 // How many centimeters of street the stage shows from top to bottom, before any zoom. It shows
 // more if a house needs it.
@@ -24,7 +25,7 @@ pub live can_zoom_out = @factor > min(@whole_street, 1.0)
 pub live scale = @usual_scale * @factor
 
 live room = F64(max(@stage_height - scrollbar_height, 100))
-live usual_scale = @room / F64(max(usual_view, editor.saved.frame().height()))
+live usual_scale = @room / F64(max(usual_view, saving.street.frame().height()))
 
 // The factor at which all of the picture just fits.
 live whole_street = min(
