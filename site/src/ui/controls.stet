@@ -1,6 +1,6 @@
 // The two kinds of control that the dock is made of.
 import browser
-import ./editor { Control }
+import ./drafts { Control }
 import ./grip { grip }
 
 pub view Slider(

@@ -40,8 +40,7 @@ fn why_not_stretch(street: Street) -> Text? {
 fn stretch() {
   if not size_fields.finish() { return }
   wall = editor.street.sizes.wall else return
-  editor.preview(:length, length_to_fill(editor.street, wall))
-  editor.settle(:length)
+  editor.stretch_to(length_to_fill(editor.street, wall))
 }
 
 fn why_not_fill(street: Street) -> Text? {

@@ -2,7 +2,8 @@
 //
 // The browser's `change` and `blur` can't tell that, since either may come in the middle of a drag,
 // and `change` comes at each repeat of a key.
-import ./editor { Control }
+import ./drafts { Control }
+import ./editor
 
 const moving_keys = [
   "ArrowLeft", "ArrowRight", "ArrowUp", "ArrowDown", "PageUp", "PageDown", "Home", "End",
@@ -22,7 +23,7 @@ pub helper grip(control: Control) {
 
   // With nothing holding the control, as when a screen reader sets it, a move is a step by itself.
   pub fn move_to(amount: Int) {
-    editor.preview(control, amount)
+    drafts.set(control, amount)
     settle_if_free()
   }
 
@@ -58,7 +59,7 @@ pub helper grip(control: Control) {
   // The browser has taken the touch, to scroll the page or for a call.
   pub fn pointer_cancel() {
     @pointers.clear()
-    editor.discard(control)
+    drafts.remove(control)
   }
 
   // A button that's let go in another window isn't reported until the mouse comes back.

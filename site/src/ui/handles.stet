@@ -4,7 +4,8 @@ import extra/panes/divider { Divider }
 import ../rules/bays { least_width, most_width }
 import ../rules/floors { least_height, most_height }
 import ../rules/geometry { Box }
-import ./editor { Control }
+import ./drafts { Control }
+import ./editor
 import ./grip { grip }
 import ./selection
 import ./words { meters }
