@@ -1,6 +1,6 @@
 import json
 import test_tabs { BrowserTab, css, open_tab, role }
-import ./helpers { drawn, measure, open_house, open_street, plain_house, widths }
+import ./helpers { drawn, last_download, measure, open_house, open_street, plain_house, widths }
 import ./rules/street { Street }
 
 with test_tabs
@@ -146,13 +146,6 @@ test "a saved street that makes no sense gives way to the sample" {
 
 const unread_notice = "Your saved street couldn't be read, so this is the opening one."
 
-fn download_unread(tab: BrowserTab) -> List<u8> {
-  tab.click("Download what was saved")
-  file = tab.downloads().last() else panic("nothing was downloaded")
-  expect file.name == "street-unread.txt"
-  file.body
-}
-
 test "the page says that it couldn't read the saved street, and keeps it while work goes on" {
   tab = open_tab("/")
   expect not tab.is_visible(unread_notice)
@@ -160,7 +153,9 @@ test "the page says that it couldn't read the saved street, and keeps it while w
   tab.reload()
   expect tab.is_visible(unread_notice) and drawn(tab, "houses > g") == 8
   tab.click("Light: Night")
-  expect download_unread(tab) == `{"houses":[]}`.bytes and tab.is_visible(unread_notice)
+  tab.click("Download what was saved")
+  expect last_download(tab, "street-unread.txt") == `{"houses":[]}`
+    and tab.is_visible(unread_notice)
   tab.click("Dismiss")
   expect not tab.is_visible(unread_notice)
   tab.reload()
@@ -215,7 +210,9 @@ test "whatever is saved, and however it got there, no street vanishes without a 
   if is_readable {
     expect widths(tab) == "900"
   } else if arrival == :before_loading {
-    expect drawn(tab, "houses > g") == 8 and download_unread(tab) == text.bytes
+    expect drawn(tab, "houses > g") == 8
+    tab.click("Download what was saved")
+    expect last_download(tab, "street-unread.txt") == text
   } else {
     expect widths(tab) == before and tab.stored(:local, "street.unread") == text
   }

@@ -1,4 +1,4 @@
-// What the page tests share.
+// What the tests share.
 import json
 import test_tabs { BrowserTab, css, open_blank_tab }
 import ./rules/bays { Width }
@@ -31,6 +31,16 @@ pub fn open_street(street: Street) -> BrowserTab {
   tab
 }
 
+// Opens the page on a saved street, on a phone that has a touch screen.
+pub fn open_on_phone(street: Street) -> BrowserTab {
+  tab = open_blank_tab()
+  tab.add_touch_screen()
+  tab.resize(390, 800)
+  tab.store(:local, "street", json.encode(street))
+  tab.visit("/")
+  tab
+}
+
 // Opens a street of one plain house, where nobody is neighborly.
 pub fn open_house(width: Width) -> BrowserTab {
   open_street(Street { houses: [plain_house(1, width)], neighborliness: 0 })
@@ -51,9 +61,28 @@ pub fn widths(tab: BrowserTab) -> Text {
 
 pub fn measure(tab: BrowserTab) -> Text { tab.texts(css(".measure")).join("") }
 
+pub const design_name = "street-of-balconies.json"
+pub const banner_name = "street-of-balconies.svg"
+
+// All of the latest download, which has to have this name.
+pub fn last_download(tab: BrowserTab, name: Str) -> Text {
+  file = tab.downloads().last() else panic("nothing was downloaded")
+  expect file.name == name
+  file.body.utf8() else panic("{name} isn't text")
+}
+
+// Downloads the whole banner. If Export is closed, it's opened for that and closed again.
+pub fn download_banner(tab: BrowserTab) -> Text {
+  is_closed = tab.count(css("dialog.export")) == 0
+  if is_closed { tab.click("Export") }
+  tab.click("Download SVG")
+  if is_closed { tab.click("Close") }
+  last_download(tab, banner_name)
+}
+
 pub fn choose_file(tab: BrowserTab, contents: [u8]) {
-  tab.add_file("street-of-balconies.json", "application/json", contents)
-  tab.type("Open design", "street-of-balconies.json")
+  tab.add_file(design_name, "application/json", contents)
+  tab.type("Open design", design_name)
 }
 
 pub fn street_length(tab: BrowserTab) -> Text? { tab.attribute("Street length", "aria-valuetext") }

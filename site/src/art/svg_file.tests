@@ -1,7 +1,7 @@
 // The file and the page are written by different code. picture.tests measures the page, and these
 // tests see that the file says just what the page does.
-import test_tabs { BrowserTab, css }
-import ../helpers { drawn, open_street }
+import test_tabs { css }
+import ../helpers { download_banner, drawn, open_street }
 import ../rules/house { House }
 import ../rules/luck { Luck }
 import ../rules/street { Street }
@@ -75,13 +75,6 @@ fn small_street(light: Light) -> Street {
   Street { houses, age: 60, neighborliness: 100, light }
 }
 
-fn downloaded(tab: BrowserTab) -> List<Element> {
-  tab.click("Export")
-  tab.click("Download SVG")
-  tab.click("Close")
-  elements(tab.downloads()[0].text())
-}
-
 test "every figure in the file has the place, shape and colors that it has on the page" {
   set_time_limit(300s)
   tab = open_street(small_street(each(Light.morning, Light.night)))
@@ -89,7 +82,7 @@ test "every figure in the file has the place, shape and colors that it has on th
     expect drawn(tab, figure) > 0
   }
 
-  all = downloaded(tab)
+  all = elements(download_banner(tab))
   expect all[0].attributes.get("viewBox") == tab.attribute(css(".sheet > svg"), "viewBox")
   picture = all[1..].filter(element => not element.path.contains("clipPath"))
   expect picture.size == tab.count(css(".sheet > svg *"))
@@ -99,7 +92,7 @@ test "every figure in the file has the place, shape and colors that it has on th
 }
 
 test "the file is clipped to the picture's own edges, and no closer" {
-  all = downloaded(open_street(small_street(:noon)))
+  all = elements(download_banner(open_street(small_street(:noon))))
   expect all[0].attributes.get("viewBox") == "-320 -1900 2820 2070"
   clip = all.first_where(it => it.path.contains("clipPath") and it.attributes.has("x"))
   expect clip?.attributes == attributes(`x="-320" y="-170" width="2820" height="2070"`)

@@ -47,7 +47,7 @@ test "the outer panels take in the bleed, and still none is wider than the wides
   expect edges(1921, 100, [], bleed: 30) == [(-30, 970), (950, 1840), (1820, 1951)]
 }
 
-// The ticket's rules in centimeters, trying one place at a time.
+// The rules for seams in centimeters, trying one place at a time.
 fn plain_seams(width: Int, widest: Int, spans: [Span], bleed: Int) -> List<Int> {
   var seams = List<Int>(), start = 0
   loop {

@@ -1,5 +1,5 @@
-import test_tabs { BrowserTab, css, open_blank_tab, open_tab }
-import ../helpers { hold_key, in_browser, measure, street_length }
+import test_tabs { BrowserTab, css, open_tab }
+import ../helpers { hold_key, in_browser, measure, open_on_phone, street_length }
 import ../rules/sample
 import ../rules/street { Street }
 
@@ -23,19 +23,10 @@ test "a drag from a slider's track is one step, after another slider was used" {
   expect in_browser(tab) == sample.street() and tab.is_disabled("Undo")
 }
 
-// Opens the opening street on a phone, at the foot of the page.
-fn open_on_phone() -> BrowserTab {
-  tab = open_blank_tab()
-  tab.add_touch_screen()
-  tab.resize(390, 800)
-  tab.visit("/")
-  tab.scroll_by("Age", 0.0, 2000.0)
-  tab
-}
-
 test "a swipe from a slider scrolls the page and changes nothing, and a tap there is one step" {
   set_time_limit(120s)
-  tab = open_on_phone()
+  tab = open_on_phone(sample.street())
+  tab.scroll_by("Age", 0.0, 2000.0)
   top = tab.bounding_box(css("h1")).y
   tab.finger_down("Street length", 320.0, 8.0)
   tab.finger_move("Street length", 320.0, 158.0)
@@ -68,7 +59,8 @@ fn slide_width(tab: BrowserTab) {
 
 test "a slide goes back if its touch is cancelled, and is one step if the finger lifts" {
   set_time_limit(120s)
-  tab = open_on_phone()
+  tab = open_on_phone(sample.street())
+  tab.scroll_by("Age", 0.0, 2000.0)
   slide_width(tab)
   tab.cancel_touch()
   expect measure(tab) == "13.60 m" and tab.value("Width") == "1360" and tab.is_disabled("Undo")

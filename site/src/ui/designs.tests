@@ -1,7 +1,8 @@
 import json
 import test_tabs { BrowserTab, css, open_tab, role }
 import ../helpers {
-  choose_file, in_browser, measure, open_house, open_street, plain_house, street_length, widths,
+  choose_file, design_name, download_banner, in_browser, last_download, measure, open_house,
+  open_street, plain_house, street_length, widths,
 }
 import ../rules/design_file
 import ../rules/house { Apartment, Habits, House }
@@ -13,23 +14,7 @@ with test_tabs
 
 const refusal = "That file isn't a street design, so nothing was changed."
 
-fn last_design(tab: BrowserTab) -> Text {
-  file = tab.downloads().last() else panic("nothing was downloaded")
-  expect file.name == "street-of-balconies.json"
-  file.text()
-}
-
 fn shows_question(tab: BrowserTab) -> Bool { tab.is_visible("Replace this street?") }
-
-fn exported(tab: BrowserTab) -> Text {
-  tab.click("Export")
-  tab.type("Height in cm", "60")
-  tab.click("Download SVG")
-  tab.click("Close")
-  svg = tab.downloads().last() else panic("nothing was downloaded")
-  expect svg.name == "street-of-balconies.svg"
-  svg.text()
-}
 
 // All that a refusal or a Cancel has to leave alone.
 fn state_of(tab: BrowserTab) -> (Street, Text, Bool, Bool, Int) {
@@ -47,7 +32,8 @@ test "the saved file has the street as it's shown, and saving isn't a step to un
   tab.click("Save design")
   var expected = sample.street()
   (expected.houses[1].width, expected.light) = (2000, :night)
-  expect tab.downloads().size == 1 and design_file.parse(last_design(tab)) == expected
+  expect tab.downloads().size == 1
+    and design_file.parse(last_download(tab, design_name)) == expected
   expect tab.stored(:local, "street") == stored and tab.is_enabled("Redo")
   for _ in 0..2 { tab.click("Undo") }
   expect measure(tab) == "13.60 m" and tab.is_disabled("Undo")
@@ -89,7 +75,7 @@ test "a street that another tab changes during the question is the one that's sa
   other.click("Light: Night")
   theirs = in_browser(other)
   tab.click("Save design and replace")
-  expect theirs.light == :night and design_file.parse(last_design(tab)) == theirs
+  expect theirs.light == :night and design_file.parse(last_download(tab, design_name)) == theirs
   expect in_browser(tab).houses.size == 8 and in_browser(tab).light == :night
 }
 
@@ -109,11 +95,11 @@ test "an opened design has its own light and drawing, and is one step to undo" {
   tab = open_tab("/")
   tab.type("Width", "2000")
   tab.click("Light: Night")
-  svg = exported(tab)
+  svg = download_banner(tab)
   tab.click("Save design")
   tab.click("New street")
   expect not shows_question(tab)
-  design = last_design(tab)
+  design = last_download(tab, design_name)
   tab.click("Light: Noon")
   tab.reload()
   invented = widths(tab)
@@ -121,7 +107,7 @@ test "an opened design has its own light and drawing, and is one step to undo" {
   expect shows_question(tab)
   tab.click("Replace")
   expect street_length(tab) == "96.90 m" and tab.is_checked("Light: Night")
-  expect exported(tab) == svg
+  expect download_banner(tab) == svg
   tab.click("Undo")
   expect widths(tab) == invented and tab.is_checked("Light: Noon") and tab.is_disabled("Undo")
   tab.click("Redo")
@@ -136,12 +122,12 @@ test "a street that's saved as it's replaced can be opened twice running, and ot
   tab.click("New street")
   tab.click("Save design and replace")
   expect tab.downloads().size == 1 and street_length(tab) != "96.90 m"
-  choose_file(tab, last_design(tab))
+  choose_file(tab, last_download(tab, design_name))
   expect not shows_question(tab) and street_length(tab) == "96.90 m"
   expect street_length(other) == "96.90 m"
   tab.press_in("Right wall of house 1", "right")
   expect street_length(tab) != "96.90 m"
-  choose_file(tab, last_design(tab))
+  choose_file(tab, last_download(tab, design_name))
   tab.click("Replace")
   expect street_length(tab) == "96.90 m"
 }
@@ -165,7 +151,7 @@ test "a design keeps the habits of an apartment that its house is too low to hav
   tab.type("Height", "900")
   tab.click("Save design")
   elsewhere = open_tab("/", browser: "another computer")
-  choose_file(elsewhere, last_design(tab))
+  choose_file(elsewhere, last_download(tab, design_name))
   elsewhere.click("Floors")
   expect elsewhere.value("Height") == "900"
   elsewhere.type("Height", "1830")
@@ -183,7 +169,7 @@ test "a file that isn't a design is refused before any question, and changes not
   twenty = json.encode(Street.invent(Luck { seed: 1 }, 20))
   texts: List<Text> = [
     "",
-    exported(tab),
+    download_banner(tab),
     design.first_bytes(design.size / 2),
     `{"houses":[]}`,
     twenty.replace(`"houses":[`, `"houses":[{"id":21,"luck":{"seed":1}},`),
@@ -233,8 +219,8 @@ test "the largest street exports the same drawing on another computer" {
   expect tab.has_text(css(".summary"), "20 houses · 960 households")
   tab.click("Save design")
   elsewhere = open_tab("/", browser: "another computer")
-  choose_file(elsewhere, last_design(tab))
-  expect in_browser(elsewhere) == street and exported(elsewhere) == exported(tab)
+  choose_file(elsewhere, last_download(tab, design_name))
+  expect in_browser(elsewhere) == street and download_banner(elsewhere) == download_banner(tab)
 }
 
 // The proof that a design reads back takes it on trust that the browser reads numbers exactly.
@@ -245,7 +231,7 @@ test "a design with the largest numbers that it may have opens as it was, and ca
   tab = open_tab("/")
   choose_file(tab, design_file.write(street))
   tab.click("Save design")
-  expect last_design(tab) == design_file.write(street)
+  expect last_download(tab, design_name) == design_file.write(street)
   tab.click("Duplicate")
   expect widths(tab) == "770 770 400"
 }
@@ -257,12 +243,12 @@ test "the keyboard can save, open and answer, and gets its place back" {
   tab.focus("Save design")
   tab.press("shift+tab")
   expect tab.is_focused("Open design")
-  choose_file(tab, last_design(tab))
+  choose_file(tab, last_download(tab, design_name))
   expect tab.is_focused("Save design and replace")
   tab.press("ctrl+z")
   tab.press("escape")
   expect widths(tab) == "850" and tab.is_focused("Open design")
-  choose_file(tab, last_design(tab))
+  choose_file(tab, last_download(tab, design_name))
   tab.press("tab")
   tab.press("enter")
   expect widths(tab) == "770" and tab.is_focused("Open design")
@@ -313,7 +299,10 @@ fn answer_if_due(tab: BrowserTab, answer: Answer, before: Street, safe: Street?)
 
   expect not shows_question(tab)
   expect tab.downloads().size == if answer == :save_first { files + 1 } else { files }
-  if answer == :save_first { expect design_file.parse(last_design(tab)) == before }
+  if answer == :save_first {
+    expect design_file.parse(last_download(tab, design_name)) == before
+  }
+
   answer is :save_first | :replace
 }
 
@@ -333,7 +322,7 @@ test "whatever came before, the page asks just when work would be lost, and does
       :redo => tab.press("ctrl+shift+z")
       :save => {
         tab.click("Save design")
-        expect design_file.parse(last_design(tab)) == before
+        expect design_file.parse(last_download(tab, design_name)) == before
         safe = before
       }
       :reload => {

@@ -5,8 +5,8 @@ import test_tabs { BrowserTab, css, open_tab, wait }
 import ../rules/house { House }
 import ../rules/sample
 import ../helpers {
-  in_browser, plain_house, drawn, measure, open_house, open_street, three_baskets, enter,
-  street_length,
+  download_banner, drawn, enter, in_browser, measure, open_house, open_street, plain_house,
+  street_length, three_baskets,
 }
 
 with test_tabs
@@ -18,19 +18,12 @@ fn open_dialog() -> BrowserTab {
   tab
 }
 
-fn downloaded(tab: BrowserTab) -> Text {
-  tab.click("Download SVG")
-  file = tab.downloads().last() else panic("nothing was downloaded")
-  expect file.name == "street-of-balconies.svg"
-  file.text()
-}
-
 fn times(text: Str, part: Str) -> Int { text.split_text(part).list().size - 1 }
 
 test "the file is the picture on the stage, at the size that the dialog gives" {
   tab = open_dialog()
   expect tab.is_visible("One continuous drawing, 40.9 cm wide and 60 cm high.")
-  svg = downloaded(tab)
+  svg = download_banner(tab)
   expect svg.starts_with(
     `<svg xmlns="http://www.w3.org/2000/svg" width="40.9cm" height="60cm" viewBox="-320 -1900 1410 2070"`
   )
@@ -42,7 +35,7 @@ test "a path and a sign are written just as the stage shows them, in its light" 
   tab = open_house(770)
   tab.click("Light: Sunset")
   tab.click("Export")
-  svg = downloaded(tab)
+  svg = download_banner(tab)
   for selector in [".wall > :first-child", ".wall > :nth-child(2)", ".wall > :nth-child(3)"] {
     names = ["d", "fill", "stroke", "stroke-width", "opacity"]
     shown = names.map(name => "{name}=\"{tab.attribute(css(".sheet {selector}"), name) else "?"}\"")
@@ -55,7 +48,7 @@ test "a path and a sign are written just as the stage shows them, in its light" 
 test "in the file too, a basket goes round the poles below it" {
   tab = open_street(three_baskets(700))
   tab.click("Export")
-  svg = downloaded(tab)
+  svg = download_banner(tab)
   expect times(svg, `class="basket"`) == 3
   for x in [350, 67, 633] {
     expect svg.contains("<g transform=\"translate({x})\"><g class=\"rope\"")
@@ -66,7 +59,7 @@ test "the diagram of routes stays out of the file" {
   tab = open_house(770)
   tab.click("Show routes")
   tab.click("Export")
-  expect drawn(tab, "routes") == 1 and not downloaded(tab).contains("routes")
+  expect drawn(tab, "routes") == 1 and not download_banner(tab).contains("routes")
 }
 
 test "the street stretches to fill a wall" {
@@ -74,7 +67,7 @@ test "the street stretches to fill a wall" {
   tab.type("Height in cm", "100")
   tab.type("Your wall's width in cm", "150")
   tab.click("Stretch the street to fit")
-  expect downloaded(tab).contains(`width="150.0cm" height="100cm"`)
+  expect download_banner(tab).contains(`width="150.0cm" height="100cm"`)
   tab.click("Close")
   expect measure(tab) == "24.65 m"
 }
@@ -132,7 +125,7 @@ test "the stage and Export both say how the street fits the wall, and a misfit s
   expect tab.is_enabled("Stretch the street to fit")
   enter(tab, wall, "600")
   expect said_of_fit(tab) == ["359.8 cm short of your wall", "359.8 cm short of your wall"]
-  expect downloaded(tab).contains(`width="240.2cm" height="60cm"`)
+  expect download_banner(tab).contains(`width="240.2cm" height="60cm"`)
   tab.click("Close")
   tab.click("Undo")
   expect said_of_fit(tab) == ["40.2 cm too long for your wall"]
@@ -176,7 +169,7 @@ test "Fill with houses makes the street fit, as one step to undo after the entry
   tab.type(wall, "600")
   tab.click("Fill with houses")
   expect said_of_fit(tab) == ["Fits your wall", "Fits your wall"]
-  expect tab.is_disabled("Fill with houses") and downloaded(tab).contains(`width="600.0cm"`)
+  expect tab.is_disabled("Fill with houses") and download_banner(tab).contains(`width="600.0cm"`)
   tab.click("Close")
   houses = in_browser(tab).houses
   expect street_length(tab) == "235.60 m" and houses[..8] == sample.street().houses
@@ -247,7 +240,7 @@ test "a bleed makes the file larger, and with 0 or none it's as it was before th
   (windows, paths) = (pictures.map(it => tab.attribute(it, "viewBox")), tab.count(css("path")))
   tab.type(bleed, "30")
   expect said_of_size(tab) == [banner, "With 30 mm of bleed, the file is 246.2 by 66.0 cm."]
-  expect downloaded(tab).contains(`width="246.2cm" height="66.0cm"`)
+  expect download_banner(tab).contains(`width="246.2cm" height="66.0cm"`)
   expect pictures.map(it => tab.attribute(it, "viewBox")) == windows
   expect tab.count(css("path")) == paths
   for entry in ["0", ""] {
@@ -255,7 +248,7 @@ test "a bleed makes the file larger, and with 0 or none it's as it was before th
     expect said_of_size(tab) == [banner]
 
     // This is from the last build without a bleed, so any change to the artwork will change it.
-    expect codec.hex(sha256.sha256(downloaded(tab)))
+    expect codec.hex(sha256.sha256(download_banner(tab)))
       == "dc5efde4b4e728840e7ec1c9dfff010040e010bbe792d728e3b668331109b06a"
   }
 }
@@ -266,10 +259,10 @@ test "a bleed changes neither filling, stretching nor the fit" {
   enter(tab, bleed, "3")
   tab.click(each("Fill with houses", "Stretch the street to fit"))
   expect said_of_fit(tab) == ["Fits your wall", "Fits your wall"]
-  expect downloaded(tab).contains(`width="600.6cm" height="60.6cm"`)
+  expect download_banner(tab).contains(`width="600.6cm" height="60.6cm"`)
   enter(tab, bleed, "50")
   expect said_of_fit(tab) == ["Fits your wall", "Fits your wall"]
-  expect downloaded(tab).contains(`width="610.0cm" height="70.0cm"`)
+  expect download_banner(tab).contains(`width="610.0cm" height="70.0cm"`)
   tab.click("Close")
   expect street_length(tab) == "235.60 m"
 }
@@ -283,7 +276,7 @@ test "a bleed may be as wide as the banner is high" {
     "With 50 mm of bleed, the file is 30.0 by 15.0 cm.",
   ]
 
-  expect downloaded(tab).contains(`width="30.0cm" height="15.0cm"`)
+  expect download_banner(tab).contains(`width="30.0cm" height="15.0cm"`)
 }
 
 test "nothing is downloaded while the bleed is invalid" {
@@ -320,9 +313,10 @@ test "Ctrl+Z takes back a fill and no size, and Ctrl+Shift+Z brings back the sam
   tab.press("ctrl+z")
   expect drawn(tab, "houses > g") == 8 and tab.value(wall) == "600" and tab.value(bleed) == "20"
   expect tab.texts(css("dialog .fit")) == ["359.8 cm short of your wall"]
-  expect downloaded(tab).contains(`width="244.2cm" height="64.0cm"`)
+  expect download_banner(tab).contains(`width="244.2cm" height="64.0cm"`)
   tab.press("ctrl+shift+z")
-  expect in_browser(tab) == filled and downloaded(tab).contains(`width="604.0cm" height="64.0cm"`)
+  expect in_browser(tab) == filled
+    and download_banner(tab).contains(`width="604.0cm" height="64.0cm"`)
 }
 
 test "Undo and Redo go on working in Export when they disable the button that has the focus" {

@@ -1,8 +1,7 @@
 // What has to hold of every slider and handle: a gesture is one step to undo, and once it's over,
 // the street that's shown is the one that's saved.
-import json
-import test_tabs { BrowserTab, css, open_blank_tab }
-import ../helpers { hold_key, in_browser, open_street, plain_house }
+import test_tabs { BrowserTab, css }
+import ../helpers { hold_key, in_browser, open_on_phone, open_street, plain_house }
 import ../rules/house { House }
 import ../rules/street { Street }
 
@@ -141,15 +140,6 @@ test "a drag is one step, whatever is done in the middle of it" {
   }
 }
 
-fn open_on_phone() -> BrowserTab {
-  tab = open_blank_tab()
-  tab.add_touch_screen()
-  tab.resize(390, 800)
-  tab.store(:local, "street", json.encode(two_houses()))
-  tab.visit("/")
-  tab
-}
-
 fn scrolled(tab: BrowserTab) -> F64 { -tab.bounding_box(page).y }
 
 // Puts a finger on a knob, and moves it by this much.
@@ -163,7 +153,7 @@ fn touch(tab: BrowserTab, knob: Knob, across: F64, down: F64, finger: Int = 1) {
 // At 45 degrees, Chromium scrolls the page and goes on moving the slider too.
 test "no swipe that scrolls the page changes the street, whatever its slant" {
   set_time_limit(300s)
-  (tab, slider) = (open_on_phone(), each(Knob.all.filter(it => it.is_slider)))
+  (tab, slider) = (open_on_phone(two_houses()), each(Knob.all.filter(it => it.is_slider)))
   knobs = bring_up(tab, slider)
   tab.scroll_by(slider.label, 0.0, 2000.0)
   for (across, down) in [(0.0, 96.0), (48.0, -96.0), (96.0, 96.0), (-96.0, -96.0)] {
@@ -189,7 +179,7 @@ test "no swipe that scrolls the page changes the street, whatever its slant" {
 
 test "any touch is one step if the finger lifts, and none if it's interrupted" {
   set_time_limit(300s)
-  (tab, knob) = (open_on_phone(), each(Knob.all))
+  (tab, knob) = (open_on_phone(two_houses()), each(Knob.all))
   knobs = bring_up(tab, knob)
   for is_interrupted in [true, false, true] {
     if knob == :roof { touch(tab, knob, 0.0, -30.0) } else { touch(tab, knob, 60.0, 0.0) }

@@ -1,7 +1,7 @@
 import codec
 import sha256
-import test_tabs { BrowserTab, TestFile, css, open_tab, wait }
-import ../helpers { enter, open_street }
+import test_tabs { BrowserTab, css, open_tab, wait }
+import ../helpers { banner_name, download_banner, enter, last_download, open_street }
 import ../rules/sample
 import ../rules/street { Street }
 
@@ -19,9 +19,9 @@ fn open_export(street: Street, height: Str, widest: Str) -> BrowserTab {
 
 fn listed(tab: BrowserTab) -> List<Text> { tab.texts(css(".panel-list :is(b, small)")) }
 
-fn downloaded(tab: BrowserTab, button: Str) -> TestFile {
-  tab.press_in(button, "enter")
-  tab.downloads().last() else panic("nothing was downloaded")
+fn download_panel(tab: BrowserTab, number: Int, count: Int) -> Text {
+  tab.press_in("Download panel {number} of {count}", "enter")
+  last_download(tab, "street-of-balconies-{number}-of-{count}.svg")
 }
 
 // The value of the first attribute that has this name.
@@ -54,7 +54,7 @@ fn drawing(svg: Str) -> Text { svg.cut_text("</clipPath>").1 else panic("there's
 test "a seam moves off people and baskets, and each panel's file is its part of the whole one" {
   set_time_limit(120s)
   tab = open_export(sample.street(), "80", "")
-  whole = downloaded(tab, "Download SVG").text()
+  whole = download_banner(tab)
   expect listed(tab) == [] and first(whole, "width") == "320.3cm"
   enter(tab, "Widest panel in cm", "130")
   expect listed(tab) == [
@@ -70,15 +70,14 @@ test "a seam moves off people and baskets, and each panel's file is its part of 
     ("71.3cm", "249.000", "320.300"),
   ]
   for at, (width, left, right) in parts {
-    file = downloaded(tab, "Download panel {at + 1} of 3")
-    svg = file.text()
-    expect file.name == "street-of-balconies-{at + 1}-of-3.svg"
+    svg = download_panel(tab, at + 1, 3)
     expect first(svg, "width") == width and first(svg, "height") == "80cm"
     expect place_on(whole, svg) == [left, right, "0.000", "80.000"]
     expect drawing(svg) == drawing(whole)
   }
 
-  expect downloaded(tab, "Download SVG").text() == whole
+  tab.press_in("Download SVG", "enter")
+  expect last_download(tab, banner_name) == whole
 }
 
 test "the panels have the bleed on the banner's outer edges, and their seams stay" {
@@ -94,13 +93,13 @@ test "the panels have the bleed on the banner's outer edges, and their seams sta
   ]
 
   // The whole file's paper begins 3 cm left of the banner.
-  whole = downloaded(tab, "Download SVG").text()
+  whole = download_banner(tab)
   parts = [
     ("126.0cm", "0.000", "126.000"), ("130.0cm", "124.000", "254.000"),
     ("74.3cm", "252.000", "326.300"),
   ]
   for at, (width, left, right) in parts {
-    svg = downloaded(tab, "Download panel {at + 1} of 3").text()
+    svg = download_panel(tab, at + 1, 3)
     expect first(svg, "width") == width and first(svg, "height") == "86.0cm"
     expect place_on(whole, svg) == [left, right, "0.000", "86.000"]
     expect drawing(svg) == drawing(whole)
@@ -112,7 +111,7 @@ test "a lone panel has the bleed all round, and is divided if that makes it too 
   tab = open_export(sample.street(), "80", "400")
   enter(tab, "Bleed in mm", "50")
   expect listed(tab) == ["Panel 1: 330.3 cm wide"]
-  svg = downloaded(tab, "Download panel 1 of 1").text()
+  svg = download_panel(tab, 1, 1)
   expect first(svg, "width") == "330.3cm" and first(svg, "height") == "90.0cm"
   enter(tab, "Widest panel in cm", "330")
   expect listed(tab)
@@ -124,7 +123,7 @@ test "with a bleed of 0 or none, the panels' files are as they were before there
   set_time_limit(120s)
   tab = open_export(sample.street(), "60", "130")
   enter(tab, "Bleed in mm", each("0", ""))
-  files = [1, 2].map(number => downloaded(tab, "Download panel {number} of 2").text())
+  files = [1, 2].map(number => download_panel(tab, number, 2))
   expect files.map(svg => codec.hex(sha256.sha256(svg))) == [
     "934254e602a00de2177e25c370c875107720220ec3ad0a10c1243e8329ebc7c8",
     "528bc4cec0458d0a3c27547e6335fde1e0d4191793bb8e90e2bca98e2d7fc574",
@@ -140,8 +139,8 @@ test "with a bleed, the whole file and the panels' files are just these bytes" {
   enter(tab, "Height in cm", "80")
   enter(tab, "Widest panel in cm", "130")
   enter(tab, "Bleed in mm", "30")
-  whole = downloaded(tab, "Download SVG").text()
-  parts = [1, 2, 3].map(number => downloaded(tab, "Download panel {number} of 3").text())
+  whole = download_banner(tab)
+  parts = [1, 2, 3].map(number => download_panel(tab, number, 3))
   expect first(whole, "width") == "326.3cm" and first(whole, "height") == "86.0cm"
   expect parts.map(svg => first(svg, "width")) == ["126.0cm", "130.0cm", "74.3cm"]
   expect ([whole] + parts).map(svg => codec.hex(sha256.sha256(svg))) == [
@@ -156,9 +155,9 @@ test "the panels make up the whole file at any height, and their clips hide none
   set_time_limit(120s)
   height = each(9, 10, 11, 12)
   tab = open_export(sample.street(), "{height}", "30")
-  whole = downloaded(tab, "Download SVG").text()
-  one = downloaded(tab, "Download panel 1 of 2").text()
-  two = downloaded(tab, "Download panel 2 of 2").text()
+  whole = download_banner(tab)
+  one = download_panel(tab, 1, 2)
+  two = download_panel(tab, 2, 2)
   seam = listed(tab)[1].words().list().filter_map(word => word.to_int())[0]
   expect place_on(whole, one) == ["0.000", "{seam + 2}.000", "0.000", "{height}.000"]
   expect place_on(whole, two)[..2] == ["{seam}.000", first(whole, "width").replace("cm", "00")]
@@ -181,7 +180,7 @@ test "a banner that fits is one panel, the last is never a sliver, and too many 
   enter(tab, "Height in cm", "500")
   enter(tab, "Widest panel in cm", "30")
   expect listed(tab) == [] and tab.is_visible(too_many)
-  expect first(downloaded(tab, "Download SVG").text(), "width") == "2002.1cm"
+  expect first(download_banner(tab), "width") == "2002.1cm"
 }
 
 test "a seam with nowhere to move stays, and the list says what it cuts" {
