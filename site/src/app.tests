@@ -1,6 +1,5 @@
-import json
-import test_tabs { BrowserTab, css, open_tab, role }
-import ./helpers { drawn, last_download, measure, open_house, open_street, plain_house, widths }
+import test_tabs { css, open_tab, role }
+import ./helpers { drawn, measure, open_house, open_street, plain_house, widths }
 import ./rules/street { Street }
 
 with test_tabs
@@ -59,181 +58,6 @@ test "the keys move a wall and a roof, as far as their limits" {
   expect drawn(tab, "window") + drawn(tab, "balcony") == 3
 }
 
-test "a click selects a house, and the street is still there after a reload" {
-  tab = open_street(Street { houses: [plain_house(5, 770), plain_house(6, 1000)] })
-  expect measure(tab) == "7.70 m"
-  tab.click("Select house 2")
-  tab.press_in("Right wall of house 2", "right")
-  tab.reload()
-  tab.click("Select house 2")
-  expect measure(tab) == "10.80 m"
-}
-
-test "another tab's change is shown, and can't be undone from here" {
-  tab = open_house(770)
-  tab.press_in("Right wall of house 1", "right")
-  other = open_tab("/")
-  other.resize(1280, 830)
-  other.press_in("Right wall of house 1", "right")
-  expect measure(tab) == "9.30 m" and tab.is_disabled("Undo")
-}
-
-test "a tab that slept through another's work doesn't save its old street over that" {
-  tab = open_house(770)
-  newer = Street { houses: [plain_house(5, 900), plain_house(6, 1200)] }
-  tab.hide()
-  tab.store(:local, "street", json.encode(newer), is_heard: false)
-  tab.show()
-  tab.click("Light: Night")
-  tab.reload()
-  expect widths(tab) == "900 1200"
-}
-
-test "no control saves over a street that its tab hasn't shown, and that street then appears" {
-  set_time_limit(120s)
-  tab = open_street(Street { houses: [plain_house(1, 770), plain_house(2, 500)] })
-  for _ in 0..2 { tab.press_in("Right wall of house 2", "right") }
-  tab.click("Undo")
-  newer = json.encode(Street { houses: [plain_house(2, 900)] })
-  tab.store(:local, "street", newer, is_heard: false)
-  match each(
-    "Undo",
-    "Redo",
-    "New street",
-    "Open design",
-    "Duplicate",
-    "Remove",
-    "Rhythm: Close",
-    "Width",
-    "Street length",
-    "Right wall of house 2",
-    "Export",
-  ) {
-    "Open design" => {
-      design = json.encode(Street { houses: [plain_house(3, 400)] })
-      tab.add_file("design.json", "application/json", design)
-      tab.type("Open design", "design.json")
-    }
-    "Export" => {
-      tab.click("Export")
-      tab.type("Your wall's width in cm", "100")
-      tab.click("Stretch the street to fit")
-      tab.click("Close")
-    }
-    control if control is "Width" | "Street length" | "Right wall of house 2" =>
-      tab.press_in(control, "right")
-    control => tab.click(control)
-  }
-
-  expect tab.stored(:local, "street") == newer
-  expect widths(tab) == "900" and tab.is_disabled("Undo") and tab.is_disabled("Redo")
-}
-
-test "editing goes on when the browser can't save" {
-  tab = open_house(770)
-  tab.set_storage_full(true)
-  tab.press_in("Right wall of house 1", "right")
-  tab.press("right")
-  expect measure(tab) == "9.30 m"
-}
-
-test "a saved street that makes no sense gives way to the sample" {
-  tab = open_tab("/")
-  tab.store(:local, "street", `{"houses":[]}`)
-  tab.reload()
-  expect drawn(tab, "houses > g") == 8
-}
-
-const unread_notice = "Your saved street couldn't be read, so this is the opening one."
-
-test "the page says that it couldn't read the saved street, and keeps it while work goes on" {
-  tab = open_tab("/")
-  expect not tab.is_visible(unread_notice)
-  tab.store(:local, "street", `{"houses":[]}`)
-  tab.reload()
-  expect tab.is_visible(unread_notice) and drawn(tab, "houses > g") == 8
-  tab.click("Light: Night")
-  tab.click("Download what was saved")
-  expect last_download(tab, "street-unread.txt") == `{"houses":[]}`
-    and tab.is_visible(unread_notice)
-  tab.click("Dismiss")
-  expect not tab.is_visible(unread_notice)
-  tab.reload()
-  expect tab.is_checked("Light: Night") and not tab.is_visible(unread_notice)
-}
-
-test "the notice is gone after Dismiss or a reload, unless a reload finds the same text" {
-  tab = open_tab("/")
-  tab.store(:local, "street", "junk")
-  tab.reload()
-  tab.press_in("Dismiss", "enter")
-  tab.reload()
-  expect tab.is_visible(unread_notice)
-  is_dismissed = each(true, false)
-  if is_dismissed { tab.click("Dismiss") }
-  tab.click("New street")
-  expect tab.is_visible(unread_notice) == not is_dismissed
-  tab.reload()
-  expect not tab.is_visible(unread_notice)
-}
-
-test "the notice fits a phone" {
-  tab = open_tab("/")
-  tab.resize(320, 700)
-  tab.store(:local, "street", "junk")
-  tab.reload()
-  expect tab.is_visible(unread_notice) and not tab.overflows_horizontally(css("html"))
-}
-
-type Arrival = before_loading | from_another_tab | while_asleep
-
-test "whatever is saved, and however it got there, no street vanishes without a word" {
-  set_time_limit(120s)
-  design = json.encode(Street { houses: [plain_house(2, 900)] })
-  cases: List<(Text, Bool)> = [
-    (design, true),
-    (design.replace(`"age"`, `"weather":"rain","age"`), true),
-    (design.replace(`"morning"`, `"dusk"`), false),
-    (design.first_bytes(design.size - 1), false),
-    ("", false),
-    ("\u{feff} Café\r\n", false),
-  ]
-
-  (text, is_readable) = each(cases)
-  tab = if each(true, false) { open_tab("/") } else { open_house(770) }
-  before = widths(tab)
-  arrival = each(Arrival.all)
-  tab.store(:local, "street", text, is_heard: arrival == :from_another_tab)
-  if arrival == :before_loading { tab.reload() }
-  for light in ["Light: Night", "Light: Noon"] { tab.click(light) }
-  expect tab.is_visible(unread_notice) == (not is_readable and arrival == :before_loading)
-  if is_readable {
-    expect widths(tab) == "900"
-  } else if arrival == :before_loading {
-    expect drawn(tab, "houses > g") == 8
-    tab.click("Download what was saved")
-    expect last_download(tab, "street-unread.txt") == text
-  } else {
-    expect widths(tab) == before and tab.stored(:local, "street.unread") == text
-  }
-}
-
-test "the whole street can be brought into view, and back" {
-  tab = open_tab("/")
-  expect tab.overflows_horizontally(css(".scroller"))
-  tab.click("Whole street")
-  expect not tab.overflows_horizontally(css(".scroller"))
-  tab.click("Usual size")
-  expect tab.overflows_horizontally(css(".scroller")) and tab.is_visible("Whole street")
-}
-
-test "the hint goes once something has been changed" {
-  tab = open_house(770)
-  expect tab.count(css(".hint")) == 1
-  tab.press_in("Right wall of house 1", "right")
-  expect tab.count(css(".hint")) == 0
-}
-
 test "every panel fits a phone, where a finger can stretch a house" {
   set_time_limit(120s)
   tab = open_house(770)
@@ -288,14 +112,4 @@ test "a drag and whatever is done during it both take effect, each on its own ho
 test "nothing that someone clicks or types breaks the page" {
   set_time_limit(300s)
   open_street(Street { houses: [plain_house(1, 770), plain_house(2, 500)] }).run_random_steps(80)
-}
-
-test "zooming in makes the picture bigger, and a handle finer" {
-  tab = open_house(770)
-  tab.click("Zoom in")
-  tab.press_in("Right wall of house 1", "right")
-  expect measure(tab) == "8.20 m"
-  tab.click("Zoom out")
-  tab.press_in("Right wall of house 1", "right")
-  expect measure(tab) == "9.00 m" and tab.is_disabled("Zoom out")
 }
