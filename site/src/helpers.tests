@@ -97,10 +97,3 @@ pub fn enter(tab: BrowserTab, field: Str, text: Str) {
   tab.type(field, text)
   tab.press("enter")
 }
-
-// Presses a key in a control, which repeats until it has moved this many times, and stays down.
-pub fn hold_key(tab: BrowserTab, control: Str, key: Str, moves: Int) {
-  tab.focus(control)
-  tab.key_down(key)
-  for _ in 1..moves { tab.key_repeat(key) }
-}

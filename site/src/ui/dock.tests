@@ -183,19 +183,6 @@ test "stretching to a wall takes the place of a stretch that's still held" {
   expect in_browser(tab).length() == 11460
 }
 
-test "a slider's many moves are one step, which can be undone even while it's held" {
-  tab = open_house(770)
-  tab.point_at("Width", 100.0, 8.0)
-  tab.pointer_down()
-  for x in [150.0, 900.0] { tab.point_at("Width", x, 8.0) }
-  expect measure(tab) == "30.00 m"
-  tab.press("ctrl+z")
-  tab.pointer_up()
-  expect measure(tab) == "7.70 m" and tab.is_disabled("Undo")
-  tab.click("Redo")
-  expect measure(tab) == "30.00 m"
-}
-
 test "neighborliness brings people and baskets out" {
   tab = open_house(3000)
   expect drawn(tab, "resident") == 0 and drawn(tab, "basket") == 0 and tab.is_visible("Strangers")

@@ -1,5 +1,5 @@
 import test_tabs { css, open_tab }
-import ../helpers { enter }
+import ../helpers { enter, in_browser, open_street, plain_house }
 
 with test_tabs
 
@@ -26,4 +26,12 @@ test "an edit that changes nothing is no step to undo, and doesn't cost Redo its
   expect tab.is_disabled("Undo") and tab.is_enabled("Redo")
   tab.click("Light: Night")
   expect tab.is_enabled("Undo") and tab.is_disabled("Redo")
+}
+
+test "Undo keeps the 200 steps that the question promises" {
+  set_time_limit(300s)
+  tab = open_street(Street { houses: [plain_house(1, 400)] })
+  for _ in 0..201 { tab.press_in("Width", "right") }
+  for _ in 0..200 { tab.press("ctrl+z") }
+  expect in_browser(tab).length() == 410 and tab.is_disabled("Undo")
 }

@@ -1,8 +1,12 @@
 // What has to hold of every slider and handle: a gesture is one step to undo, and once it's over,
 // the street that's shown is the one that's saved.
-import test_tabs { BrowserTab, css }
-import ../helpers { hold_key, in_browser, open_on_phone, open_street, plain_house }
+import test_tabs { BrowserTab, css, open_tab }
+import ../helpers {
+  drawn, in_browser, measure, open_house, open_on_phone, open_street, plain_house, street_length,
+  widths,
+}
 import ../rules/house { House }
+import ../rules/sample
 import ../rules/street { Street }
 
 with test_tabs
@@ -108,6 +112,68 @@ fn undo_through(tab: BrowserTab, earlier: [Street]) {
   expect tab.is_disabled("Undo")
 }
 
+// With the mouse.
+
+test "dragging a wall adds a bay, and is one step to undo" {
+  tab = open_house(770)
+  expect tab.has_text(css(".summary"), "1 house · 4 households · 3 balconies")
+  wall = tab.bounding_box("Right wall of house 1")
+  tab.point_at("Right wall of house 1", 10.0, 100.0)
+  tab.pointer_down()
+  for distance in [20.0, 46.0] {
+    tab.point_at(css("body"), wall.x + 10.0 + distance, wall.y + 100.0)
+  }
+
+  tab.pointer_up()
+  expect measure(tab) == "10.00 m" and drawn(tab, "window") == 4 and drawn(tab, "balcony") == 4
+  tab.click("Undo")
+  expect measure(tab) == "7.70 m" and drawn(tab, "window") == 3 and tab.is_disabled("Undo")
+  tab.press("ctrl+shift+z")
+  expect measure(tab) == "10.00 m" and tab.is_disabled("Redo")
+}
+
+test "Escape calls off a drag, and leaves nothing to undo" {
+  tab = open_house(770)
+  tab.point_at("Right wall of house 1", 10.0, 100.0)
+  tab.pointer_down()
+  tab.point_at("Right wall of house 1", 50.0, 100.0)
+  expect measure(tab) == "9.70 m"
+  tab.press("escape")
+  tab.pointer_up()
+  expect measure(tab) == "7.70 m" and tab.is_disabled("Undo")
+}
+
+test "a drag from a slider's track is one step, after another slider was used" {
+  set_time_limit(120s)
+  tab = open_tab("/")
+  for (slider, from, to) in [("Age", 60.0, 200.0), ("Street length", 170.0, 220.0)] {
+    tab.point_at(slider, from, 8.0)
+    tab.pointer_down()
+    tab.point_at(slider, to, 8.0)
+    tab.pointer_up()
+  }
+
+  (age, length) = (in_browser(tab).age, in_browser(tab).length())
+  expect age > 70 and length > 20000
+  tab.click("Undo")
+  expect street_length(tab) == "90.50 m" and in_browser(tab) == Street { ..sample.street(), age }
+  tab.click("Undo")
+  expect in_browser(tab) == sample.street() and tab.is_disabled("Undo")
+}
+
+test "a slider's many moves are one step, which can be undone even while it's held" {
+  tab = open_house(770)
+  tab.point_at("Width", 100.0, 8.0)
+  tab.pointer_down()
+  for x in [150.0, 900.0] { tab.point_at("Width", x, 8.0) }
+  expect measure(tab) == "30.00 m"
+  tab.press("ctrl+z")
+  tab.pointer_up()
+  expect measure(tab) == "7.70 m" and tab.is_disabled("Undo")
+  tab.click("Redo")
+  expect measure(tab) == "30.00 m"
+}
+
 test "any drag is one step, whichever was dragged before it" {
   set_time_limit(300s)
   (tab, second) = (open_street(two_houses()), each(Knob.all))
@@ -140,6 +206,24 @@ test "a drag is one step, whatever is done in the middle of it" {
   }
 }
 
+test "a drag that ends far from its knob is saved, and so are the keys after it" {
+  set_time_limit(120s)
+  (tab, knob) = (open_street(two_houses()), each(Knob.age, :wall, :roof))
+  (x, y) = knob.point(tab, 0)
+  tab.point_at(page, x, y)
+  tab.pointer_down()
+  tab.point_at(page, 1200.0, 20.0)
+  is_called_off = not knob.is_slider and each(false, true)
+  if is_called_off { tab.press("escape") }
+  tab.pointer_up()
+  between = at_rest(tab, [knob])
+  tab.press_in(knob.label, knob.keys().1)
+  _ = at_rest(tab, [knob])
+  undo_through(tab, if is_called_off { [two_houses()] } else { [two_houses(), between] })
+}
+
+// With fingers.
+
 fn scrolled(tab: BrowserTab) -> F64 { -tab.bounding_box(page).y }
 
 // Puts a finger on a knob, and moves it by this much.
@@ -148,6 +232,34 @@ fn touch(tab: BrowserTab, knob: Knob, across: F64, down: F64, finger: Int = 1) {
   (x, y) = (box.width / 2.0, box.height / 2.0)
   tab.finger_down(knob.label, x.round(), y.round(), finger: finger)
   tab.finger_move(knob.label, x.round() + across, y.round() + down, finger: finger)
+}
+
+test "a swipe from a slider scrolls the page and changes nothing, and a tap there is one step" {
+  set_time_limit(120s)
+  tab = open_on_phone(sample.street())
+  tab.scroll_by("Age", 0.0, 2000.0)
+  top = tab.bounding_box(css("h1")).y
+  tab.finger_down("Street length", 320.0, 8.0)
+  tab.finger_move("Street length", 320.0, 158.0)
+  tab.finger_up()
+  expect tab.bounding_box(css("h1")).y > top + 100.0
+  expect street_length(tab) == "90.50 m" and tab.value("Street length") == "9050"
+  expect tab.is_disabled("Undo")
+  tab.reload()
+  expect street_length(tab) == "90.50 m"
+  for is_undone in [true, false] {
+    tab.finger_down("Street length", 320.0, 8.0)
+    tab.finger_up()
+    expect in_browser(tab).length() > 22000
+    if is_undone {
+      tab.click("Undo")
+      expect street_length(tab) == "90.50 m" and tab.is_disabled("Undo")
+    }
+  }
+
+  tapped = street_length(tab)
+  tab.reload()
+  expect street_length(tab) == tapped
 }
 
 // At 45 degrees, Chromium scrolls the page and goes on moving the slider too.
@@ -177,6 +289,31 @@ test "no swipe that scrolls the page changes the street, whatever its slant" {
   undo_through(tab, [two_houses()])
 }
 
+fn slide_width(tab: BrowserTab) {
+  tab.finger_down("Width", 135.0, 8.0)
+  tab.finger_move("Width", 285.0, 8.0)
+  expect (tab.value("Width").to_int() else 0) > 2400
+}
+
+test "a slide goes back if its touch is cancelled, and is one step if the finger lifts" {
+  set_time_limit(120s)
+  tab = open_on_phone(sample.street())
+  tab.scroll_by("Age", 0.0, 2000.0)
+  slide_width(tab)
+  tab.cancel_touch()
+  expect measure(tab) == "13.60 m" and tab.value("Width") == "1360" and tab.is_disabled("Undo")
+  if each(true, false) { tab.reload() }
+  expect measure(tab) == "13.60 m"
+  slide_width(tab)
+  tab.finger_up()
+  slid = measure(tab)
+  tab.click("Undo")
+  expect measure(tab) == "13.60 m" and tab.is_disabled("Undo")
+  tab.click("Redo")
+  tab.reload()
+  expect measure(tab) == slid and slid != "13.60 m"
+}
+
 test "any touch is one step if the finger lifts, and none if it's interrupted" {
   set_time_limit(300s)
   (tab, knob) = (open_on_phone(two_houses()), each(Knob.all))
@@ -189,6 +326,42 @@ test "any touch is one step if the finger lifts, and none if it's interrupted" {
     undo_through(tab, if is_interrupted { [] } else { [two_houses()] })
     expect in_browser(tab) == two_houses()
   }
+}
+
+test "a wall that's being dragged stays its own house's, when a second finger picks another" {
+  tab = open_street(Street { houses: [plain_house(5, 770), plain_house(6, 2000)] })
+  tab.finger_down("Right wall of house 1", 10.0, 100.0)
+  tab.finger_down("Right wall of house 2", 10.0, 100.0, finger: 2)
+  tab.finger_move("Right wall of house 1", 30.0, 100.0)
+  tab.finger_up()
+  tab.finger_up(finger: 2)
+  expect widths(tab) == "870 2000"
+}
+
+test "a drag and whatever is done during it both take effect, each on its own house" {
+  set_time_limit(120s)
+  tab = open_street(Street { houses: [plain_house(5, 770), plain_house(6, 2000)] })
+  wall = tab.bounding_box("Right wall of house 1")
+  tab.finger_down("Right wall of house 1", 10.0, 100.0)
+  tab.finger_move(css("body"), wall.x + 20.0, wall.y + 100.0)
+  (meanwhile, expected) = each(
+    ("Go to house 2", "870 2000"),
+    ("Duplicate", "870 820 2000"),
+    ("Remove", "2000"),
+    ("Right wall of house 2", "870 2100"),
+  )
+  is_second_drag = meanwhile == "Right wall of house 2"
+  if is_second_drag {
+    tab.finger_down(meanwhile, 10.0, 100.0, finger: 2)
+    tab.finger_move(meanwhile, 30.0, 100.0, finger: 2)
+  } else {
+    tab.press_in(meanwhile, "enter")
+  }
+
+  tab.finger_move(css("body"), wall.x + 30.0, wall.y + 100.0)
+  tab.finger_up()
+  if is_second_drag { tab.finger_up(finger: 2) }
+  expect widths(tab) == expected
 }
 
 test "of two fingers, one that's interrupted leaves no trace in the other's step" {
@@ -222,37 +395,59 @@ test "a slide is kept if its slider goes, or becomes another house's, before the
   undo_through(tab, [two_houses()])
 }
 
-test "a slider's gestures go to the house that's selected now" {
-  set_time_limit(120s)
-  tab = open_street(two_houses())
-  tab.click("Go to house 2")
-  drag(tab, :width)
-  dragged = in_browser(tab)
-  expect dragged.houses[0].width == 700 and dragged.houses[1].width > 1000
-  hold_key(tab, "Width", "right", 3)
-  tab.key_up("right")
-  pressed = in_browser(tab)
-  expect pressed.length() == dragged.length() + 30
-  touch(tab, :width, 60.0, 0.0)
-  tab.cancel_touch()
-  expect tab.value("Width") == "{pressed.houses[1].width}"
-  undo_through(tab, [two_houses(), dragged])
-}
-
-test "the keys move a handle under a finger whose drag was called off" {
-  set_time_limit(120s)
-  tab = open_street(two_houses())
-  touch(tab, :wall, 40.0, 0.0)
-  tab.press_in(Knob.wall.label, "escape")
-  tab.press("right")
-  tab.finger_up()
-  expect at_rest(tab, [Knob.wall]).houses[0].width == 780
-  undo_through(tab, [two_houses()])
-}
+// With the keys.
 
 // The keys that make a knob's amount greater and less.
 fn Knob.keys(self) -> (Text, Text) {
   if self == :roof { ("up", "down") } else { ("right", "left") }
+}
+
+// Presses a key in a control, which repeats until it has moved this many times, and stays down.
+fn hold_key(tab: BrowserTab, control: Str, key: Str, moves: Int) {
+  tab.focus(control)
+  tab.key_down(key)
+  for _ in 1..moves { tab.key_repeat(key) }
+}
+
+test "the keys move a wall and a roof, as far as their limits" {
+  tab = open_house(770)
+  tab.press_in("Right wall of house 1", "right")
+  expect measure(tab) == "8.50 m"
+  for _ in 0..7 { tab.press("left") }
+  expect measure(tab) == "4.00 m" and drawn(tab, "window") + drawn(tab, "balcony") == 2
+  for _ in 0..4 { tab.press_in("Roof of house 1", "up") }
+  expect drawn(tab, "window") + drawn(tab, "balcony") == 3
+}
+
+test "a held key is one step, so Undo still reaches a street that was replaced" {
+  set_time_limit(300s)
+  tab = open_tab("/")
+  tab.click("Add a house")
+  nine_houses = in_browser(tab)
+  tab.click("New street")
+  question = tab.texts(css(".question p"))
+  tab.click("Replace")
+  arrived = in_browser(tab)
+  hold_key(tab, "Street length", "right", 210)
+  tab.key_up("right")
+  expect in_browser(tab).length() == arrived.length() + 2100
+  tab.click("Undo")
+  expect in_browser(tab) == arrived
+  tab.click("Undo")
+  expect in_browser(tab) == nine_houses
+  expect question == [
+    "If it isn't saved to a file, only Undo can bring it back. Undo keeps your last 200 steps, and a reload or another tab's change empties it.",
+  ]
+}
+
+test "a key that's held on a wall is one step" {
+  tab = open_tab("/")
+  tab.resize(1280, 830)
+  hold_key(tab, "Right wall of house 2", "right", 10)
+  tab.key_up("right")
+  expect in_browser(tab).houses[1].width == 2160
+  tab.click("Undo")
+  expect measure(tab) == "13.60 m" and tab.is_disabled("Undo")
 }
 
 type Ending = let_go | focus_leaves | other_key_takes_over | command_hides_release | drag_begins
@@ -289,6 +484,14 @@ test "any held key is one step, which is saved however it ends" {
   }
 }
 
+test "separate presses are separate steps" {
+  tab = open_tab("/")
+  for _ in 0..3 { tab.press_in("Street length", "right") }
+  expect street_length(tab) == "90.80 m"
+  tab.click("Undo")
+  expect street_length(tab) == "90.70 m"
+}
+
 test "each press of a key on any knob is a step of its own" {
   set_time_limit(120s)
   (tab, knob) = (open_street(two_houses()), each(Knob.all))
@@ -302,26 +505,32 @@ test "each press of a key on any knob is a step of its own" {
   undo_through(tab, earlier)
 }
 
-test "Undo keeps the 200 steps that the question promises" {
-  set_time_limit(300s)
-  tab = open_street(Street { houses: [plain_house(1, 400)] })
-  for _ in 0..201 { tab.press_in("Width", "right") }
-  for _ in 0..200 { tab.press("ctrl+z") }
-  expect in_browser(tab).length() == 410 and tab.is_disabled("Undo")
+// With one after another.
+
+test "a slider's gestures go to the house that's selected now" {
+  set_time_limit(120s)
+  tab = open_street(two_houses())
+  tab.click("Go to house 2")
+  drag(tab, :width)
+  dragged = in_browser(tab)
+  expect dragged.houses[0].width == 700 and dragged.houses[1].width > 1000
+  hold_key(tab, "Width", "right", 3)
+  tab.key_up("right")
+  pressed = in_browser(tab)
+  expect pressed.length() == dragged.length() + 30
+  touch(tab, :width, 60.0, 0.0)
+  tab.cancel_touch()
+  expect tab.value("Width") == "{pressed.houses[1].width}"
+  undo_through(tab, [two_houses(), dragged])
 }
 
-test "a drag that ends far from its knob is saved, and so are the keys after it" {
+test "the keys move a handle under a finger whose drag was called off" {
   set_time_limit(120s)
-  (tab, knob) = (open_street(two_houses()), each(Knob.age, :wall, :roof))
-  (x, y) = knob.point(tab, 0)
-  tab.point_at(page, x, y)
-  tab.pointer_down()
-  tab.point_at(page, 1200.0, 20.0)
-  is_called_off = not knob.is_slider and each(false, true)
-  if is_called_off { tab.press("escape") }
-  tab.pointer_up()
-  between = at_rest(tab, [knob])
-  tab.press_in(knob.label, knob.keys().1)
-  _ = at_rest(tab, [knob])
-  undo_through(tab, if is_called_off { [two_houses()] } else { [two_houses(), between] })
+  tab = open_street(two_houses())
+  touch(tab, :wall, 40.0, 0.0)
+  tab.press_in(Knob.wall.label, "escape")
+  tab.press("right")
+  tab.finger_up()
+  expect at_rest(tab, [Knob.wall]).houses[0].width == 780
+  undo_through(tab, [two_houses()])
 }
