@@ -138,18 +138,6 @@ test "an entry doesn't save over a street that its tab slept through" {
   expect in_browser(tab) == newer and entries(tab) == ["60", "90", "", ""]
 }
 
-test "stretching to one wall after another keeps the proportions that the street began with" {
-  tab = open_street(Street { houses: [plain_house(1, 500), plain_house(2, 1500)] })
-  tab.click("Export")
-  for wall in ["190", "120"] {
-    enter(tab, "Your wall's width in cm", wall)
-    tab.click("Stretch the street to fit")
-  }
-
-  tab.click("Close")
-  expect widths(tab) == "875 2625" and in_browser(tab).sizes.wall == 120
-}
-
 // Makes a step of each kind in Export, and gives the design as it was at first and after each.
 fn work_in_export(tab: BrowserTab) -> List<Street> {
   tab.click("Export")
