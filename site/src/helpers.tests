@@ -1,6 +1,6 @@
 // What the tests share.
 import json
-import test_tabs { BrowserTab, css, open_blank_tab }
+import test_tabs { BrowserTab, css, open_blank_tab, open_tab }
 import ./rules/bays { Width }
 import ./rules/house { Apartment, Balconies, Habits, House }
 import ./rules/luck { Luck }
@@ -96,4 +96,18 @@ pub fn in_browser(tab: BrowserTab) -> Street {
 pub fn enter(tab: BrowserTab, field: Str, text: Str) {
   tab.type(field, text)
   tab.press("enter")
+}
+
+// What's in Export's four fields.
+pub fn entries(tab: BrowserTab) -> List<Text> {
+  labels = ["Height in cm", "Your wall's width in cm", "Widest panel in cm", "Bleed in mm"]
+  labels.map(label => tab.value(label))
+}
+
+// Opens Export on the opening street, and enters a wall's width.
+pub fn open_for_wall(width: Str) -> BrowserTab {
+  tab = open_tab("/")
+  tab.click("Export")
+  enter(tab, "Your wall's width in cm", width)
+  tab
 }

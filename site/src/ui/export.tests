@@ -1,12 +1,12 @@
 import codec
 import json
 import sha256
-import test_tabs { BrowserTab, css, open_tab, wait }
+import test_tabs { BrowserTab, css, open_tab }
 import ../rules/house { House }
 import ../rules/sample
 import ../helpers {
-  download_banner, drawn, enter, in_browser, measure, open_house, open_street, plain_house,
-  street_length, three_baskets,
+  download_banner, drawn, enter, in_browser, measure, open_for_wall, open_house, open_street,
+  plain_house, street_length, three_baskets,
 }
 
 with test_tabs
@@ -105,13 +105,6 @@ const wall = "Your wall's width in cm"
 // What the stage says about the wall, and then what Export does.
 fn said_of_fit(tab: BrowserTab) -> List<Text> {
   tab.texts(css(".fit")).filter(text => not text.is_empty())
-}
-
-fn open_for_wall(width: Str) -> BrowserTab {
-  tab = open_tab("/")
-  tab.click("Export")
-  enter(tab, wall, width)
-  tab
 }
 
 test "the stage and Export both say how the street fits the wall, and a misfit still exports" {
@@ -232,7 +225,7 @@ const bleed = "Bleed in mm"
 
 fn said_of_size(tab: BrowserTab) -> List<Text> { tab.texts(css("dialog footer span")) }
 
-test "a bleed makes the file larger, and with 0 or none it's as it was before there was one" {
+test "a bleed makes the file larger, and with 0 or none the file is just these bytes" {
   set_time_limit(120s)
   tab = open_for_wall("")
   banner = "One continuous drawing, 240.2 cm wide and 60 cm high."
@@ -247,7 +240,7 @@ test "a bleed makes the file larger, and with 0 or none it's as it was before th
     enter(tab, bleed, entry)
     expect said_of_size(tab) == [banner]
 
-    // This is from the last build without a bleed, so any change to the artwork will change it.
+    // Any change to the artwork will change this sum.
     expect codec.hex(sha256.sha256(download_banner(tab)))
       == "dc5efde4b4e728840e7ec1c9dfff010040e010bbe792d728e3b668331109b06a"
   }
@@ -301,59 +294,4 @@ test "an invalid size disables just the buttons that depend on it" {
   expect tab.is_enabled("Download SVG") and remedies.all(it => tab.is_enabled(it))
   expect tab.texts(css(".panel-list b")) == ["Panel 1: 130.0 cm wide", "Panel 2: 112.2 cm wide"]
   expect panels.all(it => tab.is_disabled(it))
-}
-
-test "Ctrl+Z takes back a fill and no size, and Ctrl+Shift+Z brings back the same houses" {
-  set_time_limit(120s)
-  tab = open_for_wall("600")
-  enter(tab, bleed, "20")
-  tab.click("Fill with houses")
-  filled = in_browser(tab)
-  expect filled.length() == 23560
-  tab.press("ctrl+z")
-  expect drawn(tab, "houses > g") == 8 and tab.value(wall) == "600" and tab.value(bleed) == "20"
-  expect tab.texts(css("dialog .fit")) == ["359.8 cm short of your wall"]
-  expect download_banner(tab).contains(`width="244.2cm" height="64.0cm"`)
-  tab.press("ctrl+shift+z")
-  expect in_browser(tab) == filled
-    and download_banner(tab).contains(`width="604.0cm" height="64.0cm"`)
-}
-
-test "Undo and Redo go on working in Export when they disable the button that has the focus" {
-  set_time_limit(120s)
-  tab = open_for_wall("300")
-
-  // Measuring moves the test to Chromium, which takes the focus from a disabled button.
-  expect not tab.overflows_horizontally(css("dialog"))
-  tab.click("Stretch the street to fit")
-  expect in_browser(tab).length() == 11460
-  for (keys, length, width) in [
-    ("ctrl+z", 9050, "300"),
-    ("ctrl+z", 9050, ""),
-    ("ctrl+z", 9050, ""),
-    ("ctrl+shift+z", 9050, "300"),
-    ("ctrl+shift+z", 11460, "300"),
-  ] {
-    tab.press(keys)
-    wait(100ms)
-    expect in_browser(tab).length() == length and tab.value(wall) == width
-  }
-}
-
-test "Ctrl+Z in an unfinished or invalid entry only puts back the design's size" {
-  set_time_limit(120s)
-  tab = open_for_wall("600")
-  enter(tab, bleed, "20")
-  tab.type(bleed, each("35", "99"))
-  tab.press("ctrl+z")
-  expect tab.value(bleed) == "20" and tab.value(wall) == "600"
-  expect tab.count(css("[aria-invalid=true]")) == 0 and tab.is_enabled("Download SVG")
-  tab.press("ctrl+z")
-  expect tab.value(bleed) == "" and tab.value(wall) == "600"
-  tab.press("ctrl+shift+z")
-  expect tab.value(bleed) == "20"
-  tab.click("Close")
-  tab.reload()
-  tab.click("Export")
-  expect tab.value(wall) == "600" and tab.value(bleed) == "20"
 }

@@ -118,8 +118,8 @@ test "a lone panel has the bleed all round, and is divided if that makes it too 
     == ["Panel 1: 317.0 cm wide", "Its seam is at 310 cm.", "Panel 2: 15.3 cm wide"]
 }
 
-// The sums are from the last build without a bleed, so any change to the artwork will change them.
-test "with a bleed of 0 or none, the panels' files are as they were before there was one" {
+// Any change to the artwork will change these sums.
+test "with a bleed of 0 or none, the panels' files are just these bytes" {
   set_time_limit(120s)
   tab = open_export(sample.street(), "60", "130")
   enter(tab, "Bleed in mm", each("0", ""))

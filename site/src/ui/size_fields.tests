@@ -1,10 +1,10 @@
 import json
-import test_tabs { BrowserTab, css, open_tab, wait }
-import ../helpers { choose_file, enter, in_browser, open_house, open_street, plain_house, widths }
+import test_tabs { BrowserTab, open_tab }
+import ../helpers {
+  choose_file, enter, entries, in_browser, open_house, open_street, plain_house, widths,
+}
 
 with test_tabs
-
-fn entries(tab: BrowserTab) -> List<Text> { Field.all.map(field => tab.value(field.label)) }
 
 // What Export shows when it's opened.
 fn shown(tab: BrowserTab) -> List<Text> {
@@ -136,108 +136,4 @@ test "an entry doesn't save over a street that its tab slept through" {
   tab.store(:local, "street", json.encode(newer), is_heard: false)
   enter(tab, "Height in cm", "80")
   expect in_browser(tab) == newer and entries(tab) == ["60", "90", "", ""]
-}
-
-// Makes a step of each kind in Export, and gives the design as it was at first and after each.
-fn work_in_export(tab: BrowserTab) -> List<Street> {
-  tab.click("Export")
-  var designs: List<Street> = [in_browser(tab)]
-  for (control, entry) in [
-    ("Height in cm", "80"),
-    ("Your wall's width in cm", "70"),
-    ("Stretch the street to fit", ""),
-    ("Widest panel in cm", "40"),
-    ("Your wall's width in cm", "100"),
-    ("Fill with houses", ""),
-    ("Bleed in mm", "20"),
-  ] {
-    if entry.is_empty() { tab.click(control) } else { enter(tab, control, entry) }
-    designs.push(in_browser(tab))
-  }
-
-  designs
-}
-
-fn expect_design(tab: BrowserTab, design: Street) {
-  expect in_browser(tab) == design and entries(tab) == Field.all.map(it => it.text_in(design.sizes))
-  expect tab.attribute(css("dialog svg[role=img]"), "viewBox")
-    == tab.attribute(css(".sheet > svg"), "viewBox")
-}
-
-test "wherever the focus is in Export, Undo and Redo go through whole designs, one step at a time" {
-  set_time_limit(300s)
-  (tab, command) = (open_house(770), each("ctrl", "meta"))
-  designs = work_in_export(tab)
-
-  // Measuring moves the test to Chromium, whose fields have an undo of their own.
-  expect not tab.overflows_horizontally(css("dialog"))
-
-  // Along the way, Stretch is disabled and the panel's button is removed.
-  others = [
-    "Stretch the street to fit",
-    "Download panel 1 of 3",
-    "Close",
-    "Download SVG",
-    css("#export-fit"),
-    "The whole banner",
-  ]
-  for target in Field.all.map(it => Text(it.label)) + others.map(it => Text(it)) {
-    tab.focus(target)
-    for at in reverse 0..designs.size - 1 {
-      tab.press("{command}+z")
-      wait(50ms)
-      expect_design(tab, designs[at])
-    }
-
-    for design in designs[1..] {
-      tab.press("{command}+shift+z")
-      expect_design(tab, design)
-    }
-  }
-}
-
-test "Ctrl+Z in any field drops its entry, and costs no step to undo or redo" {
-  set_time_limit(300s)
-  tab = open_house(770)
-  designs = work_in_export(tab)
-  tab.press("ctrl+z")
-  for field in Field.all {
-    for (entry, is_entered) in [("45", false), ("", false), ("wide", false), ("wide", true)] {
-      tab.type(field.label, "4")
-      tab.type(field.label, entry)
-      if is_entered { tab.press("enter") }
-      tab.press("ctrl+z")
-      expect_design(tab, designs[6])
-    }
-  }
-
-  tab.press("ctrl+shift+z")
-  expect_design(tab, designs[7])
-}
-
-test "an invalid entry outlasts Undo and Redo elsewhere, unless they change its size" {
-  set_time_limit(120s)
-  tab = open_house(770)
-  designs = work_in_export(tab)
-  for field in [Field.height, :bleed] { enter(tab, field.label, "wide") }
-  tab.press_in("Close", "ctrl+z")
-  expect in_browser(tab) == designs[6] and entries(tab) == ["wide", "100", "40", ""]
-  tab.type("Bleed in mm", "35")
-  tab.press("ctrl+shift+z")
-  expect in_browser(tab) == designs[7] and entries(tab) == ["wide", "100", "40", "20"]
-}
-
-test "Undo and Redo work in Export while nothing has the focus" {
-  set_time_limit(120s)
-  tab = open_house(770)
-  designs = work_in_export(tab)
-  expect not tab.overflows_horizontally(css("dialog"))
-
-  // This is how a test takes the focus away, as putting away a tablet's keyboard does.
-  tab.paste(css("dialog h2"), "")
-  expect tab.count(css(":focus")) == 0
-  for (keys, at) in [("ctrl+z", 6), ("ctrl+z", 5), ("ctrl+shift+z", 6)] {
-    tab.press(keys)
-    expect_design(tab, designs[at])
-  }
 }
