@@ -3,7 +3,7 @@
 import markup
 import ../rules/geometry { Box }
 import ../rules/panels { Panel }
-import ../rules/paper { Paper }
+import ../rules/paper { Paper, centimeters }
 import ../rules/scene { Scene }
 import ../rules/street { Light }
 import ./bleed
@@ -13,19 +13,34 @@ import ./layers { Layer }
 import ./lighting { Sky }
 
 // The whole banner, with its bleed.
-pub fn write(scene: Scene, paper: Paper) -> Text {
+pub fn write(scene: Scene, paper: Paper) -> Text { document(scene, paper, Cutout.whole(paper)) }
+
+// The same drawing at the same scale, with only one panel's part of it in view.
+pub fn write_panel(scene: Scene, paper: Paper, panel: Panel) -> Text {
+  document(scene, paper, Cutout.between(paper, panel.left, panel.right))
+}
+
+// The part of the drawing that a file shows. `width` is the file's, in millimeters, and the other
+// two are in the street's centimeters.
+type Cutout { width: Int, view_box: Text, clip: Box }
+
+// A file that holds just the picture gives its frame as the view box, in whole centimeters, and
+// leaves SVG to center that on the paper. A bleed's edges aren't the frame's, so they're worked
+// out.
+fn Cutout.whole(paper: Paper) -> Cutout {
   if paper.bleed > 0 {
-    return write_panel(scene, paper, Panel { left: -paper.bleed, right: paper.width + paper.bleed })
+    return Cutout.between(paper, -paper.bleed, paper.width + paper.bleed)
   }
 
   frame = paper.frame
   view_box = "{frame.left} {-frame.top} {frame.width()} {frame.height()}"
-  document(scene, paper, paper.width, view_box, frame)
+  Cutout { width: paper.width, view_box, clip: frame }
 }
 
-// The same drawing at the same scale, seen through another window.
-pub fn write_panel(scene: Scene, paper: Paper, panel: Panel) -> Text {
-  (frame, left, right) = (paper.frame, paper.x_at(panel.left), paper.x_at(panel.right))
+// `from` and `to` are in millimeters from the banner's left edge. Those fall between the street's
+// whole centimeters, so this view box needs decimals to keep the banner's scale.
+fn Cutout.between(paper: Paper, from: Int, to: Int) -> Cutout {
+  (frame, left, right) = (paper.frame, paper.x_at(from), paper.x_at(to))
   height = paper.extent(paper.file_height())
   top = (F64(frame.bottom + frame.top) + height) / 2.0
   view_box = [left, -top, right - left, height].map(it => it.to_fixed(4)).join(" ")
@@ -38,34 +53,26 @@ pub fn write_panel(scene: Scene, paper: Paper, panel: Panel) -> Text {
     right: right.ceil().to_int_clamped(painted.left, painted.right),
   }
 
-  document(scene, paper, panel.width(), view_box, clip)
+  Cutout { width: to - from, view_box, clip }
 }
 
-// `width` is in millimeters.
-fn document(scene: Scene, paper: Paper, width: Int, view_box: Str, clip: Box) -> Text {
-  (frame, painted, light) = (paper.frame, paper.painted(), scene.street.light)
+fn document(scene: Scene, paper: Paper, cutout: Cutout) -> Text {
+  (painted, light) = (paper.painted(), scene.street.light)
   sky = Sky.of(light)
-  var groups = layers.of(scene).map(each => layer_group(each, light))
-  var height = "{paper.height / 10}"
-  if paper.bleed > 0 {
-    height = centimeters(paper.file_height())
-    groups.insert(0, layer_group(bleed.behind(frame, painted), light))
-    groups.push(clip_path("beyond", Box { ..painted, left: frame.right }))
-    beyond = layer_group(bleed.beyond(frame, painted), light)
-    groups.push("<g clip-path=\"url(#beyond)\">{beyond}</g>\n")
-  }
+  groups = layers.of(scene).map(each => layer_group(each, light))
+  (behind, beyond) = bleed_groups(paper, light)
 
   // The sky's colors end at the frame's top, however far it's painted above that.
-  sky_end = F64(frame.top) / F64(painted.top)
+  sky_end = F64(paper.frame.top) / F64(painted.top)
   svg: Html = """
-    <svg xmlns="http://www.w3.org/2000/svg" width="{centimeters(width)}cm" height="{height}cm" viewBox="{view_box}">
+    <svg xmlns="http://www.w3.org/2000/svg" width="{centimeters(cutout.width)}cm" height="{height_in_centimeters(paper)}cm" viewBox="{cutout.view_box}">
     <linearGradient id="sky" x2="0" y2="{sky_end}">
     <stop offset="0.4" stop-color="{paint(sky.horizon)}"/><stop offset="1" stop-color="{paint(sky.top)}"/>
     </linearGradient>
-    {clip_path("frame", clip)}
+    {clip_path("frame", cutout.clip)}
     <g transform="scale(1 -1)" clip-path="url(#frame)" stroke-linecap="round" stroke-linejoin="round">
     <rect x="{painted.left}" width="{painted.width()}" height="{painted.top}" fill="url(#sky)"/>
-    {groups}
+    {behind}{groups}{beyond}
     </g>
     </svg>
     """
@@ -73,7 +80,21 @@ fn document(scene: Scene, paper: Paper, width: Int, view_box: Str, clip: Box) ->
   svg.xml()
 }
 
-fn centimeters(millimeters: Int) -> Text { "{millimeters / 10}.{millimeters % 10}" }
+// A banner's height is entered in whole centimeters, and is written that way, as in "60". Its
+// width and its bleed are in millimeters, so a size that has either gets a decimal, as in "66.0".
+fn height_in_centimeters(paper: Paper) -> Text {
+  if paper.bleed == 0 { "{paper.height / 10}" } else { centimeters(paper.file_height()) }
+}
+
+// The scenery in the bleed, which is drawn partly before the street's layers and partly after.
+fn bleed_groups(paper: Paper, light: Light) -> (Html, Html) {
+  if paper.bleed == 0 { return ("", "") }
+  (frame, painted) = (paper.frame, paper.painted())
+  behind = layer_group(bleed.behind(frame, painted), light)
+  beyond = layer_group(bleed.beyond(frame, painted), light)
+  clip = clip_path("beyond", Box { ..painted, left: frame.right })
+  (behind, "{clip}<g clip-path=\"url(#beyond)\">{beyond}</g>\n")
+}
 
 fn clip_path(id: Literal, box: Box) -> Html {
   """

@@ -22,6 +22,9 @@ pub fn Paper.new(street: Street) -> Paper {
 pub fn Paper.file_width(self) -> Int { @width + 2 * @bleed }
 pub fn Paper.file_height(self) -> Int { @height + 2 * @bleed }
 
+// A length on paper, as the page and the files both write it.
+pub fn centimeters(millimeters: Int) -> Text { "{millimeters / 10}.{millimeters % 10}" }
+
 // So many millimeters of paper show so many centimeters of street.
 fn Paper.scale(self) -> (Int, Int) {
   if @width * @frame.height() <= @height * @frame.width() {

@@ -8,13 +8,13 @@ import ../art/svg_file
 import ../rules/banner { length_to_fill, printed_width }
 import ../rules/bays { least_width, most_width }
 import ../rules/filling
-import ../rules/paper { Paper }
+import ../rules/paper { Paper, centimeters }
 import ../rules/street { Street, most_houses }
 import ./editor
 import ./panel_list { PanelList, SeamMarks }
 import ./size_fields { SizeFields }
 import ./undo_keys
-import ./words { centimeters, meters }
+import ./words { meters }
 
 fn download() {
   svg = svg_file.write(editor.scene, Paper(size_fields.street))

@@ -3,10 +3,9 @@ import icons { Icon }
 import ../art/subjects
 import ../art/svg_file
 import ../rules/panels { Panel, Subject, most_panels }
-import ../rules/paper { Paper }
+import ../rules/paper { Paper, centimeters }
 import ./editor
 import ./size_fields { Field }
-import ./words { centimeters }
 
 live paper = Paper(size_fields.street)
 live found = subjects.find(editor.scene)

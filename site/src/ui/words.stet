@@ -4,15 +4,12 @@ import ../rules/bays { Bays, most_width }
 import ../rules/facade { Facade }
 import ../rules/house { House }
 import ../rules/households { Household }
+import ../rules/paper { centimeters }
 import ../rules/scene { Scene }
 import ../rules/street { Dial, Street }
 
 // Written from whole centimeters, so that the figures on the page add up exactly.
-pub fn meters(centimeters: Int) -> Text {
-  "{centimeters / 100}.{(centimeters % 100).zero_pad(2)} m"
-}
-
-pub fn centimeters(millimeters: Int) -> Text { "{millimeters / 10}.{millimeters % 10}" }
+pub fn meters(length: Int) -> Text { "{length / 100}.{(length % 100).zero_pad(2)} m" }
 
 // Gives none if no wall is set.
 pub fn fit(street: Street) -> Text? {
