@@ -25,8 +25,7 @@ pub fn write_panel(scene: Scene, paper: Paper, panel: Panel) -> Text {
 type Cutout { width: Int, view_box: Text, clip: Box }
 
 // A file that holds just the picture gives its frame as the view box, in whole centimeters, and
-// leaves SVG to center that on the paper. A bleed's edges aren't the frame's, so they're worked
-// out.
+// leaves SVG to center that on the paper. With a bleed, the file's edges have to be worked out.
 fn Cutout.whole(paper: Paper) -> Cutout {
   if paper.bleed > 0 {
     return Cutout.between(paper, -paper.bleed, paper.width + paper.bleed)

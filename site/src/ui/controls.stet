@@ -13,10 +13,6 @@ pub view Slider(
   step: Int = 1,
 ) {
   live hold = grip(control)
-  var is_touched = false
-
-  // A finger that the browser has taken for scrolling may still move the thumb.
-  live is_scrolling = @is_touched and not @hold.is_dragged
 
   <label class="slider">
     <span>{label}</span>
@@ -29,18 +25,8 @@ pub view Slider(
       max={most}
       step={step}
       value={amount}
-      on.input={if not @is_scrolling { @hold.move_to(value) }}
-      // A listener that isn't passive would let the slider take a slanting swipe from the page.
-      on.mount={element.on_touchstart(_ => @is_touched = true, passive: true)}
-      on.touchend={@is_touched = false}
-      on.touchcancel={@is_touched = false}
-      on.keydown={@hold.key_down(event.key, event.code)}
-      on.keyup={@hold.key_up(event)}
-      on.blur={@hold.let_go_of_key()}
-      on.pointerdown={@hold.pointer_down(event)}
-      on.pointerup={@hold.pointer_up(event)}
-      on.pointercancel={@hold.pointer_cancel()}
-      on.lostpointercapture={@hold.pointer_up(event)}
+      on.input={@hold.move_to(value)}
+      on.mount={@hold.follow(element)}
     />
   </label>
 }

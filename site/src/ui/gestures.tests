@@ -529,6 +529,7 @@ test "the keys move a handle under a finger whose drag was called off" {
   tab = open_street(two_houses())
   touch(tab, :wall, 40.0, 0.0)
   tab.press_in(Knob.wall.label, "escape")
+  tab.finger_move(Knob.wall.label, 15.0, 100.0)
   tab.press("right")
   tab.finger_up()
   expect at_rest(tab, [Knob.wall]).houses[0].width == 780

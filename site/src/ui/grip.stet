@@ -2,6 +2,7 @@
 //
 // The browser's `change` and `blur` can't tell that, since either may come in the middle of a drag,
 // and `change` comes at each repeat of a key.
+import browser
 import ./drafts { Control }
 import ./editor
 
@@ -12,52 +13,75 @@ const moving_keys = [
 pub helper grip(control: Control) {
   var pointers = Set<Int>()
   var is_mouse = false
-  pub live is_dragged = not @pointers.is_empty()
+  live is_dragged = not @pointers.is_empty()
+
+  // A touch goes on after the browser has taken its pointer to scroll the page.
+  var is_touched = false
+  live is_scrolling = @is_touched and not @is_dragged
 
   // This is the key's code, since its name may change with Shift before it's let go.
   var held_key: Text? = none
+
+  // A control calls this with its element when that appears.
+  pub fn follow(element: HTMLElement) {
+    // This captures, to hear a key before a handle's divider has moved for it.
+    element.on_keydown(event => key_down(event), capture: true)
+    element.on_keyup(event => key_up(event))
+    element.on_blur(_ => let_go_of_key())
+    element.on_pointerdown(event => pointer_down(event))
+    element.on_pointerup(event => pointer_up(event))
+    element.on_lostpointercapture(event => pointer_up(event))
+    element.on_pointercancel(_ => pointer_cancel())
+
+    // A listener that isn't passive would let a slider take a slanting swipe from the page.
+    element.on_touchstart(_ => @is_touched = true, passive: true)
+    element.on_touchend(_ => @is_touched = false)
+    element.on_touchcancel(_ => @is_touched = false)
+  }
+
+  // With nothing holding the control, as when a screen reader sets it, a move is a step by itself.
+  // A finger that's scrolling the page may still move a slider's thumb, and that doesn't count.
+  pub fn move_to(amount: Int) {
+    if @is_scrolling { return }
+    drafts.set(control, amount)
+    settle_if_free()
+  }
 
   fn settle_if_free() {
     if not @is_dragged and @held_key is none { editor.settle(control) }
   }
 
-  // With nothing holding the control, as when a screen reader sets it, a move is a step by itself.
-  pub fn move_to(amount: Int) {
-    drafts.set(control, amount)
-    settle_if_free()
-  }
-
-  // This has to come before the key's move. A key that takes over from another begins a new step.
-  pub fn key_down(key: Str, code: Str) {
-    if not moving_keys.has(key) or @held_key == code { return }
+  // A key that takes over from another begins a new step.
+  fn key_down(event: KeyboardEvent) {
+    if not moving_keys.has(event.key) or @held_key == event.code { return }
     let_go_of_key()
-    @held_key = code
+    @held_key = event.code
   }
 
   // A Mac doesn't report a key that's let go while ⌘ is down.
-  pub fn key_up(event: KeyEvent) {
+  fn key_up(event: KeyboardEvent) {
     if @held_key == event.code or event.key == "Meta" { let_go_of_key() }
   }
 
-  pub fn let_go_of_key() {
+  fn let_go_of_key() {
     @held_key = none
     settle_if_free()
   }
 
-  pub fn pointer_down(event: PointerEvent) {
+  fn pointer_down(event: browser.PointerEvent) {
     if event.button != 0 { return }
     let_go_of_key()
-    @pointers.add(event.id)
-    @is_mouse = not event.touch and not event.pen
+    @pointers.add(event.pointer_id)
+    @is_mouse = event.pointer_type is not "touch" | "pen"
   }
 
-  pub fn pointer_up(event: PointerEvent) {
-    _ = @pointers.swap_remove(event.id)
+  fn pointer_up(event: browser.PointerEvent) {
+    _ = @pointers.swap_remove(event.pointer_id)
     settle_if_free()
   }
 
   // The browser has taken the touch, to scroll the page or for a call.
-  pub fn pointer_cancel() {
+  fn pointer_cancel() {
     @pointers.clear()
     drafts.remove(control)
   }

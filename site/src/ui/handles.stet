@@ -53,14 +53,7 @@ view Handle(control: Control, label: Str, size: Int, least: Int, most: Int, on.g
       on.grab()
     }
     on.move={move(value)}
-    // A plain handler would only hear a key after the divider had moved.
-    on.mount={element.on_keydown(it => @hold.key_down(it.key, it.code), capture: true)}
-    on.keyup={@hold.key_up(event)}
-    on.blur={@hold.let_go_of_key()}
-    on.pointerdown={@hold.pointer_down(event)}
-    on.pointerup={@hold.pointer_up(event)}
-    on.pointercancel={@hold.pointer_cancel()}
-    on.lostpointercapture={@hold.pointer_up(event)}
+    on.mount={@hold.follow(element)}
   />
 }
 
