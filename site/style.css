@@ -72,14 +72,14 @@ h1 { font-size: 22px; font-style: italic; letter-spacing: 0; color: var(--primar
 .house-bar { display: flex; flex-wrap: wrap; align-items: center; gap: 0 20px }
 .house-bar h2 { min-width: 4em; font-size: 18px }
 
-.panel { display: flex; flex-wrap: wrap; align-items: start; gap: 10px 32px; margin: 0; padding: 10px 0 0 }
+.tab-page { display: flex; flex-wrap: wrap; align-items: start; gap: 10px 32px; margin: 0; padding: 10px 0 0 }
 .sliders { display: grid; flex: 0 1 240px; gap: 10px }
-.panel label:not(.choice, .habits *) { font-weight: 600 }
+.tab-page label:not(.choice, .habits *) { font-weight: 600 }
 .pickers { display: flex; flex: 1 1 400px; flex-wrap: wrap; gap: 10px 32px; min-width: 0 }
-.panel-bays { --picture-width: 72px; --picture-height: 44px }
-.panel-floors { --picture-width: 52px; --picture-height: 62px }
-.panel-floors .sliders { flex-basis: 190px }
-.panel-finish { --picture-width: 48px; --picture-height: 62px }
+.tab-bays { --picture-width: 72px; --picture-height: 44px }
+.tab-floors { --picture-width: 52px; --picture-height: 62px }
+.tab-floors .sliders { flex-basis: 190px }
+.tab-finish { --picture-width: 48px; --picture-height: 62px }
 
 .habits { display: grid; flex: 1 1 320px; grid-template-columns: auto 1fr; align-items: center; gap: 7px 16px; margin: 0; padding: 0; border: 0 }
 .habits legend { margin-bottom: 6px; padding: 0; font-size: inherit; font-weight: 600 }
@@ -142,5 +142,5 @@ dialog.question { background: var(--paper) }
   .question footer { display: grid; justify-content: stretch }
   .house-bar { padding-top: 8px }
   .house-bar [role="tablist"] { flex-wrap: wrap; row-gap: 0 }
-  .panel { --picture-width: 50px; --picture-height: 62px }
+  .tab-page { --picture-width: 50px; --picture-height: 62px }
 }

@@ -19,12 +19,12 @@ test "the first visit opens on a lively street, and counts what it draws" {
   )
 }
 
-test "every panel fits a phone, where a finger can stretch a house" {
+test "every tab of the dock fits a phone, where a finger can stretch a house" {
   set_time_limit(120s)
   tab = open_house(770)
   tab.resize(390, 800)
-  for panel in ["Floors", "Doors & cornices", "Windows", "Shops & paint", "Households", "Bays"] {
-    tab.click(role(:tab, panel))
+  for label in ["Floors", "Doors & cornices", "Windows", "Shops & paint", "Households", "Bays"] {
+    tab.click(role(:tab, label))
     expect not tab.overflows_horizontally(css("html"))
   }
 

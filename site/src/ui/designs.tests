@@ -147,7 +147,7 @@ test "a design keeps the habits of an apartment that its house is too low to hav
 
   expect in_browser(tab).houses[1].choices.size == 1
   tab.click("Floors")
-  expect tab.value("Height") == "1830" and tab.has_text(css(".panel"), "3 upper floors")
+  expect tab.value("Height") == "1830" and tab.has_text(css(".tab-page"), "3 upper floors")
   tab.type("Height", "900")
   tab.click("Save design")
   elsewhere = open_tab("/", browser: "another computer")

@@ -4,11 +4,11 @@ import widgets/tabs
 import ../rules/street { Light }
 import ./controls { Picker, Slider }
 import ./editor
-import ./household_panel { HouseholdPanel }
-import ./layout_panels { BaysPanel, FloorsPanel }
+import ./household_tab { HouseholdTab }
+import ./layout_tabs { BaysTab, FloorsTab }
 import ./lineup { Lineup }
-import ./part_panels { FinishPanel, PartsPanel, WindowsPanel }
-import ./selection { Panel }
+import ./part_tabs { FinishTab, PartsTab, WindowsTab }
+import ./selection { Tab }
 import ./thumbnails { SkySwatch }
 import ./words { meters }
 
@@ -20,23 +20,23 @@ pub view Dock() {
       <div class="house-bar">
         <h2>"House {selection.position + 1}"</h2>
         <tabs.Tabs
-          id="panels"
+          id="dock-tabs"
           aria-label="What to change"
-          items={Panel.all}
-          selected={selection.panel}
-          on.select={selection.open(value)}
+          items={Tab.all}
+          selected={selection.tab}
+          on.select={selection.open_tab(value)}
         >
           view label(tab) { {tab.label} }
         </tabs.Tabs>
       </div>
-      <tabs.Panel id="panels" class="panel panel-{selection.panel.name}">
-        match selection.panel {
-          :bays => <BaysPanel/>
-          :floors => <FloorsPanel/>
-          :parts => <PartsPanel/>
-          :windows => <WindowsPanel/>
-          :finish => <FinishPanel/>
-          :households => <HouseholdPanel/>
+      <tabs.Panel id="dock-tabs" class="tab-page tab-{selection.tab.name}">
+        match selection.tab {
+          :bays => <BaysTab/>
+          :floors => <FloorsTab/>
+          :parts => <PartsTab/>
+          :windows => <WindowsTab/>
+          :finish => <FinishTab/>
+          :households => <HouseholdTab/>
         }
       </tabs.Panel>
     </section>

@@ -83,7 +83,7 @@ fn two_houses() -> Street {
   }
 }
 
-// Opens the panel that has this knob, and gives all of the knobs that are then on the page.
+// Opens the tab that has this knob, and gives all of the knobs that are then on the page.
 fn bring_up(tab: BrowserTab, knob: Knob) -> List<Knob> {
   if knob == :height { tab.click("Floors") }
   knobs = Knob.all.filter(it => tab.count(css("[aria-label='{it.label}']")) == 1)

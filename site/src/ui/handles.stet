@@ -90,7 +90,7 @@ pub view Handles(id: Int, number: Int, box: Box) {
   </Over>
 }
 
-// These are for the pointer. The keyboard has the list in the household's panel.
+// These are for the pointer. The keyboard has the list in the Households tab.
 pub view Apartments() {
   for at, household in selection.plot.households key at {
     <Over
@@ -98,7 +98,7 @@ pub view Apartments() {
       class="apartment"
       role="presentation"
       class.chosen={
-        selection.panel == :households and household.apartment == selection.household.apartment
+        selection.tab == :households and household.apartment == selection.household.apartment
       }
       data-tip={words.nameplate(household)}
       on.click={selection.select_apartment(household.apartment)}

@@ -2,18 +2,18 @@
 import ../rules/house { Apartment, House }
 import ./editor
 
-pub table Panel | label: Str {
-  bays          | "Bays"
-  floors        | "Floors"
-  parts         | "Doors & cornices"
-  windows       | "Windows"
-  finish        | "Shops & paint"
-  households    | "Households"
+pub table Tab | label: Str {
+  bays        | "Bays"
+  floors      | "Floors"
+  parts       | "Doors & cornices"
+  windows     | "Windows"
+  finish      | "Shops & paint"
+  households  | "Households"
 }
 
 var house_id = 2
 var apartment = Apartment { level: 0, unit: 0 }
-pub var panel = Panel.bays
+pub var tab = Tab.bays
 
 // If the selected house or apartment has gone, as after an undo, the first one stands in for it.
 pub live position = editor.street.position_of(@house_id) else 0
@@ -27,10 +27,10 @@ pub fn select_house(id: Int) { @house_id = id }
 
 pub fn select_apartment(apartment: Apartment) {
   @apartment = apartment
-  @panel = :households
+  @tab = :households
 }
 
-pub fn open(panel: Panel) { @panel = panel }
+pub fn open_tab(tab: Tab) { @tab = tab }
 
 pub fn change_house(make_change: fn(edit House)) {
   at = @position

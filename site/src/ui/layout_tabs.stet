@@ -8,7 +8,7 @@ import ./selection
 import ./thumbnails { Diagram, model_house }
 import ./words { meters }
 
-pub view BaysPanel() {
+pub view BaysTab() {
   house = selection.house
 
   <div class="sliders">
@@ -78,7 +78,7 @@ view Ruler(split: Bays, advice: Str) {
   </figure>
 }
 
-pub view FloorsPanel() {
+pub view FloorsTab() {
   house = selection.house
 
   <div class="sliders">

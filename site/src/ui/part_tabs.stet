@@ -29,7 +29,7 @@ view Part(figure: Figure, box: Box) {
   <Thumbnail figures={[wall(@palette), figure]} box={box}/>
 }
 
-pub view PartsPanel() {
+pub view PartsTab() {
   house = selection.house
 
   <div class="pickers">
@@ -74,7 +74,7 @@ pub view PartsPanel() {
   </div>
 }
 
-pub view WindowsPanel() {
+pub view WindowsTab() {
   house = selection.house
 
   <div class="pickers">
@@ -113,7 +113,7 @@ pub view WindowsPanel() {
   </div>
 }
 
-pub view FinishPanel() {
+pub view FinishTab() {
   house = selection.house
 
   <div class="pickers">

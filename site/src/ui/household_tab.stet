@@ -37,7 +37,7 @@ fn basket_news(air: Airspace, plot: Plot, household: Household) -> Text {
   "It stays indoors, since it would hit {obstacles.join(" or ")}."
 }
 
-pub view HouseholdPanel() {
+pub view HouseholdTab() {
   (plot, household) = (selection.plot, selection.household)
   habits = household.habits
   at = plot.households.find_where(each => each.apartment == household.apartment) else 0

@@ -97,7 +97,7 @@ test "a household can be left to choose again" {
 test "when the selected apartment's floor goes, the first apartment stands in" {
   tab = open_second(Street { houses: [bare_house(1)], neighborliness: 0 })
   tab.press_in("Roof of house 1", "down")
-  expect tab.count(css(".panel option")) == 1
+  expect tab.count(css(".tab-page option")) == 1
   tab.click("Plants")
   expect drawn(tab, "plants") == 2
 }
@@ -129,7 +129,7 @@ test "next-door neighbors can share a line, and are listed by floor and number" 
   }
 
   tab = open_second(Street { houses: [house], neighborliness: 100 })
-  places = tab.texts(css(".panel option")).map(plate => copy plate.cut(':').0)
+  places = tab.texts(css(".tab-page option")).map(plate => copy plate.cut(':').0)
   expect places == ["Floor 1, no. 1", "Floor 1, no. 2", "Floor 2, no. 1", "Floor 2, no. 2"]
   expect news(tab) == "It's on a line shared with next door." and drawn(tab, "washing") == 1
 }
