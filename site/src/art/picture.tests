@@ -257,15 +257,15 @@ test "seams keep clear of all of each person, dog, basket and sign, and of 20 cm
   street = street_number(number)
   (tab, scene) = (open_street(street), Scene(street))
   for subject in Subject.all {
-    spans = subjects.find(scene).filter(span => span.subject == subject)
+    found = subjects.find(scene).filter(it => it.subject == subject)
     boxes = drawn_subjects(tab, scene, subject)
 
     // Some streets have no dog or no shop, but this one has every kind.
     if number == 2 { expect boxes.size > 0 }
-    expect boxes.filter(box => not spans.any(it => it.left <= box.left and box.right <= it.right))
+    expect boxes.filter(box => not found.any(it => it.left <= box.left and box.right <= it.right))
       == []
-    for span in spans {
-      for x in span.left..=span.right {
+    for sighting in found {
+      for x in sighting.left..=sighting.right {
         expect boxes.any(box => box.left - 20 <= x <= box.right + 20)
       }
     }

@@ -6,8 +6,11 @@ import ../rules/paper { Paper }
 import ../rules/scene { Scene }
 import ./houses
 
-// These are measured along the street. Each has all of what's drawn, and at most 20 cm to spare.
-pub fn find(scene: Scene) -> List<Span> {
+// Where a subject is along the street, in centimeters.
+pub data Sighting { subject: Subject, left: Int, right: Int }
+
+// Each has all of what's drawn, and at most 20 cm to spare.
+pub fn find(scene: Scene) -> List<Sighting> {
   claim every resident in scene.air.residents { covers(result, :person, resident.box()) }
   claim every basket in scene.air.baskets { covers(result, :basket, basket.shaft()) }
 
@@ -16,30 +19,30 @@ pub fn find(scene: Scene) -> List<Span> {
   signs = scene.plots.flat_map(plot => {
     houses.signs(plot.house, plot.facade).map(sign => {
       (middle, reach) = (plot.left + sign.x, sign.reach())
-      Span { subject: :lettering, left: middle - reach, right: middle + reach }
+      Sighting { subject: :lettering, left: middle - reach, right: middle + reach }
     })
   })
 
   residents + baskets + scene.air.props.flat_map(on_sidewalk) + signs
 }
 
-// The same, in millimeters from the banner's left edge.
-pub fn printed(found: [Span], paper: Paper) -> List<Span> {
-  found.map(span => {
-    (left, right) = paper.enclose(span.left, span.right)
-    Span { ..span, left, right }
+// Where each falls on the paper.
+pub fn printed(found: [Sighting], paper: Paper) -> List<Span> {
+  found.map(sighting => {
+    (left, right) = paper.enclose(sighting.left, sighting.right)
+    Span { subject: sighting.subject, left, right }
   })
 }
 
-spec fn covers(spans: [Span], subject: Subject, box: Box) -> Bool {
-  any span in spans {
-    span.subject == subject and span.left <= box.left and box.right <= span.right
+spec fn covers(found: [Sighting], subject: Subject, box: Box) -> Bool {
+  any sighting in found {
+    sighting.subject == subject and sighting.left <= box.left and box.right <= sighting.right
   }
 }
 
-fn across(subject: Subject, box: Box) -> Span { Span { subject, left: box.left, right: box.right } }
+fn across(subject: Subject, box: Box) -> Sighting { Sighting { subject, left: box.left, right: box.right } }
 
-fn on_sidewalk(prop: Fixture) -> List<Span> {
+fn on_sidewalk(prop: Fixture) -> List<Sighting> {
   :sight(sight, _) = prop.thing else return []
   box = prop.box
   match sight {

@@ -18,6 +18,7 @@ pub table Subject | label: Str {
   lettering       | "a sign's lettering"
 }
 
+// Where a subject is on the paper, in millimeters.
 pub data Span { subject: Subject, left: Int, right: Int }
 
 fn Span.is_cut_at(self, place: Int) -> Bool { @left < place < @right }
