@@ -4,22 +4,17 @@ import icons { Icon }
 import extra/zoomable { Zoom, Zoomable }
 import widgets/dialog { Dialog }
 import ../art/picture { Picture }
-import ../art/svg_file
 import ../rules/banner { length_to_fill, printed_width }
 import ../rules/bays { least_width, most_width }
 import ../rules/filling
-import ../rules/paper { Paper, centimeters }
+import ../rules/paper { centimeters }
 import ../rules/street { Street, most_houses }
 import ./editor
 import ./panel_list { PanelList, SeamMarks }
+import ./print_job
 import ./size_fields { SizeFields }
 import ./undo_keys
 import ./words { meters }
-
-fn download() {
-  svg = svg_file.write(editor.scene, Paper(size_fields.street))
-  Files.download(Files.from_bytes("street-of-balconies.svg", "image/svg+xml", svg))
-}
 
 // Why the houses can't be stretched to the wall, if they can't.
 fn why_not_stretch(street: Street) -> Text? {
@@ -70,17 +65,17 @@ fn fill() {
 }
 
 // A way to make the street fit, with the reason beside it if it's refused.
-view Remedy(id: HtmlName, label: Str, has_wall: Bool, refusal: Text?, on.choose) {
+view Remedy(id: HtmlName, label: Str, refusal: Text?, on.choose) {
   <div class="remedy">
     <button
-      disabled={not has_wall or refusal is not none}
+      disabled={not print_job.has_wall or refusal is not none}
       aria-describedby={id}
       on.click={on.choose()}
     >
       {label}
     </button>
     <p id={id} class="muted" role="status">
-      if has_wall { {refusal else ""} }
+      if print_job.has_wall { {refusal else ""} }
     </p>
   </div>
 }
@@ -102,11 +97,7 @@ pub view ExportDialog(on.close) {
     on.close()
   }
 
-  street = size_fields.street
-  has_height = size_fields.is_valid(:height)
-  paper = Paper(street)
-  can_download = has_height and size_fields.is_valid(:bleed)
-  has_wall = has_height and size_fields.is_valid(:wall) and street.sizes.wall is not none
+  (street, paper) = (size_fields.street, print_job.paper)
 
   <Dialog class="export light" aria-label="Export the banner" on.close={close()}>
     <h2>"Export the banner"</h2>
@@ -118,21 +109,19 @@ pub view ExportDialog(on.close) {
     <Remedy
       id="why-not-stretch"
       label="Stretch the street to fit"
-      has_wall={has_wall}
       refusal={why_not_stretch(street)}
       on.choose={stretch()}
     />
     <Remedy
       id="why-not-fill"
       label="Fill with houses"
-      has_wall={has_wall}
       refusal={why_not_fill(street)}
       on.choose={fill()}
     />
     <PanelList/>
     <footer>
       <p role="status">
-        if has_height {
+        if print_job.has_height {
           <span>
             "One continuous drawing, {centimeters(paper.width)} cm wide and {street.sizes.height} cm high."
           </span>
@@ -144,7 +133,11 @@ pub view ExportDialog(on.close) {
         }
       </p>
       <button on.click={close()}>"Close"</button>
-      <button class="primary" disabled={not can_download} on.click={download()}>
+      <button
+        class="primary"
+        disabled={not print_job.can_download_banner}
+        on.click={print_job.download_banner()}
+      >
         <Icon name={icons.download}/>"Download SVG"
       </button>
     </footer>

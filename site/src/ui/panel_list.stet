@@ -1,27 +1,8 @@
 // The banner's panels in Export: their seams on the preview, and a list with their downloads.
 import icons { Icon }
-import ../art/subjects
-import ../art/svg_file
-import ../rules/panels { Panel, Subject, most_panels }
-import ../rules/paper { Paper, centimeters }
-import ./editor
-import ./size_fields { Field }
-
-live paper = Paper(size_fields.street)
-live found = subjects.find(editor.scene)
-
-// This is empty if no widest panel is given, and none if there would be too many.
-live all: List<Panel>? = if size_fields.street.sizes.widest_panel is some(widest) {
-  panels.divide(@paper.width, widest, subjects.printed(@found, @paper), @paper.bleed)
-} else {
-  []
-}
-
-fn download(panel: Panel, number: Int, count: Int) {
-  svg = svg_file.write_panel(editor.scene, @paper, panel)
-  name = "street-of-balconies-{number}-of-{count}.svg"
-  Files.download(Files.from_bytes(name, "image/svg+xml", svg))
-}
+import ../rules/panels { Subject, most_panels }
+import ../rules/paper { centimeters }
+import ./print_job
 
 fn in_words(cuts: [Subject]) -> Text {
   labels = cuts.map(subject => subject.label)
@@ -36,11 +17,11 @@ expect in_words([Subject.person, :basket, :lettering])
 
 // These go in the preview's picture. Their lines keep their width on the screen as it's zoomed.
 pub view SeamMarks(zoom: F64) {
-  list = @all else return
-  frame = @paper.frame
+  list = print_job.panels else return
+  frame = print_job.paper.frame
 
   for at in 1..list.size key at {
-    path = "M{@paper.x_at(list[at].left)} {frame.bottom}V{frame.top}"
+    path = "M{print_job.paper.x_at(list[at].left)} {frame.bottom}V{frame.top}"
     <g class="seam" class.cutting={not list[at - 1].cuts.is_empty()} stroke-width={2.0 / zoom}>
       <path d={path}/>
       <path d={path} stroke-dasharray={6.0 / zoom}/>
@@ -49,9 +30,7 @@ pub view SeamMarks(zoom: F64) {
 }
 
 pub view PanelList() {
-  can_download = [Field.height, :widest_panel, :bleed].all(field => size_fields.is_valid(field))
-
-  match @all {
+  match print_job.panels {
     none => <p class="danger" role="alert">
       "That would take more than {most_panels} panels. Allow wider ones, or make the banner lower."
     </p>
@@ -74,8 +53,8 @@ pub view PanelList() {
           <button
             class="small"
             aria-label="Download panel {at + 1} of {list.size}"
-            disabled={not can_download}
-            on.click={download(panel, at + 1, list.size)}
+            disabled={not print_job.can_download_panels}
+            on.click={print_job.download_panel(panel, at + 1, list.size)}
           >
             <Icon name={icons.download}/>"Download"
           </button>
