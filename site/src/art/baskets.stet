@@ -1,5 +1,5 @@
 // Baskets, and the ropes that they're lowered on.
-import ../rules/airspace { Basket }
+import ../rules/airspace { Basket, pole_drop, pulley_radius }
 import ../rules/luck { Luck }
 import ./color { Color, bright, ink, iron, leaf, white, wood }
 import ./figure { Figure }
@@ -11,19 +11,20 @@ const hemp = Color(0xf3e3b8)
 // From the basket's bottom to the top of its handle.
 const basket_height = 66
 
+// All of this but the hanging rope has to stay inside `Basket.tackle`.
 pub fn rope(basket: Basket) -> Figure {
   (hand, hook) = (basket.hand, basket.hook)
   var art = Figure("rope", 0, 0)
   has_pulley = basket.has_pulley()
   if has_pulley {
-    art.line("M{hand.x} {hand.y - 30}L{hook.x} {hook.y - 6}", wood.darker(30), 6.0)
+    art.line("M{hand.x} {hand.y - pole_drop}L{hook.x} {hook.y - 6}", wood.darker(30), 6.0)
   }
 
   // A pale rope with a dark edge shows against any wall.
   path = "M{hand.x} {hand.y}L{hook.x} {max(hook.y, hand.y)}V{basket.height + basket_height}"
   art.line(path, ink, 5.5)
   art.line(path, hemp, 2.5)
-  if has_pulley { art.shape(circle(hook.x, hook.y - 6, 8), iron.lighter(30)) }
+  if has_pulley { art.shape(circle(hook.x, hook.y - 6, pulley_radius), iron.lighter(30)) }
   art
 }
 

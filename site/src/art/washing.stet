@@ -6,7 +6,8 @@ import ./color { bright, ink, white, wood }
 import ./figure { Figure }
 import ./paths { circle, spread }
 
-// Each outline starts at the garment's left peg. None is more than 66 cm long.
+// Each outline starts at the garment's left peg. None is more than 66 cm long, which is what
+// `washing_drop` in rules/airspace.stet leaves room for.
 table Garment | width: Int | outline: Str {
   shirt       | 62         | "l-10 -20l10 -6l4 6v-38h34v38l4 -6l10 6l-10 20h-14q-7 -8 -14 0z"
   trousers    | 54         | "l-3 -66h16l4 46l4 -46h16l-3 66z"

@@ -8,6 +8,26 @@ import ./residents { Resident }
 // Half of the width that a basket needs.
 pub const basket_reach = 20
 
+// How far below a hand a railing may be, for a basket to be put over it.
+const arm_over_railing = 30
+
+// A pole's foot is this far below the hand that holds the rope. art/baskets.stet draws the pole and
+// its pulley from these two.
+pub const pole_drop = 30
+pub const pulley_radius = 8
+
+// The next three have to cover what's drawn, which art/picture.tests measures.
+
+// Half of the thickness of a rope or a pole in art/baskets.stet, rounded up.
+const rope_reach = 3
+
+// A pulley's outline adds to its radius.
+const pulley_reach = pulley_radius + 1
+
+// The room under a line. In art/washing.stet the rope is drawn 5 cm below its ties, and a garment
+// is up to 66 cm long. The rest is for its outline, and to spare.
+const washing_drop = 76
+
 pub data Address { house: Int, apartment: Apartment }
 
 // What may stand on the sidewalk, and the room that it takes.
@@ -42,7 +62,7 @@ pub fn Line.sag(self) -> Int { min((@to.x - @from.x) / 16, 45) }
 pub fn Line.box(self) -> Box {
   Box {
     left: @from.x,
-    bottom: min(@from.y, @to.y) - @sag() - 76,
+    bottom: min(@from.y, @to.y) - @sag() - washing_drop,
     right: @to.x,
     top: max(@from.y, @to.y),
   }
@@ -72,7 +92,7 @@ pub fn Basket.is_blocked_by(self, fixture: Fixture) -> Bool {
   (shaft, box) = (@shaft(), fixture.box)
   is_put_over = fixture.thing is :balcony(_, _)
     and @hand.x == @hook.x
-    and 0 <= @hand.y - box.top <= 30
+    and 0 <= @hand.y - box.top <= arm_over_railing
     and box.left <= shaft.left
     and shaft.right <= box.right
   shaft.overlaps(box) and not is_put_over
@@ -83,12 +103,12 @@ pub fn Basket.has_pulley(self) -> Bool { @hook.y > @hand.y }
 // The space that the rope takes between the hand and the hook, with its pole and pulley if it has
 // them.
 pub fn Basket.tackle(self) -> Box {
-  around_hook = if @has_pulley() { 9 } else { 3 }
+  around_hook = if @has_pulley() { pulley_reach } else { rope_reach }
   Box {
-    left: min(@hand.x - 3, @hook.x - around_hook),
-    bottom: if @has_pulley() { @hand.y - 33 } else { @hook.y },
-    right: max(@hand.x + 3, @hook.x + around_hook),
-    top: max(@hand.y, @hook.y) + 3,
+    left: min(@hand.x - rope_reach, @hook.x - around_hook),
+    bottom: if @has_pulley() { @hand.y - pole_drop - rope_reach } else { @hook.y },
+    right: max(@hand.x + rope_reach, @hook.x + around_hook),
+    top: max(@hand.y, @hook.y) + rope_reach,
   }
 }
 

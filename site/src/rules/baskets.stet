@@ -1,6 +1,6 @@
 // Finds a way down for each household's basket. This only proposes ways, and the airspace decides.
 import ./airspace { Airspace, Basket, Thing, Way, basket_reach }
-import ./facade { Cell }
+import ./facade { Cell, railing_height }
 import ./geometry { Box, Point }
 import ./households { Household }
 import ./plots { Plot }
@@ -8,6 +8,14 @@ import ./residents
 
 // The furthest that a pole holds a pulley out from its sill or balcony.
 const longest_pole = 90
+
+// How high above the floor a rope is held. That has to be over the railing, by no more than the
+// airspace's `arm_over_railing`. The artwork draws the arm and the rope to wherever it is.
+const hand_height = railing_height + 22
+
+// How high above the floor a pulley's hook is. It has to be above the hand, since that's how
+// `Basket.has_pulley` tells that there is one.
+const pulley_height = hand_height + 28
 
 // The height at which someone on the sidewalk can unpack a basket.
 pub const within_reach = 110
@@ -57,12 +65,12 @@ fn way_down(plot: Plot, household: Household, cell: Cell, x: Int) -> Way {
 
   perch = plot.perch_of(cell)
   is_over_edge = perch.left + basket_reach <= x <= perch.right - basket_reach
-  hook = Point { x, y: if is_over_edge { perch.bottom } else { cell.wall.bottom + 150 } }
+  hook = Point { x, y: if is_over_edge { perch.bottom } else { cell.wall.bottom + pulley_height } }
   has_arrived = household.luck.about("arrived").happens(40)
   basket = Basket {
     owner: plot.address_of(household),
     bay: cell.bay,
-    hand: Point { x: x.clamp(perch.left + 4, perch.right - 4), y: cell.wall.bottom + 122 },
+    hand: Point { x: x.clamp(perch.left + 4, perch.right - 4), y: cell.wall.bottom + hand_height },
     hook,
     height: if has_arrived {
       within_reach

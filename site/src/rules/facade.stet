@@ -8,6 +8,9 @@ import ./house { House }
 pub const sill_height = 90
 pub const railing_height = 100
 
+// How far down from its top a sill reaches, with the room for a window box.
+pub const sill_depth = 36
+
 // How far a balcony's slab and brackets hang below its deck.
 pub const underside = 45
 
@@ -52,7 +55,7 @@ pub type Cell {
 pub fn Cell.perch(self) -> Box {
   @balcony else Box {
     left: @frame.left - 17,
-    bottom: @frame.bottom - 36,
+    bottom: @frame.bottom - sill_depth,
     right: @frame.right + 17,
     top: @frame.bottom,
   }

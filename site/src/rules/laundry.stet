@@ -1,12 +1,21 @@
 // Finds a route for each household's washing. This only proposes lines, and the airspace decides.
 import ./airspace { Address, Airspace, Fixture, Line }
-import ./facade { Cell }
+import ./facade { Cell, sill_depth, sill_height }
 import ./geometry { Point }
 import ./households { Household }
 import ./luck { Luck }
 import ./plots { Plot }
 
 const shortest_line = 100
+
+// These two are how high above the floor a line is tied. Each has to be on a sill and on a
+// balcony's railing alike, and the artwork puts its pegs wherever the ties are.
+
+// A line to the next house is tied just under the top of a sill.
+const link_height = sill_height - 2
+
+// A line along a wall is tied at a sill's underside, so that it passes below the window boxes.
+const under_sill_height = sill_height - sill_depth
 
 // Both of its ends are tied to a sill or a balcony, on one house or on two.
 pub spec fn is_tied(line: Line, plots: [Plot]) -> Bool {
@@ -68,8 +77,8 @@ fn link_houses(edit air: Airspace, left: Plot, right: Plot, neighborliness: Int)
     if not is_at_end or not ours.luck.about("link").happens(neighborliness * 3 / 2) { continue }
     theirs = facing.min_by(other => (other.wall().bottom - cell.wall.bottom).abs())
       else panic("every house has an apartment at its left end")
-    from = Point { x: left.perch_of(cell).right, y: cell.wall.bottom + 88 }
-    to = Point { x: right.perch_of(theirs.cells[0]).left, y: theirs.wall().bottom + 88 }
+    from = Point { x: left.perch_of(cell).right, y: cell.wall.bottom + link_height }
+    to = Point { x: right.perch_of(theirs.cells[0]).left, y: theirs.wall().bottom + link_height }
     users = washer(left, ours) + washer(right, theirs)
     prove left.facade.cells.has(cell) and right.facade.cells.has(theirs.cells[0])
     if users.is_empty() and left.right() == right.left { continue }
@@ -135,7 +144,7 @@ fn under_sills(plot: Plot, first: Cell, last: Cell, users: [Address], luck: Luck
   claim has_tie_at(plot, result.from) and has_tie_at(plot, result.to)
 
   (start, end) = (plot.perch_of(first), plot.perch_of(last))
-  y = first.wall.bottom + 54
+  y = first.wall.bottom + under_sill_height
   Line {
     from: Point { x: if first.balcony is none { start.left } else { start.right }, y },
     to: Point { x: if last.balcony is none { end.right } else { end.left }, y },
