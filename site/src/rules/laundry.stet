@@ -17,13 +17,15 @@ const link_height = sill_height - 2
 // A line along a wall is tied at a sill's underside, so that it passes below the window boxes.
 const under_sill_height = sill_height - sill_depth
 
-// Both of its ends are tied to a sill or a balcony, on one house or on two.
+// It runs from left to right, and both of its ends are tied to a sill or a balcony, on one house or
+// on two.
 pub spec fn is_tied(line: Line, plots: [Plot]) -> Bool {
   any left in plots {
     any right in plots { runs_between(line, left, right) }
   }
 }
 
+// A line's box would be inside out, and meet nothing, if its ties were the wrong way round.
 spec fn runs_between(line: Line, left: Plot, right: Plot) -> Bool {
   line.from.x < line.to.x and has_tie_at(left, line.from) and has_tie_at(right, line.to)
 }
@@ -45,7 +47,6 @@ spec fn is_on_an_end(cell: Cell, x: Int, y: Int) -> Bool {
 // Lines between houses go up first, since they have the fewest routes to choose from.
 pub fn hang_out(edit air: Airspace, plots: [Plot], neighborliness: Int) {
   claim every prop in air.props { prop.thing is :airing(_) or (old air).props.has(prop) }
-  claim every line in air.lines { line.from.x < line.to.x or (old air).lines.has(line) }
   claim every line in air.lines { is_tied(line, plots) or (old air).lines.has(line) }
 
   for at in 1..plots.size {

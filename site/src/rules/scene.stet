@@ -44,9 +44,7 @@ pub type Scene {
       }
     }
   }
-  // A line's box would be inside out, and meet nothing, if its ties were the wrong way round.
-  claim every line in @air.lines { line.from.x < line.to.x }
-  // Both ends of every line are tied to a sill or a balcony.
+  // Every line runs from left to right, and both of its ends are tied to a sill or a balcony.
   claim every line in @air.lines { laundry.is_tied(line, @plots) }
   // People are drawn from the airspace too, which has everyone who's looking out.
   claim residents.are_those_looking_out(@air.residents, @plots)
