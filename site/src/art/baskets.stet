@@ -24,7 +24,10 @@ pub fn rope(basket: Basket) -> Figure {
   path = "M{hand.x} {hand.y}L{hook.x} {max(hook.y, hand.y)}V{basket.height + basket_height}"
   art.line(path, ink, 5.5)
   art.line(path, hemp, 2.5)
-  if has_pulley { art.shape(circle(hook.x, hook.y - 6, pulley_radius), iron.lighter(30)) }
+  if has_pulley {
+    art.shape(circle(hook.x, hook.y - 6, pulley_radius), iron.lighter(30))
+  }
+
   art
 }
 

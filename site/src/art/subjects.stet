@@ -40,7 +40,9 @@ spec fn covers(found: [Sighting], subject: Subject, box: Box) -> Bool {
   }
 }
 
-fn across(subject: Subject, box: Box) -> Sighting { Sighting { subject, left: box.left, right: box.right } }
+fn across(subject: Subject, box: Box) -> Sighting {
+  Sighting { subject, left: box.left, right: box.right }
+}
 
 fn on_sidewalk(prop: Fixture) -> List<Sighting> {
   :sight(sight, _) = prop.thing else return []
